@@ -1,4 +1,5 @@
 // Reads a saved submission into its fields, and decides whether all of it is there.
+import ./headers { Headers }
 import ./multipart { Multipart, Part }
 
 pub type Value =
@@ -13,7 +14,10 @@ pub data Entry { name: Text, value: Value }
 
 pub type Flaw =
   | not_multipart
+  | unreadable_headers(reason: Text)
+  | data_before_start
   | data_after_end
+  | longer_than_declared
   | unnamed_part(number: Int)
   | unreadable_part(reason: Text)
 
@@ -23,25 +27,72 @@ pub type Ending = complete | cut_off | malformed(Flaw)
 // could be read.
 pub data Submission { entries: List<Entry>, ending: Ending }
 
-// Reads a body whose first line gives its boundary.
-pub fn parse(saved: [u8]) -> Submission {
-  if "--".bytes.starts_with(saved) { return Submission { entries: [], ending: :cut_off } }
-  boundary = saved.cut('\n').0.trim_end().strip_prefix("--")
-    else return Submission { entries: [], ending: :malformed(:not_multipart) }
+// The body was saved chunked or compressed, so nothing can be said about it.
+pub data Encoded {}
 
-  parse_body(saved, boundary)
+const header_name = ascii_set_where(c => c is 'a'..='z' | 'A'..='Z' | '0'..='9' | '-' | '_')
+
+// Reads a bare body, whose first line gives its boundary, or one that follows HTTP headers.
+pub fn parse(saved: [u8]) -> Submission {
+  if saved.cut('\n').0.trim_end().strip_prefix("--") is some(boundary) {
+    return parse_body(saved, boundary, none)
+  }
+
+  // A method is followed by a space, and a header's name by a colon.
+  match saved.get(saved.skip(0, header_name)) {
+    some(' ') => parse_request(saved.cut('\n').1 else return with_no_fields(:cut_off))
+    some(':') => parse_request(saved)
+    some(_) => with_no_fields(:malformed(:not_multipart))
+    none => with_no_fields(:cut_off)
+  }
 }
 
-fn parse_body(body: [u8], boundary: [u8]) -> Submission {
+fn with_no_fields(take ending: Ending) -> Submission { Submission { entries: [], ending } }
+
+// `request` starts at the first header.
+fn parse_request(request: [u8]) -> Submission {
+  start = body_start(request) else return with_no_fields(:cut_off)
+  head = Headers.read_head(request[..start]) catch e {
+    return with_no_fields(:malformed(:unreadable_headers("{e.message}")))
+  }
+
+  if head.is_encoded { fail Encoded {} }
+  boundary = head.boundary else return with_no_fields(:malformed(:not_multipart))
+  parse_body(request[start..], boundary, head.content_length)
+}
+
+// Returns the position after the first blank line.
+fn body_start(request: [u8]) -> Int? {
+  var start = 0
+  loop {
+    end = start + try request[start..].find('\n')
+    if request[start..end] == "" or request[start..end] == "\r" { return end + 1 }
+    start = end + 1
+  }
+}
+
+fn parse_body(body: [u8], boundary: [u8], declared_size: Size?) -> Submission {
   split = Multipart.split_body(body, boundary)
-  Submission { entries: split.parts.filter_map(entry_of), ending: ending_of(body, boundary, split) }
+  Submission {
+    entries: split.parts.filter_map(entry_of),
+    ending: ending_of(body, boundary, declared_size, split),
+  }
 }
 
 // Go's reader takes some cut-off bodies for complete ones, so this looks at the bytes itself.
-fn ending_of(body: [u8], boundary: [u8], split: multipart.Split) -> Ending {
-  opening = concat(["\n--", boundary])
-  closing = concat([opening, "--"])
+fn ending_of(body: [u8], boundary: [u8], declared_size: Size?, split: multipart.Split) -> Ending {
   content = body.trim_end()
+  if declared_size is some(size) {
+    if body.size < size { return :cut_off }
+    if content.size > size { return :malformed(:longer_than_declared) }
+  }
+
+  opening = concat(["\n--", boundary])
+  if not body.starts_with(opening[1..]) and not opening[1..].starts_with(body) {
+    return :malformed(:data_before_start)
+  }
+
+  closing = concat([opening, "--"])
   if not content.ends_with(closing) and content != closing[1..] {
     return if content.contains(closing) { :malformed(:data_after_end) } else { :cut_off }
   }

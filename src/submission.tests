@@ -83,3 +83,45 @@ test "damage anywhere is read without a panic" (position: u16, byte: u8) {
   found = parse(body)
   expect found.ending != :complete or found.entries.size >= Sample.all.size - 1
 }
+
+fn request_of(body: Str, length: Int) -> Text {
+  "POST /quote HTTP/1.1\r\nContent-Type: multipart/form-data; boundary=\"frontier\"\r\n"
+    + "Content-Length: {length}\r\n\r\n{body}"
+}
+
+test "a body may follow headers, with or without a request line" {
+  entries = entries_of(each("", "a=1 a=2 photo@car.jpg"))
+  body = body_of(entries)
+  saved = each(
+    request_of(body, body.size),
+    request_of(body + "\n", body.size),
+    "content-type: multipart/form-data; boundary=frontier\n\n{body}",
+  )
+  expect parse(saved) == Submission { entries, ending: :complete }
+}
+
+test "a request that stops at any byte is cut off" {
+  body = body_of(entries_of("a=1 photo@car.jpg"))
+  request = request_of(body, body.size).bytes
+  for size in 0..request.size { expect parse(request[..size]).ending == :cut_off }
+}
+
+test "a body has to agree with its Content-Length, and be closed as well" {
+  body = body_of(entries_of("a=1"))
+  expect parse(request_of(body, body.size + 1)).ending == :cut_off
+  expect parse(request_of(body, body.size - 3)).ending == :malformed(:longer_than_declared)
+  expect parse(request_of(body[..body.size - 4], body.size - 4)).ending == :cut_off
+  expect parse(request_of(body, each(-1, Int.max_value()))).ending
+    is :malformed(:unreadable_headers(_))
+}
+
+test "a body that lost its start isn't complete, though Go would skip to the next boundary" {
+  body = body_of(entries_of("a=1 b=2"))[5..]
+  expect parse(request_of(body, body.size)).ending == :malformed(:data_before_start)
+}
+
+test "other kinds of request aren't read as multipart" {
+  expect parse("Content-Type: application/x-www-form-urlencoded\n\na=1").ending
+    == :malformed(:not_multipart)
+  expect parse("POST / HTTP/1.1\nTransfer-Encoding: chunked\n\n0\n\n") fails Encoded {}
+}
