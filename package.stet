@@ -7,3 +7,5 @@ limits src/main.stet
 foreign src/multipart sandboxed
 
 foreign src/headers sandboxed
+
+foreign src/xhtml sandboxed

@@ -1,0 +1,40 @@
+// These tests call the real Go code.
+
+test "elements come in document order, with their lines and their places in the tree" {
+  page = "<form>\n<select><option>A <b>&amp;</b>&nbsp;B</option></select>\n<input/></form>"
+  elements = Xhtml.read_elements(page)
+  expect elements.map(element => element.tag) == ["form", "select", "option", "b", "input"]
+  expect elements.map(element => element.line) == [1, 2, 2, 2, 3]
+  expect elements.map(element => element.parent else -1) == [-1, 0, 1, 2, 0]
+  expect elements.map(element => element.end) == [5, 4, 4, 4, 5]
+  expect elements[2].text == "A &\u{a0}B"
+}
+
+test "other namespaces aren't HTML" {
+  elements = Xhtml.read_elements(
+    `<h:p xmlns:h="http://www.w3.org/1999/xhtml" xmlns:x="urn:x" x:id="a"><x:input/></h:p>`
+  )
+  expect elements.map(element => element.tag) == ["p", ""]
+  expect not elements[0].has("id")
+}
+
+test "a line break in an attribute is a space, unless it's a reference" {
+  elements = Xhtml.read_elements("<input\n value='a\r\nb\tc&#10;d'/>")
+  expect elements[0].attribute("value") == "a b c\nd"
+}
+
+test "a page may begin with a byte-order mark, a declaration and a doctype" {
+  page = "\u{feff}<?xml version='1.0' encoding='UTF-8'?><!DOCTYPE html><html/>"
+  expect Xhtml.read_elements(page).size == 1
+}
+
+test "a page that isn't well-formed XML in UTF-8 is refused" {
+  page = each(
+    "<form><input></form>",
+    "<form><input/>",
+    "<input checked/>",
+    "<?xml version='1.0' encoding='ISO-8859-1'?><form/>",
+  )
+  expect Xhtml.read_elements(page) fails glue.LibraryError { .. }
+  expect Xhtml.read_elements(concat(["<p>", [0xe9], "</p>"])) fails glue.LibraryError { .. }
+}
