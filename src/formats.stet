@@ -1,0 +1,124 @@
+// The values that each type of input can hold, as the HTML standard gives them. A browser never
+// sends any other, whatever the customer types and whether or not the form is validated.
+import time { Date }
+
+pub type Format =
+  | line
+  | lines
+  | email
+  | emails
+  | url
+  | number
+  | range
+  | color
+  | date
+  | month
+  | week
+  | time
+  | date_time
+
+pub fn Format.can_hold(self, text: Str) -> Bool {
+  match self {
+    :lines => true
+    :line => not text.has('\n')
+    :email | :emails | :url => not text.has('\n') and text == text.trim()
+    :color => is_color(text)
+    :range => @rank(text) is not none
+    :number | :date | :month | :week | :time | :date_time =>
+      text.is_empty() or @rank(text) is not none
+  }
+}
+
+// Returns what an input holds when the page gives it this value.
+pub fn Format.sanitize(self, text: Str) -> Text {
+  one_line = text.replace("\n", "")
+  match self {
+    :lines => text
+    :line => one_line
+    :email | :url => one_line.trim()
+    :emails => one_line.split(',').map(address => address.trim()).join(",")
+    :date_time if @can_hold(text.replace(" ", "T")) => shortest_time(text.replace(" ", "T"))
+    else => if @can_hold(text) { text } else { "" }
+  }
+}
+
+// Returns a number that puts this format's values in order. It's none if the format has no order,
+// or the text isn't one of its values.
+pub fn Format.rank(self, text: Str) -> F64? {
+  match self {
+    :number | :range => number_of(text)
+    :date => rank_of_date(text)
+    :month => rank_of_date("{text}-01")
+    :week => rank_of_week(text)
+    :time => seconds_of(text)
+    :date_time => {
+      (date, clock) = text.cut('T')
+      (try rank_of_date(date)) * 86_400.0 + (try seconds_of(try clock))
+    }
+    :line | :lines | :email | :emails | :url | :color => none
+  }
+}
+
+fn is_color(text: Str) -> Bool {
+  digits = text.strip_prefix("#") else return false
+  digits.size == 6 and digits.bytes.all(c => c is '0'..='9' | 'a'..='f')
+}
+
+// HTML allows neither a leading plus sign nor a point with no digit after it.
+fn number_of(text: Str) -> F64? {
+  if text.starts_with("+") { return none }
+  if text.cut('.').1 is some(fraction) and not (try fraction.get(0)).is_digit() { return none }
+  text.to_float()
+}
+
+fn two_digits(text: Str) -> Int? {
+  if text.size == 2 { text.parse_digits(10) } else { none }
+}
+
+// A year may have more than four digits, as it does when a customer's finger slips.
+fn year_of(text: Str) -> Int? {
+  year = try text.parse_digits(10)
+  if text.size >= 4 and year > 0 { year } else { none }
+}
+
+// The calendar repeats every 400 years, so this is in Date's range and has the same days and weeks.
+fn like_year(year: Int) -> Int { 2000 + year % 400 }
+
+fn rank_of_date(text: Str) -> F64? {
+  [year_text, month_text, day_text] = text.split('-').list() else return none
+  year = try year_of(year_text)
+  date = try Date.of(like_year(year), try two_digits(month_text), try two_digits(day_text))
+  F64(year) * 366.0 + F64(date.day_of_year())
+}
+
+fn rank_of_week(text: Str) -> F64? {
+  (year_text, week_text) = text.cut_text("-W")
+  year = try year_of(year_text)
+  week = try two_digits(try week_text)
+
+  // December 28 is always in the year's last week.
+  (_, last_week) = (try Date.of(like_year(year), 12, 28)).iso_week()
+  if 1 <= week <= last_week { F64(year) * 53.0 + F64(week) } else { none }
+}
+
+// Reads HH:MM or HH:MM:SS, which may have up to three decimals.
+fn seconds_of(text: Str) -> F64? {
+  (clock, decimals) = text.cut('.')
+  fields = clock.split(':').list()
+  if fields.size != 3 and (fields.size != 2 or decimals is not none) { return none }
+  hour = try two_digits(fields[0])
+  minute = try two_digits(fields[1])
+  second = if fields.size == 3 { try two_digits(fields[2]) } else { 0 }
+  if hour > 23 or minute > 59 or second > 59 { return none }
+
+  whole = F64(hour * 3600 + minute * 60 + second)
+  fraction = decimals else return whole
+  if fraction.size > 3 { return none }
+  whole + F64(try fraction.parse_digits(10)) / F64(10.pow(fraction.size))
+}
+
+// Drops the zeros that end a time's decimals, and then its seconds if they're zero.
+fn shortest_time(text: Str) -> Text {
+  short = if text.has('.') { text.trim_end_chars("0").trim_suffix(".") } else { text }
+  if short.count(":") == 2 { short.trim_suffix(":00") } else { short }
+}
