@@ -1,0 +1,145 @@
+// What a form can send. A browser goes through the controls in order, and each adds a run of
+// entries, which may be empty.
+import ./formats { Format }
+import ./submission { Entry, Value }
+
+// The limits are ranks in the format, and the lengths count UTF-16 units, as a browser does.
+pub data Input {
+  format: Format,
+  low: F64? = none,
+  high: F64? = none,
+  min_length: Int? = none,
+  max_length: Int? = none,
+}
+
+// The options are the values of those that are enabled.
+pub data Menu { options: List<Text>, is_multiple: Bool = false, may_be_empty: Bool = false }
+
+pub type Kind =
+  | fixed(Text)  // a hidden or read-only field
+  | typed(Input)
+  | checkbox(Text)
+  | radio(Text)
+  | menu(Menu)
+  | upload(is_multiple: Bool)
+  | button(Text?)        // With no value, a button sends a label of the browser's choice.
+  | image(y_name: Text)  // It sends where it was clicked, with x under the control's name.
+
+// An enabled control that has a name, which is spelled as a browser sends it.
+pub data Control { name: Text, kind: Kind, is_required: Bool = false, line: Size = 1 }
+
+// At most one control of a group sends anything.
+pub type Group = radios(name: Text) | buttons
+
+pub data Form {
+  controls: List<Control>,
+  // The groups that can't be left unanswered, such as radios of which one starts out checked.
+  always_answered: List<Group> = [],
+  disabled_names: Set<Text> = Set(),
+  sends_multipart: Bool = true,
+}
+
+pub fn Control.group(self) -> Group? {
+  match @kind {
+    :radio(_) => :radios(@name)
+    :button(_) | :image(_) => :buttons
+    :fixed(_) | :typed(_) | :checkbox(_) | :menu(_) | :upload(_) => none
+  }
+}
+
+pub fn Control.names(self) -> List<Text> {
+  if @kind is :image(y_name) { [@name, y_name] } else { [@name] }
+}
+
+pub fn Control.has_name(self, name: Str) -> Bool {
+  name == @name or (@kind is :image(y_name) and name == y_name)
+}
+
+// Whether the control sends an entry whatever the customer does. An empty text field does.
+pub fn Control.always_sends(self) -> Bool {
+  match @kind {
+    :fixed(_) | :typed(_) | :upload(_) => true
+    :menu(menu) => not menu.may_be_empty
+    :checkbox(_) | :radio(_) | :button(_) | :image(_) => false
+  }
+}
+
+// Returns the most entries that the control sends under one name, or none if there's no limit.
+pub fn Control.most_entries(self) -> Int? {
+  match @kind {
+    :upload(true) => none
+    :menu(menu) if menu.is_multiple => menu.options.size
+    else => 1
+  }
+}
+
+// Whether the entry could be one of the control's run.
+pub fn Control.offers(self, entry: Entry) -> Bool {
+  if not @has_name(entry.name) { return false }
+  match entry.value {
+    :text(text) => @kind.offers_text(text)
+    :file(_, _) | :no_file => @kind is :upload(_)
+    :garbled => false
+    :cut => true
+  }
+}
+
+fn Kind.offers_text(self, text: Str) -> Bool {
+  match self {
+    :fixed(value) | :checkbox(value) | :radio(value) => text == value
+    :typed(input) => input.can_hold(text)
+    :menu(menu) => menu.options.any(option => option == text)
+    :button(value) => if value is some(label) { text == label } else { true }
+    :image(_) => text.to_int() is not none
+    :upload(_) => false
+  }
+}
+
+// A slider can't be moved past its limits, where anything can be typed into other inputs.
+fn Input.can_hold(self, text: Str) -> Bool {
+  @format.can_hold(text) and (@format != :range or @is_in_limits(text))
+}
+
+pub fn Input.is_in_limits(self, text: Str) -> Bool {
+  rank = @format.rank(text) else return true
+  is_high_enough = rank >= (@low else rank)
+  is_low_enough = rank <= (@high else rank)
+
+  // A range of times may pass midnight.
+  if @format == :time and @low is some(low) and @high is some(high) and low > high {
+    return is_high_enough or is_low_enough
+  }
+
+  is_high_enough and is_low_enough
+}
+
+// Whether the control could send exactly these entries, in this order.
+pub fn Control.can_send(self, run: [Entry]) -> Bool {
+  if run.is_empty() { return not @always_sends() }
+  @can_begin(run) and (@kind is not :image(_) or run.size == 2)
+}
+
+// Whether these could be the control's first entries, in a body that stops after them.
+pub fn Control.can_begin(self, run: [Entry]) -> Bool {
+  if not run.all(entry => @offers(entry)) { return false }
+  match @kind {
+    :image(_) => run.size <= 2 and run.map(entry => entry.name) == @names()[..run.size]
+    :menu(menu) if menu.is_multiple => follows_options(run, menu.options)
+    :upload(true) => run.size <= 1 or run.all(entry => entry.value != :no_file)
+    else => run.size <= 1
+  }
+}
+
+// Whether the values are some of the options, in the options' order.
+fn follows_options(run: [Entry], options: [Text]) -> Bool {
+  var matched = 0
+  for option in options {
+    if run.get(matched) is some(entry) and could_be(entry.value, option) { matched += 1 }
+  }
+
+  matched == run.size
+}
+
+fn could_be(value: Value, option: Str) -> Bool {
+  value is :cut or (value is :text(text) and text == option)
+}
