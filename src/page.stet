@@ -1,0 +1,128 @@
+// Finds a form in a page, and the fields that belong to it.
+import ./xhtml { Element, Xhtml }
+
+pub type Error = not_xhtml(reason: Text) | no_form | no_such_id(id: Text) | several_forms | not_utf8
+
+pub data Choice { element: Element, is_disabled: Bool }
+
+// An input, a button, a select or a textarea. Only a select has choices.
+pub data Field { element: Element, is_disabled: Bool, choices: List<Choice> }
+
+pub data PageForm { element: Element, fields: List<Field> }
+
+// With no id, this takes the page's only form, or else its only multipart one.
+pub fn find_form(page: [u8], id: Str?) -> PageForm {
+  elements = Xhtml.read_elements(page) catch e { fail Error.not_xhtml("{e.message}") }
+  form = choose_form(elements, id)
+  charset = elements[form].keyword("accept-charset")
+  if charset.words().first() is some(first) and first.trim_suffix(",") is not "utf-8" | "utf8" {
+    fail Error.not_utf8
+  }
+
+  var fields = List<Field>()
+  for at, element in elements {
+    if element.tag is not "input" | "button" | "select" | "textarea" { continue }
+    if is_in_template(elements, at) or owner(elements, at) != form { continue }
+    fields.push(Field {
+      element,
+      is_disabled: is_disabled(elements, at),
+      choices: if element.tag == "select" { choices_of(elements, at) } else { [] },
+    })
+  }
+
+  PageForm { element: elements[form], fields }
+}
+
+// A submit button may override the form's method and encoding.
+pub fn PageForm.sends_multipart_by(self, button: Element) -> Bool {
+  method = button.attributes.get("formmethod") else @element.attribute("method")
+  encoding = button.attributes.get("formenctype") else @element.attribute("enctype")
+  is_multipart_post(method, encoding)
+}
+
+pub fn is_multipart_form(form: Element) -> Bool {
+  is_multipart_post(form.attribute("method"), form.attribute("enctype"))
+}
+
+fn is_multipart_post(method: Str, encoding: Str) -> Bool {
+  method.equals_no_case_ascii("post") and encoding.equals_no_case_ascii("multipart/form-data")
+}
+
+fn choose_form(elements: [Element], id: Str?) -> Int {
+  var forms = List<Int>()
+  for at, element in elements {
+    if element.tag == "form" and not is_in_template(elements, at) { forms.push(at) }
+  }
+
+  if id is some(wanted) {
+    return forms.first_where(at => elements[at].attribute("id") == wanted)
+      else fail Error.no_such_id(wanted)
+  }
+
+  if forms.is_empty() { fail Error.no_form }
+  if forms.size > 1 { forms.retain(at => is_multipart_form(elements[at])) }
+  [form] = forms else fail Error.several_forms
+  form
+}
+
+fn nearest_ancestor(elements: [Element], at: Int, is_wanted: fn(Int) -> Bool) -> Int? {
+  var ancestor = try elements[at].parent
+  while not is_wanted(ancestor) { ancestor = try elements[ancestor].parent }
+  ancestor
+}
+
+// A template's content isn't part of the page until a script copies it.
+fn is_in_template(elements: [Element], at: Int) -> Bool {
+  nearest_ancestor(elements, at, above => elements[above].tag == "template") is not none
+}
+
+// A form attribute names the owner, wherever the field is.
+fn owner(elements: [Element], at: Int) -> Int? {
+  id = elements[at].attributes.get("form")
+    else return nearest_ancestor(elements, at, above => elements[above].tag == "form")
+
+  if id.is_empty() { return none }
+  for index, element in elements {
+    if element.attribute("id") == id and not is_in_template(elements, index) { return index }
+  }
+
+  none
+}
+
+// A datalist's fields are only there for old browsers, and aren't sent either.
+fn is_disabled(elements: [Element], at: Int) -> Bool {
+  if elements[at].has("disabled") { return true }
+  cause = nearest_ancestor(elements, at, above => match elements[above].tag {
+    "datalist" => true
+    "fieldset" => elements[above].has("disabled") and not is_in_first_legend(elements, at, above)
+    else => false
+  })
+
+  cause is not none
+}
+
+// A disabled fieldset spares its first legend, which often has the box that enables it.
+fn is_in_first_legend(elements: [Element], at: Int, fieldset: Int) -> Bool {
+  var child = fieldset + 1
+  while child < at {
+    if elements[child].tag == "legend" { return at < elements[child].end }
+    child = elements[child].end
+  }
+
+  false
+}
+
+fn choices_of(elements: [Element], select: Int) -> List<Choice> {
+  var choices = List<Choice>()
+  for at in select + 1..elements[select].end {
+    if elements[at].tag != "option" or is_in_template(elements, at) { continue }
+    group = nearest_ancestor(elements, at, above => elements[above].tag == "optgroup")
+    is_group_disabled = group is some(found) and elements[found].has("disabled")
+    choices.push(Choice {
+      element: elements[at],
+      is_disabled: elements[at].has("disabled") or is_group_disabled,
+    })
+  }
+
+  choices
+}
