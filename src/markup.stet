@@ -1,0 +1,205 @@
+// Works out from a form's markup what a browser could send, following the HTML standard's steps
+// for "constructing the entry list".
+import ./form { Control, Form, Group, Input, Kind, Menu }
+import ./formats { Format }
+import ./page { Field, PageForm }
+import ./submission { with_line_feeds }
+import ./xhtml { Element }
+
+// `varying` names the hidden or read-only fields whose values differ from one visit to the next.
+pub fn form_of(source: PageForm, varying: [Text] = []) -> Form {
+  buttons = source.fields.filter(field => not field.is_disabled and is_submit(field.element))
+  usable = buttons.filter(button => source.sends_multipart_by(button.element))
+
+  var form = Form {
+    controls: [],
+    sends_multipart: if buttons.is_empty() {
+      page.is_multipart_form(source.element)
+    } else {
+      not usable.is_empty()
+    },
+  }
+
+  for field in source.fields {
+    element = field.element
+    controls = controls_of(field, varying)
+    if field.is_disabled {
+      for control in controls { form.disabled_names.extend(control.names()) }
+    } else if not is_submit(element) or usable.is_empty() or source.sends_multipart_by(element) {
+      form.controls.append(controls)
+    }
+  }
+
+  // Pressing Enter clicks a button too, so only one that sends nothing can go unseen.
+  if not usable.is_empty() and usable.all(button => not controls_of(button, varying).is_empty()) {
+    form.always_answered.push(:buttons)
+  }
+
+  radios = source.fields.filter(field => type_of(field.element) == "radio")
+  for name, group in radios.group_by(radio => name_of(radio.element)) {
+    settle_radios(edit form, name, group)
+  }
+
+  form
+}
+
+// A customer can't uncheck a radio, and one `required` applies to the whole group.
+fn settle_radios(edit form: Form, name: Str, radios: [Field]) {
+  checked = radios.last_where(radio => radio.element.has("checked"))
+  group = Group.radios(name)
+  if checked is some(radio) and not radio.is_disabled and not name.is_empty() {
+    form.always_answered.push(group)
+  }
+
+  is_required = checked is none and radios.any(radio => radio.element.has("required"))
+  for edit control in form.controls {
+    if control.group() == group { control.is_required = is_required }
+  }
+}
+
+// Returns an input's or a button's type, or else the tag.
+fn type_of(element: Element) -> Text {
+  keyword = element.keyword("type")
+  match element.tag {
+    "input" => if keyword is "select" | "textarea" { "text" } else { keyword }
+    "button" => if keyword is "reset" | "button" { keyword } else { "submit" }
+    else => element.tag
+  }
+}
+
+fn is_submit(element: Element) -> Bool { type_of(element) is "submit" | "image" }
+
+fn name_of(element: Element) -> Text { as_sent(element.attribute("name")) }
+
+fn as_sent(name: Str) -> Text {
+  with_line_feeds(name).replace("\n", "%0D%0A").replace("\"", "%22")
+}
+
+fn controls_of(field: Field, varying: [Text]) -> List<Control> {
+  element = field.element
+  name = name_of(element)
+  line = element.line
+  if type_of(element) == "image" {
+    prefix = if name.is_empty() { "" } else { "{name}." }
+    return [Control { name: "{prefix}x", kind: :image("{prefix}y"), line }]
+  }
+
+  if name.is_empty() { return [] }
+  kind = kind_of(field, varying.has(name)) else return []
+  control = Control { name, kind, is_required: is_required(element), line }
+  direction = direction_of(element) else return [control]
+  [control, direction]
+}
+
+// A dirname attribute adds a field that says which way the text runs.
+fn direction_of(element: Element) -> Control? {
+  name = as_sent(element.attribute("dirname"))
+  if name.is_empty() { return none }
+  kind = type_of(element)
+  if kind is "select" | "checkbox" | "radio" | "file" or element.tag == "button" { return none }
+  if format_of(element) is not :line | :lines | :email | :emails | :url { return none }
+
+  menu = Menu { options: ["ltr", "rtl"], may_be_empty: kind == "submit" }
+  Control { name, kind: :menu(menu), line: element.line }
+}
+
+fn is_required(element: Element) -> Bool {
+  element.has("required") and not is_submit(element) and not is_read_only(element)
+}
+
+fn is_read_only(element: Element) -> Bool {
+  match type_of(element) {
+    "hidden" => true
+    "select" | "checkbox" | "radio" | "file" | "range" | "color" => false
+    else => element.has("readonly")
+  }
+}
+
+// Returns none for a field that's never sent.
+fn kind_of(field: Field, is_varying: Bool) -> Kind? {
+  element = field.element
+  value = with_line_feeds(element.attribute("value"))
+  match type_of(element) {
+    "reset" | "button" => none
+    "submit" if element.tag == "input" and not element.has("value") => :button(none)
+    "submit" => :button(value)
+    "checkbox" => :checkbox(if element.has("value") { value } else { "on" })
+    "radio" => :radio(if element.has("value") { value } else { "on" })
+    "file" => :upload(element.has("multiple"))
+    "select" => :menu(menu_of(field))
+    "hidden" if element.keyword("name") == "_charset_" => :fixed("UTF-8")
+    else => text_kind_of(element, is_varying)
+  }
+}
+
+fn text_kind_of(element: Element, is_varying: Bool) -> Kind {
+  format = format_of(element)
+  if not is_read_only(element) { return :typed(input_of(element, format)) }
+
+  // Hard wrapping adds line breaks wherever the browser drew them.
+  if is_varying or element.keyword("wrap") == "hard" { return :typed(Input { format }) }
+  value = if element.tag == "textarea" { element.text[..] } else { element.attribute("value") }
+  :fixed(format.sanitize(with_line_feeds(value)))
+}
+
+// A browser treats a type that it doesn't know as text.
+fn format_of(element: Element) -> Format {
+  match type_of(element) {
+    "textarea" | "hidden" => :lines
+    "email" => if element.has("multiple") { :emails } else { :email }
+    "url" => :url
+    "number" => :number
+    "range" => :range
+    "color" => :color
+    "date" => :date
+    "month" => :month
+    "week" => :week
+    "time" => :time
+    "datetime-local" => :date_time
+    else => :line
+  }
+}
+
+fn input_of(element: Element, format: Format) -> Input {
+  low = format.rank(element.attribute("min"))
+  high = format.rank(element.attribute("max"))
+  match format {
+    :range => Input { format, low: low else 0.0, high: max(high else 100.0, low else 0.0) }
+    :number | :date | :month | :week | :time | :date_time | :color => Input { format, low, high }
+    :line | :lines | :email | :emails | :url => Input {
+      format,
+      min_length: count_in(element, "minlength"),
+      max_length: count_in(element, "maxlength"),
+    }
+  }
+}
+
+// A browser ignores whatever follows the digits.
+fn count_in(element: Element, attribute: Str) -> Int? {
+  text = element.attribute(attribute).trim_start().trim_prefix("+")
+  text[..text.skip(0, digits)].parse_digits(10)
+}
+
+const digits = ascii_set("0123456789")
+
+fn menu_of(select: Field) -> Menu {
+  enabled = select.choices.filter(choice => not choice.is_disabled)
+  is_multiple = select.element.has("multiple")
+
+  // A menu that starts on a disabled prompt sends nothing, and so does a list with no selection.
+  starts_empty = match select.choices.last_where(choice => choice.element.has("selected")) {
+    some(selected) => selected.is_disabled
+    none => enabled.is_empty() or (count_in(select.element, "size") else 1) > 1
+  }
+
+  Menu {
+    options: enabled.map(choice => value_of_option(choice.element)),
+    is_multiple,
+    may_be_empty: is_multiple or starts_empty,
+  }
+}
+
+fn value_of_option(option: Element) -> Text {
+  if option.has("value") { return with_line_feeds(option.attribute("value")) }
+  option.text.words().list().join(" ")
+}

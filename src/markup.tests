@@ -1,0 +1,84 @@
+import ./pages { form_with }
+
+fn kinds_of(fields: Str) -> List<Kind> { form_with(fields).controls.map(control => control.kind) }
+
+fn names_of(fields: Str) -> List<Text> {
+  form_with(fields).controls.flat_map(control => control.names())
+}
+
+fn menu_with(attributes: Str, options: Str) -> Menu {
+  [:menu(menu)] = kinds_of("<select name='a' {attributes}>{options}</select>") else panic("no menu")
+  menu
+}
+
+test "each field's kind" {
+  expect kinds_of("<input name='a' type='{each("", "TEXT", "select", "new")}'/>")
+    == [:typed(Input { format: :line })]
+  expect kinds_of("<textarea name='a' maxlength=' 9px'/>")
+    == [:typed(Input { format: :lines, max_length: 9 })]
+  expect kinds_of("<input name='a' type='range' min='x'/>")
+    == [:typed(Input { format: :range, low: 0.0, high: 100.0 })]
+  expect kinds_of("<input name='a' type='checkbox'/><input name='a' type='radio' value=''/>")
+    == [:checkbox("on"), :radio("")]
+  expect kinds_of("<input name='a' type='file' multiple='multiple'/>") == [:upload(true)]
+  expect kinds_of("<input name='a' type='submit'/><button name='a'>Go</button>")
+    == [:button(none), :button("")]
+}
+
+test "hidden and read-only fields are fixed, unless they're said to vary" {
+  expect kinds_of("<input name='a' type='hidden' value='1&#13;&#10;2'/>") == [:fixed("1\n2")]
+  expect kinds_of("<input name='a' readonly='' value='1&#10;2'/>") == [:fixed("12")]
+  expect kinds_of("<textarea name='a' readonly=''>\n1</textarea>") == [:fixed("\n1")]
+  expect kinds_of("<input name='_charset_' type='hidden'/>") == [:fixed("UTF-8")]
+  expect kinds_of("<input name='a' type='checkbox' readonly=''/>") == [:checkbox("on")]
+  expect form_with("<input name='a' type='hidden' value='1'/>", ["a"]).controls[0].kind
+    == :typed(Input { format: :lines })
+}
+
+test "the names that are sent" {
+  expect names_of("<input/><input name='a' type='reset'/><button name='b' type='button'/>") == []
+  expect names_of(`<input name='a"&#10;b'/>`) == ["a%22%0D%0Ab"]
+  expect names_of("<input type='image' name='go'/><input type='image'/>")
+    == ["go.x", "go.y", "x", "y"]
+  expect names_of("<input name='a' dirname='a.dir'/><input name='b' type='date' dirname='b.dir'/>")
+    == ["a", "a.dir", "b"]
+}
+
+test "a disabled field has no control" {
+  form = form_with("<fieldset disabled=''><input name='a' required=''/></fieldset>")
+  expect form.controls == [] and form.disabled_names == Set.of(["a"])
+}
+
+test "a menu's options, and when it may send nothing" {
+  expect menu_with("", "<option> A\n B </option><option value=''>C</option><option disabled=''/>")
+    == Menu { options: ["A B", ""] }
+  expect menu_with("", "<option disabled='' selected=''/><option>A</option>").may_be_empty
+  expect not menu_with("", "<option disabled=''/><option>A</option>").may_be_empty
+  expect menu_with("", "").may_be_empty
+  expect menu_with("size='4'", "<option/>").may_be_empty
+  expect not menu_with("size='4'", "<option selected=''/>").may_be_empty
+  expect menu_with("multiple=''", "<option selected=''/>").may_be_empty
+}
+
+test "a radio group is always answered if an enabled radio starts out checked" {
+  radio = "<input type='radio' name='a'"
+  expect form_with("{radio}/>{radio} checked=''/>").always_answered == [:radios("a")]
+  expect form_with("{radio}/>{radio}/>").always_answered == []
+  expect form_with("{radio} checked=''/>{radio} checked='' disabled=''/>").always_answered == []
+  expect form_with("{radio}/>{radio} required='' disabled=''/>").controls[0].is_required
+}
+
+test "a button is always sent if every way to submit has a name" {
+  expect form_with("<button name='a'/><button disabled=''/>").always_answered == [:buttons]
+  expect form_with("<input type='image'/>").always_answered == [:buttons]
+  expect form_with(each("", "<button name='a'/><button/>")).always_answered == []
+}
+
+test "a button can change whether the form sends multipart" {
+  expect not form_of(page.find_form("<form method='post'/>", none)).sends_multipart
+  expect not form_with("<button formmethod='get'/>").sends_multipart
+  expect names_of("<button name='a' formmethod='get'/><button name='b'/>") == ["b"]
+
+  button = "<button formmethod='post' formenctype='multipart/form-data'/>"
+  expect form_of(page.find_form("<form>{button}</form>", none)).sends_multipart
+}

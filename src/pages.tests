@@ -1,0 +1,12 @@
+// A helper that writes forms for the tests.
+import ./form { Form }
+import ./markup
+import ./page
+
+pub fn page_with(fields: Str) -> Text {
+  `<form method="post" enctype="multipart/form-data">` + fields + "</form>"
+}
+
+pub fn form_with(fields: Str, varying: [Text] = []) -> Form {
+  markup.form_of(page.find_form(page_with(fields), none), varying)
+}
