@@ -115,8 +115,11 @@ pub fn Input.is_in_limits(self, text: Str) -> Bool {
 
 // Whether the control could send exactly these entries, in this order.
 pub fn Control.can_send(self, run: [Entry]) -> Bool {
-  if run.is_empty() { return not @always_sends() }
-  @can_begin(run) and (@kind is not :image(_) or run.size == 2)
+  @can_begin(run) and @can_stop_after(run.size)
+}
+
+pub fn Control.can_stop_after(self, count: Int) -> Bool {
+  if count == 0 { not @always_sends() } else { @kind is not :image(_) or count == 2 }
 }
 
 // Whether these could be the control's first entries, in a body that stops after them.

@@ -1,0 +1,145 @@
+// Decides which control sent each entry. Names repeat, so that can take a search: an entry may be
+// from an optional box or from a later field of the same name, and only what follows will tell.
+import ./form { Control, Form, Group }
+import ./submission { Entry }
+
+pub type Placement =
+  | placed(bounds: List<Int>)  // Control i sent the entries from bounds[i] to bounds[i + 1].
+  | started  // The entries of an incomplete body are how some complete one starts.
+  | stuck_at_entry(position: Int)  // The form can send the entries before this one, but not it.
+  | stuck_at_control(position: Int)  // The entries ran out, and this control had more to send.
+
+pub fn place(form: Form, entries: [Entry], is_complete: Bool) -> Placement {
+  placement = search(form, entries, is_complete)
+  if placement is :placed(bounds) and not is_valid(form, entries, bounds) {
+    panic("the search placed the entries wrongly")
+  }
+
+  placement
+}
+
+// This is what it means for a form to fit: the entries split, in order and with none left over,
+// into a run that each control can send, and each group is answered as it has to be.
+pub fn is_valid(form: Form, entries: [Entry], bounds: [Int]) -> Bool {
+  if bounds.size != form.controls.size + 1 or not bounds.is_sorted() { return false }
+  if bounds[0] != 0 or bounds[form.controls.size] != entries.size { return false }
+
+  var answered = Set<Group>()
+  for index, control in form.controls {
+    run = entries[bounds[index]..bounds[index + 1]]
+    if not control.can_send(run) { return false }
+    if not run.is_empty() and control.group() is some(group) {
+      if answered.has(group) { return false }
+      answered.add(group)
+    }
+  }
+
+  form.always_answered.all(group => answered.has(group))
+}
+
+// How far one reading of the entries has got. Readings that agree on this have the same future, so
+// only one of them is kept. A group goes by the position of its last control, and is forgotten
+// there.
+data Progress { next: Int, answered: List<Int> }
+
+// The end of one control's run. Readings share their earlier steps.
+data Step { end: Int, previous: Int? }
+
+// Takes every reading forward together, one control at a time.
+fn search(form: Form, entries: [Entry], is_complete: Bool) -> Placement {
+  last_senders =
+    entries.map(entry => form.controls.find_last_where(control => control.offers(entry)) else -1)
+  var steps: List<Step> = [Step { end: 0, previous: none }]
+  var readings = Map.of_pairs([(Progress { next: 0, answered: [] }, 0)])
+  var furthest = 0, unmet: Int? = none
+  for index, control in form.controls {
+    turn = turn_of(form, index)
+    var advanced = Map<Progress, Int>()
+    for progress, step in readings {
+      rest = entries[progress.next..]
+      longest = if turn.is_barred(progress) { 0 } else { longest_run(control, rest) }
+      if not is_complete and longest == rest.size { return :started }
+      if rest.is_empty() and turn.has_to_send(control, progress) { unmet = index }
+
+      for count in 0..=longest {
+        next = turn.advance(control, progress, count) else continue
+        furthest = max(furthest, next.next)
+
+        // Dropping the readings that no later control can continue leaves just one in most forms.
+        if next.next < entries.size and last_senders[next.next] <= index { continue }
+        if advanced.has(next) { continue }
+        steps.push(Step { end: next.next, previous: step })
+        advanced[next] = steps.size - 1
+      }
+    }
+
+    readings = advanced
+  }
+
+  if readings.get(Progress { next: entries.size, answered: [] }) is some(step) {
+    return if is_complete { :placed(bounds_of(steps, step)) } else { :started }
+  }
+
+  if unmet is some(index) { :stuck_at_control(index) } else { :stuck_at_entry(furthest) }
+}
+
+// Where a control stands in its group.
+data Turn { group: Int?, is_last: Bool, is_last_chance: Bool }
+
+fn turn_of(form: Form, index: Int) -> Turn {
+  group = form.controls[index].group()
+    else return Turn { group: none, is_last: false, is_last_chance: false }
+
+  last = form.controls.find_last_where(control => control.group() == group)
+  is_last = last == index
+  Turn { group: last, is_last, is_last_chance: is_last and form.always_answered.has(group) }
+}
+
+fn Turn.is_barred(self, progress: Progress) -> Bool {
+  @group is some(group) and progress.answered.has(group)
+}
+
+fn Turn.has_to_send(self, control: Control, progress: Progress) -> Bool {
+  control.always_sends() or (@is_last_chance and not @is_barred(progress))
+}
+
+// Returns the progress once the control has sent `count` entries, or none if it can't stop there.
+fn Turn.advance(self, control: Control, progress: Progress, count: Int) -> Progress? {
+  if not control.can_stop_after(count) or (count == 0 and @has_to_send(control, progress)) {
+    return none
+  }
+
+  var answered = copy progress.answered
+  if @group is some(group) {
+    if @is_last {
+      answered.retain(other => other != group)
+    } else if count > 0 {
+      answered.push(group)
+      answered.sort()
+    }
+  }
+
+  Progress { next: progress.next + count, answered }
+}
+
+// Whatever can begin a run can still do so with its last entry taken off, so this bisects.
+fn longest_run(control: Control, entries: [Entry]) -> Int {
+  if not control.can_begin(entries.first_items(1)) { return 0 }
+  var low = 0, high = entries.size
+  while low < high {
+    middle = high - (high - low) / 2
+    if control.can_begin(entries[..middle]) { low = middle } else { high = middle - 1 }
+  }
+
+  low
+}
+
+fn bounds_of(steps: [Step], last: Int) -> List<Int> {
+  var bounds = List<Int>(), at: Int? = last
+  while at is some(index) {
+    bounds.push(steps[index].end)
+    at = steps[index].previous
+  }
+
+  bounds.reversed()
+}
