@@ -1,0 +1,84 @@
+import ./bodies { entries_of }
+import ./pages { form_with }
+import ./submission { Ending, Entry }
+
+fn verdict_on(fields: Str, short: Str, take ending: Ending = :complete) -> Verdict {
+  judge(form_with(fields), Submission { entries: entries_of(short), ending })
+}
+
+fn conflicts_in(fields: Str, short: Str, take ending: Ending = :complete) -> List<Conflict> {
+  if verdict_on(fields, short, ending) is :ruled_out(found) { found } else { [] }
+}
+
+fn entry(short: Str) -> Entry { entries_of(short)[0] }
+
+const radios = "<input type='radio' name='r' value='1'/><input type='radio' name='r' value='2'/>"
+
+const boxes =
+  "<input type='checkbox' name='b' value='1'/><input type='checkbox' name='b' value='2'/>"
+
+test "an unchecked box isn't lost, but a text field is" {
+  expect verdict_on(boxes, each("", "b=1", "b=2", "b=1 b=2")) is :fits(_)
+  expect conflicts_in(boxes + "<input name='t'/>", "") == [:too_few("t", 0, 1)]
+}
+
+test "a hidden field that backs up a box is always sent" {
+  fields = "<input type='hidden' name='b' value='0'/>" + boxes
+  expect verdict_on(fields, each("b=0", "b=0 b=2")) is :fits(_)
+  expect conflicts_in(fields, "b=1") == [:lost("b", 1)]
+  expect conflicts_in(fields, "b=9") == [:not_offered(entry("b=9"))]
+}
+
+test "repeated fields keep their order and count" {
+  drivers = "<input name='d'/>".repeat(2)
+  expect conflicts_in(drivers, "d=Ann") == [:too_few("d", 1, 2)]
+  expect conflicts_in(drivers, "d=Ann d=Ann d=Ann") == [:too_many("d", 3, 2)]
+  expect conflicts_in(boxes, "b=2 b=1") == [:out_of_order(entry("b=1"), entry("b=2"))]
+  expect conflicts_in(boxes, "b=1 b=1") == [:out_of_order(entry("b=1"), entry("b=1"))]
+}
+
+test "two answers from a radio group are flagged, whatever they are and however the body ends" {
+  short = each("r=1 r=2", "r=1 r=1", "r=8 r=9", "r=1 r@file")
+  expect conflicts_in(radios, short, each(Ending.complete, :cut_off)) == [:two_answers("r")]
+}
+
+test "a field that shares a radio group's name isn't a second answer, and doesn't hide one" {
+  hidden = "<input type='hidden' name='r'/>" + radios
+  expect verdict_on(hidden, "r= r=1") is :fits(_)
+  expect conflicts_in(hidden, each("r= r=1 r=2", "r=1 r=2")).has(:two_answers("r"))
+
+  other = radios + "<input name='r'/>"
+  expect verdict_on(other, "r=1 r=2") is :fits(_)
+  expect conflicts_in(other, "r=1 r=2 r=") == [:two_answers("r")]
+}
+
+test "every field at fault is named" {
+  fields = "<input name='off' disabled=''/><input type='hidden' name='v' value='2'/>"
+    + "<input type='file' name='f'/><input type='radio' name='r' checked=''/>"
+  expect conflicts_in(fields, "off=1 v=1 new=1") == [
+    :disabled("off"),
+    :not_offered(entry("v=1")),
+    :unknown("new"),
+    :too_few("f", 0, 1),
+    :too_few("r", 0, 1),
+  ]
+}
+
+test "exactly one button is clicked" {
+  fields = "<button name='go'/><input type='image' name='map'/>"
+  expect verdict_on(fields, each("go=", "map.x=1 map.y=2")) is :fits(_)
+  expect conflicts_in(fields, "go= map.x=1 map.y=2") == [:two_buttons(["go", "map.x"])]
+  expect conflicts_in(fields, "") == [:no_button(["go", "map.x"])]
+  expect conflicts_in(fields, "map.x=1") == [:out_of_order(entry("map.x=1"), none)]
+}
+
+test "a form that isn't sent as multipart sent none of these bodies" {
+  expect conflicts_in("<button formmethod='get'/>", "") == [:not_multipart]
+}
+
+test "an incomplete body never fits, even with every field, and nothing is lost from it" {
+  ending = each(Ending.cut_off, :malformed(:data_after_end))
+  fields = "<input name='a'/><input name='b'/>"
+  expect verdict_on(fields, each("", "a=1", "a=1 b=2"), ending) == :possible
+  expect conflicts_in(fields, "c=1", ending) == [:unknown("c")]
+}

@@ -1,0 +1,115 @@
+// The reasons why a form can't have sent a body. Those found here hold in whatever order the
+// entries came, and say more than the place where a search got stuck.
+import ./form { Control, Form }
+import ./submission { Entry }
+
+pub type Conflict =
+  | not_multipart
+  | unknown(name: Text)
+  | disabled(name: Text)
+  | two_answers(name: Text)
+  | not_offered(Entry)
+  | too_many(name: Text, count: Int, most: Int)
+  | too_few(name: Text, count: Int, least: Int)
+  | lost(name: Text, line: Size)  // The control on this line had to send an entry, and didn't.
+  | two_buttons(names: List<Text>)
+  | no_button(names: List<Text>)
+  | out_of_order(Entry, after: Entry?)
+
+// Nothing counts as missing from an incomplete body, since it may have been in the rest.
+pub fn find(form: Form, entries: [Entry], is_complete: Bool) -> List<Conflict> {
+  var conflicts = List<Conflict>()
+  if not form.sends_multipart { conflicts.push(:not_multipart) }
+
+  by_name = entries.group_by(entry => entry.name)
+  for name, sent in by_name {
+    if excess_in(form, name, sent) is some(conflict) { conflicts.push(conflict) }
+  }
+
+  if extra_buttons(form, entries) is some(conflict) { conflicts.push(conflict) }
+  if not is_complete { return conflicts }
+
+  for name in Set.of(form.controls.flat_map(control => control.names())) {
+    sent = if by_name.get(name) is some(found) { found[..] } else { [] }
+    if loss_in(form, name, sent) is some(conflict) { conflicts.push(conflict) }
+  }
+
+  if missing_button(form, entries) is some(conflict) { conflicts.push(conflict) }
+  conflicts
+}
+
+// Looks for what shouldn't be there among the entries that have this name.
+fn excess_in(form: Form, name: Str, sent: [Entry]) -> Conflict? {
+  controls = form.controls.filter(control => control.has_name(name))
+  if controls.is_empty() {
+    return if form.disabled_names.has(name) { :disabled(name) } else { :unknown(name) }
+  }
+
+  if has_two_answers(controls, sent) { return :two_answers(name) }
+  if sent.first_where(entry => not is_offered(controls, entry)) is some(entry) {
+    return :not_offered(entry)
+  }
+
+  most = try most_entries(controls)
+  if sent.size > most { :too_many(name, sent.size, most) } else { none }
+}
+
+fn is_offered(controls: [Control], entry: Entry) -> Bool {
+  controls.any(control => control.offers(entry))
+}
+
+// Other controls may share a radio group's name, as a box for "other" does. Their entries aren't
+// answers.
+fn has_two_answers(controls: [Control], sent: [Entry]) -> Bool {
+  if controls.all(control => control.kind is :radio(_)) { return sent.size >= 2 }
+  if not controls.any(control => control.kind is :radio(_)) { return false }
+
+  others = controls.filter(control => control.kind is not :radio(_))
+  sent.count(entry => is_offered(controls, entry) and not is_offered(others, entry)) >= 2
+    or (most_entries(others) is some(most) and sent.size >= most + 2)
+}
+
+// Returns none if there's no limit. The radios of one name send one entry between them.
+fn most_entries(controls: [Control]) -> Int? {
+  var most = if controls.any(control => control.kind is :radio(_)) { 1 } else { 0 }
+  for control in controls {
+    if control.kind is not :radio(_) { most += try control.most_entries() }
+  }
+
+  most
+}
+
+// Looks for what's missing among the entries that have this name.
+fn loss_in(form: Form, name: Str, sent: [Entry]) -> Conflict? {
+  controls = form.controls.filter(control => control.has_name(name))
+  certain = controls.filter(control => control.always_sends())
+  least = certain.size + if form.always_answered.has(:radios(name)) { 1 } else { 0 }
+  if sent.size < least { return :too_few(name, sent.size, least) }
+
+  // An entry that no control offers has been reported, and may be the missing one with a new value.
+  if not sent.all(entry => is_offered(controls, entry)) { return none }
+  control = try certain.first_where(control => not sent.any(entry => control.offers(entry)))
+  :lost(name, control.line)
+}
+
+fn is_button(control: Control) -> Bool { control.group() == :buttons }
+
+fn extra_buttons(form: Form, entries: [Entry]) -> Conflict? {
+  buttons = form.controls.filter(is_button)
+
+  // An image button's second entry isn't another click.
+  clicks = entries.filter(
+    entry => is_offered(buttons, entry) and form.controls.all(control => {
+      not control.offers(entry) or (is_button(control) and control.name == entry.name)
+    })
+  )
+
+  if clicks.size >= 2 { :two_buttons(clicks.map(entry => entry.name)) } else { none }
+}
+
+fn missing_button(form: Form, entries: [Entry]) -> Conflict? {
+  if not form.always_answered.has(:buttons) { return none }
+  buttons = form.controls.filter(is_button)
+  if entries.any(entry => buttons.any(button => button.has_name(entry.name))) { return none }
+  :no_button(Set.of(buttons.map(button => button.name)).keys())
+}
