@@ -1,4 +1,5 @@
 import ./bodies { entries_of }
+import ./browser { Item }
 import ./pages { form_with }
 import ./submission { Ending, Entry }
 
@@ -81,4 +82,45 @@ test "an incomplete body never fits, even with every field, and nothing is lost 
   fields = "<input name='a'/><input name='b'/>"
   expect verdict_on(fields, each("", "a=1", "a=1 b=2"), ending) == :possible
   expect conflicts_in(fields, "c=1", ending) == [:unknown("c")]
+}
+
+type Items = List<Item> where it.size <= 5
+
+const words = ["a=1", "a=2", "b=1", "b=2", "a@", "a@f", "b@", "b@f", "a.x=1", "a.y=1"]
+
+// Returns the body, and those made from it by dropping, adding or swapping one entry.
+fn neighbors_of(body: Str) -> List<Text> {
+  sent = body.words().map(word => "{word} ")
+  var neighbors: List<Text> = [body]
+  for at in 0..=sent.size {
+    before = sent[..at].join("")
+    for word in words { neighbors.push("{before}{word} {sent[at..].join("")}") }
+    if at < sent.size { neighbors.push(before + sent[at + 1..].join("")) }
+    if at + 1 < sent.size {
+      neighbors.push(before + sent[at + 1] + sent[at] + sent[at + 2..].join(""))
+    }
+  }
+
+  neighbors
+}
+
+test "every body that a model browser sends fits" (items: Items) {
+  form = form_with(browser.markup_of(items))
+  for body in browser.bodies_of(items, 2) {
+    expect judge(form, Submission { entries: entries_of(body), ending: :complete }) is :fits(_)
+  }
+}
+
+test "a changed body fits only if the model browser could send it too" (items: Items, pick: u16) {
+  form = form_with(browser.markup_of(items))
+  choices = browser.bodies_of(items, 1).keys()
+  body = choices[Int(pick) % choices.size]
+  sendable = browser.bodies_of(items, body.count("@f") + 1)
+  for short in neighbors_of(body) {
+    entries = entries_of(short)
+    expect (judge(form, Submission { entries, ending: :complete }) is :fits(_))
+      == sendable.has(short)
+    expect (judge(form, Submission { entries, ending: :cut_off }) is :possible)
+      == sendable.any(other => other.starts_with(short))
+  }
 }
