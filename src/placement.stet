@@ -1,6 +1,7 @@
 // Decides which control sent each entry. Names repeat, so that can take a search: an entry may be
 // from an optional box or from a later field of the same name, and only what follows will tell.
 import ./form { Control, Form, Group }
+import ./mistakes
 import ./submission { Entry }
 
 pub type Placement =
@@ -9,6 +10,7 @@ pub type Placement =
   | stuck_at_entry(position: Int)  // The form can send the entries before this one, but not it.
   | stuck_at_control(position: Int)  // The entries ran out, and this control had more to send.
 
+// If the entries can be placed in several ways, this takes the one that's kindest to the customer.
 pub fn place(form: Form, entries: [Entry], is_complete: Bool) -> Placement {
   placement = search(form, entries, is_complete)
   if placement is :placed(bounds) and not is_valid(form, entries, bounds) {
@@ -42,14 +44,15 @@ pub fn is_valid(form: Form, entries: [Entry], bounds: [Int]) -> Bool {
 // there.
 data Progress { next: Int, answered: List<Int> }
 
-// The end of one control's run. Readings share their earlier steps.
-data Step { end: Int, previous: Int? }
+// The end of one control's run, and how many mistakes a reading has by then. Readings share their
+// earlier steps.
+data Step { end: Int, mistakes: Int, previous: Int? }
 
 // Takes every reading forward together, one control at a time.
 fn search(form: Form, entries: [Entry], is_complete: Bool) -> Placement {
   last_senders =
     entries.map(entry => form.controls.find_last_where(control => control.offers(entry)) else -1)
-  var steps: List<Step> = [Step { end: 0, previous: none }]
+  var steps: List<Step> = [Step { end: 0, mistakes: 0, previous: none }]
   var readings = Map.of_pairs([(Progress { next: 0, answered: [] }, 0)])
   var furthest = 0, unmet: Int? = none
   for index, control in form.controls {
@@ -67,8 +70,11 @@ fn search(form: Form, entries: [Entry], is_complete: Bool) -> Placement {
 
         // Dropping the readings that no later control can continue leaves just one in most forms.
         if next.next < entries.size and last_senders[next.next] <= index { continue }
-        if advanced.has(next) { continue }
-        steps.push(Step { end: next.next, previous: step })
+
+        is_mistake = mistakes.problem_in(control, rest[..count]) is not none
+        total = steps[step].mistakes + if is_mistake { 1 } else { 0 }
+        if advanced.get(next) is some(rival) and steps[rival].mistakes <= total { continue }
+        steps.push(Step { end: next.next, mistakes: total, previous: step })
         advanced[next] = steps.size - 1
       }
     }

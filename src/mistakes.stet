@@ -1,0 +1,94 @@
+// What a customer got wrong in a body that the form could have sent. These are the things that a
+// browser only stops by validation, which can be turned off.
+import ./form { Control, Form, Input }
+import ./submission { Entry, Value }
+
+pub type Problem =
+  | blank
+  | unchecked
+  | unanswered
+  | no_file
+  | too_short(least: Int)
+  | too_long(most: Int)
+  | out_of_limits(Text)
+  | not_email(Text)
+  | not_url(Text)
+
+// For a radio group, the control is its first radio.
+pub data Mistake { control: Control, problem: Problem }
+
+// Control i sent the entries from bounds[i] to bounds[i + 1].
+pub fn find(form: Form, entries: [Entry], bounds: [Int]) -> List<Mistake> {
+  var settled_radios = Set<Text>()
+  for index, control in form.controls {
+    if control.kind is :radio(_) and bounds[index] < bounds[index + 1] {
+      settled_radios.add(control.name)
+    }
+  }
+
+  var mistakes = List<Mistake>()
+  for index, control in form.controls {
+    if problem_in(control, entries[bounds[index]..bounds[index + 1]]) is some(problem) {
+      mistakes.push(Mistake { control, problem })
+    }
+
+    if control.kind is :radio(_) and control.is_required and not settled_radios.has(control.name) {
+      mistakes.push(Mistake { control, problem: :unanswered })
+      settled_radios.add(control.name)
+    }
+  }
+
+  mistakes
+}
+
+// A radio has no problem by itself, since another in its group may have been chosen.
+pub fn problem_in(control: Control, run: [Entry]) -> Problem? {
+  is_blank = run.all(entry => is_blank_value(entry.value))
+  problem: Problem = try match control.kind {
+    :checkbox(_) if run.is_empty() => Problem.unchecked
+    :upload(_) if is_blank => :no_file
+    :menu(_) | :typed(_) if is_blank => :blank
+    :typed(input) if run[0].value is :text(text) => return problem_in_text(input, text)
+    else => none
+  }
+
+  if control.is_required { problem } else { none }
+}
+
+fn is_blank_value(value: Value) -> Bool {
+  value is :no_file or (value is :text(text) and text.is_empty())
+}
+
+fn problem_in_text(input: Input, text: Str) -> Problem? {
+  length = text.char_count() + text.char_list().count(char => Int(char) > 0xffff)
+  if input.min_length is some(least) and length < least { return :too_short(least) }
+  if input.max_length is some(most) and length > most { return :too_long(most) }
+  if not input.is_in_limits(text) { return :out_of_limits(text) }
+  match input.format {
+    :email if not is_email(text) => :not_email(text)
+    :emails if not text.split(',').all(address => is_email(address.trim())) => :not_email(text)
+    :url if not has_scheme(text) => :not_url(text)
+    else => none
+  }
+}
+
+const letters_and_digits = ascii_set_where(c => c is 'a'..='z' | 'A'..='Z' | '0'..='9')
+
+fn is_made_of(text: Str, punctuation: Str) -> Bool {
+  not text.is_empty() and text.bytes.all(c => letters_and_digits.has(c) or punctuation.bytes.has(c))
+}
+
+// This is the HTML standard's rule, which is simpler than RFC 5322's.
+fn is_email(text: Str) -> Bool {
+  (user, some(domain)) = text.cut('@') else return false
+  is_made_of(user, ".!#$%&'*+/=?^_`\{|}~-") and domain.split('.').all(is_domain_label)
+}
+
+fn is_domain_label(label: Str) -> Bool {
+  is_made_of(label, "-") and label.size <= 63 and label == label.trim_chars("-")
+}
+
+fn has_scheme(url: Str) -> Bool {
+  (scheme, some(_)) = url.cut(':') else return false
+  is_made_of(scheme, "+-.") and scheme.bytes[0].is_letter()
+}

@@ -1,0 +1,78 @@
+import ./audit
+import ./bodies { entries_of }
+import ./pages { form_with }
+import ./submission { Submission }
+
+fn mistakes_in(fields: Str, short: Str) -> List<Mistake> {
+  submission = Submission { entries: entries_of(short), ending: :complete }
+  :fits(fit) = audit.judge(form_with(fields), submission) else panic("the form should fit")
+  fit.mistakes
+}
+
+fn problems_in(fields: Str, short: Str) -> List<Problem> {
+  mistakes_in(fields, short).map(mistake => mistake.problem)
+}
+
+fn input_problems(attributes: Str, short: Str) -> List<Problem> {
+  problems_in("<input name='a' {attributes}/>", short)
+}
+
+test "leaving a field empty is a mistake only if it's required" {
+  expect input_problems("required=''", "a=") == [:blank]
+  expect input_problems("required='' type='checkbox'", "") == [:unchecked]
+  expect input_problems("required='' type='file'", "a@") == [:no_file]
+  expect input_problems("required='' type='checkbox' value=''", "a=") == []
+  expect input_problems("required='' readonly=''", "a=") == []
+  expect input_problems("type='email' minlength='5'", "a=") == []
+  expect input_problems(each("type='checkbox'", "type='checkbox' checked=''"), "") == []
+  expect input_problems("type='file'", "a@") == []
+}
+
+test "a required menu that's left on its prompt" {
+  menu = "<select name='a' required=''>"
+  expect problems_in("{menu}<option/><option>1</option></select>", "a=") == [:blank]
+  expect problems_in("{menu}<option disabled='' selected=''/></select>", "") == [:blank]
+}
+
+test "a required radio group is reported once" {
+  radios = "<input type='radio' name='r' value='1' required=''/><input type='radio' name='r'/>"
+  expect problems_in(radios, "") == [:unanswered]
+  expect problems_in(radios, each("r=1", "r=on")) == []
+}
+
+test "a mistake in a repeated field names the one at fault" {
+  fields = "<input name='d' required=''/>\n".repeat(3)
+  expect mistakes_in(fields, "d=Ann d= d=Cy").map(mistake => mistake.control.line) == [2]
+}
+
+test "the customer isn't blamed if the body can be read another way" {
+  optional = "<input type='checkbox' name='a'/>"
+  required = "<input type='checkbox' name='a' required=''/>"
+  expect problems_in(each(optional + required, required + optional), "a=on") == []
+}
+
+test "lengths count as a browser does" {
+  expect input_problems("minlength='2' maxlength='3'", each("a=ab", "a=ééé", "a=🚗")) == []
+  expect input_problems("minlength='2'", "a=é") == [:too_short(2)]
+  expect input_problems("maxlength='3'", "a=🚗🚗") == [:too_long(3)]
+}
+
+test "limits include their ends, and a range of times may pass midnight" {
+  expect input_problems("type='number' min='17' max='99'", each("a=17", "a=99")) == []
+  expect input_problems("type='number' min='17'", "a=16.5") == [:out_of_limits("16.5")]
+  expect input_problems("type='date' max='2027-12-31'", "a=20270-01-01")
+    == [:out_of_limits("20270-01-01")]
+
+  night = "type='time' min='22:00' max='06:00'"
+  expect input_problems(night, each("a=23:00", "a=05:00")) == []
+  expect input_problems(night, "a=12:00") == [:out_of_limits("12:00")]
+}
+
+test "addresses" {
+  expect input_problems("type='email'", each("a=o'neil+1@a-b.example", "a=ann@host")) == []
+  address = each("ann", "@host", "ann@", "ann@a..b", "ann@-a", "a@b@c", "a@b,c@d")
+  expect input_problems("type='email'", "a={address}") == [:not_email(address)]
+  expect input_problems("type='email' multiple=''", "a=a@b,c@d") == []
+  expect input_problems("type='url'", "a=https://a.example") == []
+  expect input_problems("type='url'", "a=a.example") == [:not_url("a.example")]
+}
