@@ -1,0 +1,165 @@
+// Audits a submission against every version, and puts the findings into words.
+import json
+import printf
+import ./audit { Verdict }
+import ./conflicts { Conflict }
+import ./form { Form }
+import ./mistakes { Mistake, Problem }
+import ./submission { Entry, Flaw, Submission }
+
+pub data Version { label: Text, form: Form }
+
+pub table Outcome | summary: Str {
+  sound           | "complete"
+  mistaken        | "with customer mistakes"
+  impossible      | "that no version could have sent"
+  cut_off         | "cut off"
+  malformed       | "malformed"
+}
+
+pub data Report { outcome: Outcome, text: Text }
+
+pub fn on_submission(label: Str, submission: Submission, versions: [Version]) -> Report {
+  verdicts = versions.map(version => audit.judge(version.form, submission))
+  outcome = outcome_of(submission, verdicts)
+  var text = "{label}: {headline(outcome, submission)}\n"
+  for index, verdict in verdicts {
+    text.add("  {versions[index].label}: {verdict_text(verdict)}\n")
+    for detail in details_of(verdict) { text.add("    {detail}\n") }
+  }
+
+  Report { outcome, text }
+}
+
+// The customer is only blamed if every version that fits finds a mistake.
+fn outcome_of(submission: Submission, verdicts: [Verdict]) -> Outcome {
+  match submission.ending {
+    :cut_off => :cut_off
+    :malformed(_) => :malformed
+    :complete if verdicts.any(verdict => verdict is :fits(fit) and fit.mistakes.is_empty()) =>
+      :sound
+    :complete if verdicts.any(verdict => verdict is :fits(_)) => :mistaken
+    :complete => :impossible
+  }
+}
+
+pub fn summary(outcomes: [Outcome]) -> Text {
+  counts = Outcome.all
+    .filter(outcome => outcomes.has(outcome))
+    .map(outcome => "{outcomes.count(other => other == outcome)} {outcome.summary}")
+  "{outcomes.size.with_noun("submission", "submissions")}: {counts.join(", ")}\n"
+}
+
+fn headline(outcome: Outcome, submission: Submission) -> Text {
+  if submission.ending is :malformed(flaw) { return "malformed: {flaw_text(flaw)}" }
+  match outcome {
+    :sound => "complete"
+    :mistaken => "customer mistake"
+    :impossible => "no version could have sent it"
+    :cut_off | :malformed => match submission.entries.last() {
+      some(entry) if entry.value is :cut => "cut off inside {quoted(entry.name)}"
+      some(entry) => "cut off after {quoted(entry.name)}"
+      none => "cut off before its first field"
+    }
+  }
+}
+
+fn flaw_text(flaw: Flaw) -> Text {
+  match flaw {
+    :not_multipart => "it isn't multipart/form-data with a boundary"
+    :unreadable_headers(reason) => "its headers can't be read: {printable(reason)}"
+    :data_before_start => "the body doesn't start with its boundary"
+    :data_after_end => "there's more after the closing boundary"
+    :longer_than_declared => "the body is longer than its Content-Length"
+    :unnamed_part(number) => "part {number} has no form-data name"
+    :unreadable_part(reason) => "a part can't be read: {printable(reason)}"
+  }
+}
+
+fn verdict_text(verdict: Verdict) -> Str {
+  match verdict {
+    :fits(fit) => if fit.mistakes.is_empty() { "fits" } else { "fits, with customer mistakes" }
+    :possible => "not ruled out by the fields that arrived"
+    :ruled_out(_) => "ruled out"
+  }
+}
+
+fn details_of(verdict: Verdict) -> List<Text> {
+  match verdict {
+    :fits(fit) => fit.mistakes.map(mistake_text)
+    :possible => []
+    :ruled_out(found) => found.map(conflict_text)
+  }
+}
+
+fn conflict_text(conflict: Conflict) -> Text {
+  match conflict {
+    :not_multipart => "the form isn't posted as multipart/form-data"
+    :unknown(name) => "{quoted(name)} isn't a field that this version sends"
+    :disabled(name) => "{quoted(name)} was sent, but is disabled"
+    :two_answers(name) => "{quoted(name)} has more than one answer from its radio group"
+    :not_offered(entry) => "{entry_text(entry)} isn't a value that this version can send"
+    :too_many(name, count, most) =>
+      "{quoted(name)} came {times(count)}, but is sent at most {times(most)}"
+    :too_few(name, 0, _) => "{quoted(name)} is missing, but is always sent"
+    :too_few(name, count, least) =>
+      "{quoted(name)} came {times(count)}, but is sent at least {times(least)}"
+    :lost(name, line) => "{quoted(name)} (line {line}) is missing, but is always sent"
+    :two_buttons(names) => "{names.map(name => quoted(name)).join(" and ")} are submit buttons, "
+      + "and only one is sent"
+    :no_button(names) =>
+      "the submit button is missing: {names.map(name => quoted(name)).join(" or ")}"
+    :out_of_order(entry, some(previous)) =>
+      "{entry_text(entry)} can't come straight after {entry_text(previous)}"
+    :out_of_order(entry, none) => "{entry_text(entry)} can't come first"
+  }
+}
+
+fn mistake_text(mistake: Mistake) -> Text {
+  "{quoted(mistake.control.name)} (line {mistake.control.line}) {problem_text(mistake.problem)}"
+}
+
+fn problem_text(problem: Problem) -> Text {
+  match problem {
+    :blank => "is required, and was left blank"
+    :unchecked => "is required, and wasn't checked"
+    :unanswered => "is required, and wasn't answered"
+    :no_file => "is required, and no file was chosen"
+    :too_short(least) => "is shorter than {least.with_noun("character", "characters")}"
+    :too_long(most) => "is longer than {most.with_noun("character", "characters")}"
+    :out_of_limits(text) => "is out of range: {excerpt(text)}"
+    :not_email(text) => "isn't an email address: {excerpt(text)}"
+    :not_url(text) => "isn't a full URL: {excerpt(text)}"
+  }
+}
+
+fn entry_text(entry: Entry) -> Text {
+  value = match entry.value {
+    :text(text) => excerpt(text)
+    :file(name, size) => "(the file {excerpt(name)}, {size.with_noun("byte", "bytes")})"
+    :no_file => "(no file chosen)"
+    :garbled => "(not UTF-8, or a file with no name)"
+    :cut => "(cut off)"
+  }
+
+  "{quoted(entry.name)} = {value}"
+}
+
+fn times(count: Int) -> Text {
+  match count {
+    1 => "once"
+    2 => "twice"
+    else => "{count} times"
+  }
+}
+
+const excerpt_bytes = 80
+
+fn excerpt(text: Str) -> Text {
+  quoted(text.first_bytes(excerpt_bytes)) + if text.size > excerpt_bytes { "…" } else { "" }
+}
+
+// A submission mustn't be able to add a line to the report, or to control the terminal.
+fn quoted(text: Str) -> Text { printable(json.quote(text)) }
+
+pub fn printable(text: Str) -> Text { printf.replace_control_chars(text) }
