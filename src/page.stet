@@ -126,3 +126,13 @@ fn choices_of(elements: [Element], select: Int) -> List<Choice> {
 
   choices
 }
+
+pub fn Error.message(self) -> Text {
+  match self {
+    :not_xhtml(reason) => "can't be read as XHTML: {reason}"
+    :no_form => "has no form"
+    :no_such_id(id) => "has no form with the id {id}"
+    :several_forms => "has several forms. Choose one with --form-id"
+    :not_utf8 => "the form's accept-charset isn't UTF-8, and no other encoding is supported"
+  }
+}

@@ -79,7 +79,7 @@ fn flaw_text(flaw: Flaw) -> Text {
 fn verdict_text(verdict: Verdict) -> Str {
   match verdict {
     :fits(fit) => if fit.mistakes.is_empty() { "fits" } else { "fits, with customer mistakes" }
-    :possible => "not ruled out by the fields that arrived"
+    :possible => "no conflict in the fields that could be read"
     :ruled_out(_) => "ruled out"
   }
 }
