@@ -46,7 +46,7 @@ fn outcome_of(submission: Submission, verdicts: [Verdict]) -> Outcome {
 pub fn summary(outcomes: [Outcome]) -> Text {
   counts = Outcome.all
     .filter(outcome => outcomes.has(outcome))
-    .map(outcome => "{outcomes.count(other => other == outcome)} {outcome.summary}")
+    .map(outcome => "{outcomes.count(other => other == outcome).with_commas()} {outcome.summary}")
   "{outcomes.size.with_noun("submission", "submissions")}: {counts.join(", ")}\n"
 }
 

@@ -1,0 +1,60 @@
+#!/bin/sh
+# Runs the built program, $PROGRAM, on inputs far larger than a real quote form's.
+set -eu
+
+start='<form method="post" enctype="multipart/form-data">'
+disposition='--b\r\nContent-Disposition: form-data; name='
+
+# Prints the format once for each line of input, which fills its %s.
+repeat() { awk -v format="$1" '{ printf format, $0 }'; }
+
+close_body() { printf -- '--b--\r\n'; }
+
+expect_report() {
+  expected_code=$1
+  expected_text=$2
+  shift 2
+  code=0
+  "$PROGRAM" "$@" > out || code=$?
+  if [ "$code" != "$expected_code" ] || ! grep -qF -- "$expected_text" out; then
+    echo "expected $expected_code and '$expected_text', but got $code: $(head -n 5 out)"
+    exit 1
+  fi
+}
+
+# An upload of 100 MB, whole and cut off, and then 20,000 small ones.
+echo "$start"'<input type="file" name="f" multiple=""/></form>' > uploads
+{
+  printf -- "$disposition"'"f"; filename="video"\r\n\r\n'
+  head -c 100000000 /dev/zero
+  printf '\r\n'
+  close_body
+} > video
+expect_report 0 'uploads: fits' -f uploads video
+head -c 99000000 video > short
+expect_report 1 'cut off inside "f"' -f uploads short
+{ seq 20000 | repeat "$disposition"'"f"; filename="%s"\r\n\r\nx\r\n'; close_body; } > photos
+expect_report 0 'uploads: fits' -f uploads photos
+
+# 3,000 boxes of one name, with every other one checked, and then with the last out of order.
+{ echo "$start"; seq 3000 | repeat '<input type="checkbox" name="c" value="%s"/>\n'; echo '</form>'; } > boxes
+{ seq 2 2 3000 | repeat "$disposition"'"c"\r\n\r\n%s\r\n'; close_body; } > ordered
+expect_report 0 'boxes: fits' -f boxes ordered
+{ { seq 2 2 3000; echo 1; } | repeat "$disposition"'"c"\r\n\r\n%s\r\n'; close_body; } > shuffled
+expect_report 1 '"c" = "1" can'"'"'t come straight after "c" = "3000"' -f boxes shuffled
+
+# 1,000 radio groups, and a body of 20,000 fields that the form doesn't have.
+{
+  echo "$start"
+  seq 1000 | repeat '<input type="radio" name="r%s" value="yes"/>\n'
+  seq 1000 | repeat '<input type="radio" name="r%s" value="no"/>\n'
+  echo '</form>'
+} > radios
+{ seq 1000 | repeat "$disposition"'"r%s"\r\n\r\nyes\r\n'; close_body; } > answers
+expect_report 0 'radios: fits' -f radios answers
+{ seq 20000 | repeat "$disposition"'"u%s"\r\n\r\n\r\n'; close_body; } > strangers
+expect_report 1 '"u20000" isn'"'"'t a field' -f radios strangers
+
+# 2,000 submissions in one run.
+printf -- "$disposition"'"f"; filename=""\r\n\r\n\r\n--b--\r\n' > none
+expect_report 0 '2,000 submissions: 2,000 complete' -f uploads $(seq 2000 | repeat 'none\n')
