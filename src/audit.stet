@@ -14,6 +14,28 @@ pub type Verdict =
   | ruled_out(List<Conflict>)
 
 pub fn judge(form: Form, submission: Submission) -> Verdict {
+  // Only a complete body fits, and a complete body always gets a definite answer.
+  claim if result is :fits(_) { submission.ending is :complete }
+  claim if result is :possible { submission.ending is not :complete }
+
+  // Each entry of a body that fits is from one control, in the form's order.
+  claim if result is :fits(fit) { placement.is_valid(form, submission.entries, fit.bounds) }
+
+  // An unchecked optional box is neither lost data nor a mistake.
+  claim if result is :ruled_out(found) { conflicts.spares_boxes(form, found) }
+  claim if result is :fits(fit) {
+    every mistake in fit.mistakes { mistakes.is_fair(mistake) }
+  }
+
+  // Two answers from one radio group are flagged, even in an incomplete body.
+  claim every name: Text {
+    if conflicts.is_answered_twice(form, submission.entries, name) {
+      result is :ruled_out(found) and found.has(:two_answers(name))
+    }
+  }
+
+  claim if result is :ruled_out(found) { not found.is_empty() }
+
   entries = submission.entries
   is_complete = submission.ending is :complete
   found = conflicts.find(form, entries, is_complete)

@@ -16,13 +16,49 @@ pub type Conflict =
   | no_button(names: List<Text>)
   | out_of_order(Entry, after: Entry?)
 
+// Whatever is called missing has a control that isn't a checkbox.
+pub spec fn spares_boxes(form: Form, found: [Conflict]) -> Bool {
+  every conflict in found { spares_box(form, conflict) }
+}
+
+spec fn spares_box(form: Form, conflict: Conflict) -> Bool {
+  match conflict {
+    :too_few(name, _, _) | :lost(name, _) => any control in form.controls {
+      control.has_name(name) and control.kind is not :checkbox(_)
+    }
+    else => true
+  }
+}
+
+// The name belongs to radios alone.
+spec fn is_radio_group(form: Form, name: Str) -> Bool {
+  (any control in form.controls { control.name == name }) and every control in form.controls {
+    if control.has_name(name) { control.kind is :radio(_) }
+  }
+}
+
+pub spec fn is_answered_twice(form: Form, entries: [Entry], name: Str) -> Bool {
+  is_radio_group(form, name) and entries.count(entry => entry.name == name) >= 2
+}
+
 // Nothing counts as missing from an incomplete body, since it may have been in the rest.
 pub fn find(form: Form, entries: [Entry], is_complete: Bool) -> List<Conflict> {
+  claim spares_boxes(form, result)
+  claim every name: Text {
+    if is_answered_twice(form, entries, name) { result.has(:two_answers(name)) }
+  }
+
   var conflicts = List<Conflict>()
   if not form.sends_multipart { conflicts.push(:not_multipart) }
 
   by_name = entries.group_by(entry => entry.name)
   for name, sent in by_name {
+    invariant every done: Text {
+      if is_answered_twice(form, entries, done) and not _rest.has(done) {
+        conflicts.has(:two_answers(done))
+      }
+    }
+
     if excess_in(form, name, sent) is some(conflict) { conflicts.push(conflict) }
   }
 
@@ -40,6 +76,12 @@ pub fn find(form: Form, entries: [Entry], is_complete: Bool) -> List<Conflict> {
 
 // Looks for what shouldn't be there among the entries that have this name.
 fn excess_in(form: Form, name: Str, sent: [Entry]) -> Conflict? {
+  claim if is_radio_group(form, name) and sent.size >= 2 {
+    result is some(:two_answers(flagged)) and flagged == name
+  }
+
+  claim result is not some(:too_few(_, _, _) | :lost(_, _))
+
   controls = form.controls.filter(control => control.has_name(name))
   if controls.is_empty() {
     return if form.disabled_names.has(name) { :disabled(name) } else { :unknown(name) }
@@ -83,7 +125,8 @@ fn most_entries(controls: [Control]) -> Int? {
 fn loss_in(form: Form, name: Str, sent: [Entry]) -> Conflict? {
   controls = form.controls.filter(control => control.has_name(name))
   certain = controls.filter(control => control.always_sends())
-  least = certain.size + if form.always_answered.has(:radios(name)) { 1 } else { 0 }
+  has_radios = controls.any(control => control.kind is :radio(_))
+  least = certain.size + if has_radios and form.always_answered.has(:radios(name)) { 1 } else { 0 }
   if sent.size < least { return :too_few(name, sent.size, least) }
 
   // An entry that no control offers has been reported, and may be the missing one with a new value.

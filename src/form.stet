@@ -115,6 +115,17 @@ pub fn Input.is_in_limits(self, text: Str) -> Bool {
 
 // Whether the control could send exactly these entries, in this order.
 pub fn Control.can_send(self, run: [Entry]) -> Bool {
+  // A control accounts only for entries of its own name, and for no more or fewer than it sends.
+  claim if result {
+    every entry in run { @has_name(entry.name) }
+  }
+
+  claim if result and @kind is :fixed(_) | :typed(_) { run.size == 1 }
+  claim if result and @kind is :checkbox(_) | :radio(_) | :button(_) { run.size <= 1 }
+
+  // A box may always be left unchecked.
+  claim if @kind is :checkbox(_) and run.is_empty() { result }
+
   @can_begin(run) and @can_stop_after(run.size)
 }
 

@@ -17,8 +17,15 @@ pub type Problem =
 // For a radio group, the control is its first radio.
 pub data Mistake { control: Control, problem: Problem }
 
+// A box or an upload is only ever a mistake if the form requires it.
+pub spec fn is_fair(mistake: Mistake) -> Bool {
+  mistake.control.is_required or mistake.control.kind is not :checkbox(_) | :upload(_)
+}
+
 // Control i sent the entries from bounds[i] to bounds[i + 1].
 pub fn find(form: Form, entries: [Entry], bounds: [Int]) -> List<Mistake> {
+  claim every mistake in result { is_fair(mistake) }
+
   var settled_radios = Set<Text>()
   for index, control in form.controls {
     if control.kind is :radio(_) and bounds[index] < bounds[index + 1] {

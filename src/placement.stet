@@ -12,6 +12,10 @@ pub type Placement =
 
 // If the entries can be placed in several ways, this takes the one that's kindest to the customer.
 pub fn place(form: Form, entries: [Entry], is_complete: Bool) -> Placement {
+  claim if result is :placed(bounds) { is_complete and is_valid(form, entries, bounds) }
+  claim if result is :started { not is_complete }
+  claim if result is :stuck_at_control(at) { is_not_a_box(form, at) }
+
   placement = search(form, entries, is_complete)
   if placement is :placed(bounds) and not is_valid(form, entries, bounds) {
     panic("the search placed the entries wrongly")
@@ -20,9 +24,23 @@ pub fn place(form: Form, entries: [Entry], is_complete: Bool) -> Placement {
   placement
 }
 
+spec fn is_not_a_box(form: Form, at: Int) -> Bool {
+  0 <= at < form.controls.size and form.controls[at].kind is not :checkbox(_)
+}
+
 // This is what it means for a form to fit: the entries split, in order and with none left over,
 // into a run that each control can send, and each group is answered as it has to be.
 pub fn is_valid(form: Form, entries: [Entry], bounds: [Int]) -> Bool {
+  claim if result {
+    bounds.size == form.controls.size + 1
+      and bounds[0] == 0
+      and bounds[form.controls.size] == entries.size
+      and every at, control in form.controls {
+        0 <= bounds[at] <= bounds[at + 1] <= entries.size
+          and control.can_send(entries[bounds[at]..bounds[at + 1]])
+      }
+  }
+
   if bounds.size != form.controls.size + 1 or not bounds.is_sorted() { return false }
   if bounds[0] != 0 or bounds[form.controls.size] != entries.size { return false }
 
@@ -50,15 +68,23 @@ data Step { end: Int, mistakes: Int, previous: Int? }
 
 // Takes every reading forward together, one control at a time.
 fn search(form: Form, entries: [Entry], is_complete: Bool) -> Placement {
+  claim if result is :placed(_) { is_complete }
+  claim if result is :started { not is_complete }
+  claim if result is :stuck_at_control(at) { is_not_a_box(form, at) }
+
   last_senders =
     entries.map(entry => form.controls.find_last_where(control => control.offers(entry)) else -1)
   var steps: List<Step> = [Step { end: 0, mistakes: 0, previous: none }]
   var readings = Map.of_pairs([(Progress { next: 0, answered: [] }, 0)])
   var furthest = 0, unmet: Int? = none
   for index, control in form.controls {
+    invariant if unmet is some(at) { is_not_a_box(form, at) }
+
     turn = turn_of(form, index)
     var advanced = Map<Progress, Int>()
     for progress, step in readings {
+      invariant if unmet is some(at) { is_not_a_box(form, at) }
+
       rest = entries[progress.next..]
       longest = if turn.is_barred(progress) { 0 } else { longest_run(control, rest) }
       if not is_complete and longest == rest.size { return :started }
@@ -93,6 +119,8 @@ fn search(form: Form, entries: [Entry], is_complete: Bool) -> Placement {
 data Turn { group: Int?, is_last: Bool, is_last_chance: Bool }
 
 fn turn_of(form: Form, index: Int) -> Turn {
+  claim if result.is_last_chance { is_not_a_box(form, index) }
+
   group = form.controls[index].group()
     else return Turn { group: none, is_last: false, is_last_chance: false }
 

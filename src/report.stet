@@ -20,6 +20,10 @@ pub table Outcome | summary: Str {
 pub data Report { outcome: Outcome, text: Text }
 
 pub fn on_submission(label: Str, submission: Submission, versions: [Version]) -> Report {
+  // A cut-off body is always reported as one.
+  claim (result.outcome is :cut_off) == (submission.ending is :cut_off)
+  claim if result.outcome is :sound | :mistaken { submission.ending is :complete }
+
   verdicts = versions.map(version => audit.judge(version.form, submission))
   outcome = outcome_of(submission, verdicts)
   var text = "{label}: {headline(outcome, submission)}\n"

@@ -72,6 +72,13 @@ fn body_start(request: [u8]) -> Int? {
 }
 
 fn parse_body(body: [u8], boundary: [u8], declared_size: Size?) -> Submission {
+  // Whatever Go says, a complete body ends with its closing boundary, and has all its bytes.
+  claim if result.ending is :complete {
+    body.trim_end().ends_with("--".bytes + boundary + "--".bytes)
+  }
+
+  claim if result.ending is :complete and declared_size is some(size) { body.size >= size }
+
   split = Multipart.split_body(body, boundary)
   Submission {
     entries: split.parts.filter_map(entry_of),
