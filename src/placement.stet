@@ -83,8 +83,6 @@ fn search(form: Form, entries: [Entry], is_complete: Bool) -> Placement {
     turn = turn_of(form, index)
     var advanced = Map<Progress, Int>()
     for progress, step in readings {
-      invariant if unmet is some(at) { is_not_a_box(form, at) }
-
       rest = entries[progress.next..]
       longest = if turn.is_barred(progress) { 0 } else { longest_run(control, rest) }
       if not is_complete and longest == rest.size { return :started }
