@@ -70,7 +70,9 @@ test "exactly one button is clicked" {
   expect verdict_on(fields, each("go=", "map.x=1 map.y=2")) is :fits(_)
   expect conflicts_in(fields, "go= map.x=1 map.y=2") == [:two_buttons(["go", "map.x"])]
   expect conflicts_in(fields, "") == [:no_button(["go", "map.x"])]
-  expect conflicts_in(fields, "map.x=1") == [:out_of_order(entry("map.x=1"), none)]
+  expect conflicts_in(fields, "map.x=1") == [:lost("map.y", 1)]
+  expect conflicts_in(fields, "map.y=1") == [:lost("map.x", 1)]
+  expect verdict_on(fields + "<input name='map.x'/>", "go= map.x=1") is :fits(_)
 }
 
 test "a form that isn't sent as multipart sent none of these bodies" {

@@ -70,6 +70,7 @@ pub fn find(form: Form, entries: [Entry], is_complete: Bool) -> List<Conflict> {
     if loss_in(form, name, sent) is some(conflict) { conflicts.push(conflict) }
   }
 
+  if half_click(form, entries) is some(conflict) { conflicts.push(conflict) }
   if missing_button(form, entries) is some(conflict) { conflicts.push(conflict) }
   conflicts
 }
@@ -155,4 +156,23 @@ fn missing_button(form: Form, entries: [Entry]) -> Conflict? {
   buttons = form.controls.filter(is_button)
   if entries.any(entry => buttons.any(button => button.has_name(entry.name))) { return none }
   :no_button(Set.of(buttons.map(button => button.name)).keys())
+}
+
+// An image button sends both of its coordinates or neither.
+fn half_click(form: Form, entries: [Entry]) -> Conflict? {
+  claim if result is some(conflict) { spares_box(form, conflict) }
+
+  for control in form.controls {
+    :image(y_name) = control.kind else continue
+    has_x = entries.any(entry => entry.name == control.name)
+    if has_x == entries.any(entry => entry.name == y_name) { continue }
+
+    // Another kind of control may have sent the one that's there.
+    sent = if has_x { control.name[..] } else { y_name[..] }
+    if form.controls.all(other => not other.has_name(sent) or other.kind is :image(_)) {
+      return :lost(if has_x { y_name } else { control.name }, control.line)
+    }
+  }
+
+  none
 }
