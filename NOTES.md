@@ -12,3 +12,18 @@
 4. A cut-off body is never treated as a complete submission.
 5. A version that could have sent a body is never ruled out, and one that couldn't never fits.
 6. A version is never ruled out without a reason that names the field at fault, unless the form can't send multipart at all.
+
+## Other rules
+- Fields have to come in the form's order, across names as well as within one.
+- If versions that fit disagree, or repeated names can be read in several ways, the reading with the fewest customer mistakes is preferred.
+- A submit button has to be sent if all of the form's enabled ones have names.
+- A required field that's left blank is a mistake even if the button that was clicked has `formnovalidate`.
+- With no `--form-id`, a page's form is its only one, or else its only multipart one.
+- A form that isn't posted as multipart/form-data is ruled out for every submission.
+- A page is read as XML, not as text/html. One that isn't well-formed, or that declares or submits in an encoding other than UTF-8, stops the audit.
+- A submission that can't be read, or has a Transfer-Encoding or a Content-Encoding, is reported on standard error, and the rest are still audited.
+- CR LF, LF and CR in a value are all the same line break, and a saved body may have LF alone throughout.
+- The line break after the closing boundary may be missing, unless Content-Length counts it.
+- A bare body that's only a closing boundary counts as cut off, since it could be the first line of a longer one.
+- Anything before the first boundary, or other than white space after the last, makes a body malformed.
+- The report shows at most the first 80 bytes of a value.
