@@ -23,11 +23,14 @@ pub spec fn spares_boxes(form: Form, found: [Conflict]) -> Bool {
 
 spec fn spares_box(form: Form, conflict: Conflict) -> Bool {
   match conflict {
-    :too_few(name, _, _) | :lost(name, _) => any control in form.controls {
-      control.has_name(name) and control.kind is not :checkbox(_)
-    }
+    :too_few(name, _, _) | :lost(name, _) => has_more_than_boxes(form, name)
+    :no_button(names) => every name in names { has_more_than_boxes(form, name) }
     else => true
   }
+}
+
+spec fn has_more_than_boxes(form: Form, name: Str) -> Bool {
+  any control in form.controls { control.has_name(name) and control.kind is not :checkbox(_) }
 }
 
 // The name belongs to radios alone.
@@ -81,7 +84,7 @@ fn excess_in(form: Form, name: Str, sent: [Entry]) -> Conflict? {
     result is some(:two_answers(flagged)) and flagged == name
   }
 
-  claim result is not some(:too_few(_, _, _) | :lost(_, _))
+  claim result is not some(:too_few(_, _, _) | :lost(_, _) | :no_button(_))
 
   controls = form.controls.filter(control => control.has_name(name))
   if controls.is_empty() {
@@ -124,6 +127,8 @@ fn most_entries(controls: [Control]) -> Int? {
 
 // Looks for what's missing among the entries that have this name.
 fn loss_in(form: Form, name: Str, sent: [Entry]) -> Conflict? {
+  claim if result is some(conflict) { spares_box(form, conflict) }
+
   controls = form.controls.filter(control => control.has_name(name))
   certain = controls.filter(control => control.always_sends())
   has_radios = controls.any(control => control.kind is :radio(_))
@@ -152,6 +157,8 @@ fn extra_buttons(form: Form, entries: [Entry]) -> Conflict? {
 }
 
 fn missing_button(form: Form, entries: [Entry]) -> Conflict? {
+  claim if result is some(conflict) { spares_box(form, conflict) }
+
   if not form.always_answered.has(:buttons) { return none }
   buttons = form.controls.filter(is_button)
   if entries.any(entry => buttons.any(button => button.has_name(entry.name))) { return none }
