@@ -17,6 +17,7 @@
 - Fields have to come in the form's order, across names as well as within one.
 - If versions that fit disagree, or repeated names can be read in several ways, the reading with the fewest customer mistakes is preferred.
 - A submit button has to be sent if all of the form's enabled ones have names.
+- A required menu is left blank if it sends nothing, or its placeholder. Any other option with an empty value is an answer.
 - A required field that's left blank is a mistake even if the button that was clicked has `formnovalidate`.
 - With no `--form-id`, a page's form is its only one, or else its only multipart one.
 - A form that isn't posted as multipart/form-data is ruled out for every submission.

@@ -1,5 +1,5 @@
 import ./bodies { entries_of }
-import ./browser { Item }
+import ./browser { Item, Visit }
 import ./pages { form_with }
 import ./submission { Ending, Entry }
 
@@ -88,7 +88,7 @@ test "an incomplete body never fits, even with every field, and nothing is lost 
 
 type Items = List<Item> where it.size <= 5
 
-const words = ["a=1", "a=2", "b=1", "b=2", "a@", "a@f", "b@", "b@f", "a.x=1", "a.y=1"]
+const words = ["a=", "a=1", "a=2", "b=", "b=1", "b=2", "a@", "a@f", "b@", "b@f", "a.x=1", "a.y=1"]
 
 // Returns the body, and those made from it by dropping, adding or swapping one entry.
 fn neighbors_of(body: Str) -> List<Text> {
@@ -106,11 +106,25 @@ fn neighbors_of(body: Str) -> List<Text> {
   neighbors
 }
 
-test "every body that a model browser sends fits" (items: Items) {
+// The mistakes have to be those of a visit that sends the body, and no other may have fewer.
+fn check_visits(items: [Item]) {
   form = form_with(browser.markup_of(items))
   for body in browser.bodies_of(items, 2) {
-    expect judge(form, Submission { entries: entries_of(body), ending: :complete }) is :fits(_)
+    verdict = judge(form, Submission { entries: entries_of(body), ending: :complete })
+    :fits(fit) = verdict else panic("{body} should fit")
+    lines = fit.mistakes.map(mistake => Int(mistake.control.line))
+    visits = browser.visits_sending(items, body)
+    expect visits.has(Visit { body, mistaken_lines: lines })
+    expect visits.filter(visit => visit.mistaken_lines.size < lines.size) == []
   }
+}
+
+test "every body that a model browser sends fits, with the fewest mistakes" (items: Items) {
+  check_visits(items)
+}
+
+test "so it does where controls compete for the same entries" {
+  for items in browser.crowded_forms(3) { check_visits(items) }
 }
 
 test "a changed body fits only if the model browser could send it too" (items: Items, pick: u16) {

@@ -1,79 +1,139 @@
-// A slow model of a browser, which lists every body that a small form could send. It's written from
-// the HTML standard, and calls none of the program's code.
+// A slow model of a browser, which lists every body that a small form could send, and the mistakes
+// that its validation would have found. It's written from the HTML standard, and calls none of the
+// program's code.
 
 pub table Name {
   a
   b
 }
 
-pub table Digit | text: Str {
-  one           | "1"
-  two           | "2"
+pub table Word | text: Str {
+  one          | "1"
+  two          | "2"
+  blank        | ""
 }
 
 pub type Widget =
   | text
-  | hidden(Digit)
-  | box(Digit)
-  | radio(Digit, is_checked: Bool)
-  | menu
-  | prompting_menu
-  | multiple_menu
+  | hidden(Word)
+  | box(Word)
+  | radio(Word, is_checked: Bool)
+  | menu(first: Word, second: Word)
+  | prompting_menu(first: Word, second: Word)
+  | multiple_menu(first: Word, second: Word)
   | upload
   | multiple_upload
-  | button(Digit)
+  | button(Word)
   | nameless_button
   | image
 
-pub data Item { name: Name, widget: Widget, is_disabled: Bool }
+pub data Item { name: Name, widget: Widget, is_required: Bool = false, is_disabled: Bool = false }
 
+// Each item has a line of its own.
 pub fn markup_of(items: [Item]) -> Text {
-  options = "<option>1</option><option>2</option>"
   items
     .map(item => {
-      name = "name='{item.name}'"
+      name = "name='{item.name}'" + if item.is_required { " required=''" } else { "" }
       field = match item.widget {
         :text => "<input {name}/>"
-        :hidden(digit) => "<input {name} type='hidden' value='{digit.text}'/>"
-        :box(digit) => "<input {name} type='checkbox' value='{digit.text}'/>"
-        :radio(digit, false) => "<input {name} type='radio' value='{digit.text}'/>"
-        :radio(digit, true) => "<input {name} type='radio' value='{digit.text}' checked=''/>"
-        :menu => "<select {name}>{options}</select>"
-        :prompting_menu => "<select {name}><option disabled='' selected=''/>{options}</select>"
-        :multiple_menu => "<select {name} multiple=''>{options}</select>"
+        :hidden(word) => "<input {name} type='hidden' value='{word.text}'/>"
+        :box(word) => "<input {name} type='checkbox' value='{word.text}'/>"
+        :radio(word, false) => "<input {name} type='radio' value='{word.text}'/>"
+        :radio(word, true) => "<input {name} type='radio' value='{word.text}' checked=''/>"
+        :menu(first, second) => "<select {name}>{options(first, second)}</select>"
+        :prompting_menu(first, second) =>
+          "<select {name}><option disabled='' selected=''/>{options(first, second)}</select>"
+        :multiple_menu(first, second) =>
+          "<select {name} multiple=''>{options(first, second)}</select>"
         :upload => "<input {name} type='file'/>"
         :multiple_upload => "<input {name} type='file' multiple=''/>"
-        :button(digit) => "<button {name} value='{digit.text}'/>"
+        :button(word) => "<button {name} value='{word.text}'/>"
         :nameless_button => "<button/>"
         :image => "<input {name} type='image'/>"
       }
 
       if item.is_disabled { "<fieldset disabled=''>{field}</fieldset>" } else { field }
     })
-    .join("")
+    .join("\n")
 }
 
-// Returns the bodies in the short form, with a space after each entry. The customer only ever types
-// 1 or 2, and chooses at most `most_files` files at once.
+fn options(first: Word, second: Word) -> Text {
+  "<option>{first.text}</option><option>{second.text}</option>"
+}
+
+// One way to fill in the form. The body is in the short form, with a space after each entry.
+pub data Visit { body: Text, mistaken_lines: List<Int> }
+
+// The customer only ever types a Word, and chooses at most `most_files` files at once.
 pub fn bodies_of(items: [Item], most_files: Int) -> Set<Text> {
-  var bodies = Set<Text>()
+  Set.of(visits_to(items, most_files, _ => true).map(visit => visit.body))
+}
+
+pub fn visits_sending(items: [Item], body: Str) -> List<Visit> {
+  visits_to(items, body.count("@f"), start => body.starts_with(start))
+    .filter(visit => visit.body == body)
+}
+
+fn visits_to(items: [Item], most_files: Int, may_start: fn(Str) -> Bool) -> List<Visit> {
+  var visits = List<Visit>()
   for clicked in clicks(items) {
     for radio_a in radio_choices(items, :a) {
       for radio_b in radio_choices(items, :b) {
-        var so_far: List<Text> = [""]
-        for index, item in items {
-          if item.is_disabled { continue }
-          endings = outputs(item, [clicked, radio_a, radio_b].has(index), most_files)
-          so_far = so_far.flat_map(start => endings.map(ending => start + ending))
-        }
-
-        bodies.extend(so_far)
+        visits.append(visits_with(items, [clicked, radio_a, radio_b], most_files, may_start))
       }
     }
   }
 
-  bodies
+  visits
 }
+
+// `chosen` has the positions of the button that's clicked and the radios that are checked.
+fn visits_with(
+  items: [Item],
+  chosen: [Int],
+  most_files: Int,
+  may_start: fn(Str) -> Bool,
+) -> List<Visit> {
+  var visits: List<Visit> = [Visit { body: "", mistaken_lines: [] }]
+  for index, item in items {
+    if item.is_disabled { continue }
+    endings = outputs(item, chosen.has(index), most_files).map(body => Visit {
+      body,
+      mistaken_lines: if is_missing(items, chosen, index, body) { [index + 1] } else { [] },
+    })
+
+    visits = visits.flat_map(start => endings.map(ending => Visit {
+      body: start.body + ending.body,
+      mistaken_lines: start.mistaken_lines + ending.mistaken_lines,
+    }))
+
+    visits.retain(visit => may_start(visit.body))
+  }
+
+  visits
+}
+
+// This is the standard's "suffering from being missing".
+fn is_missing(items: [Item], chosen: [Int], index: Int, sent: Str) -> Bool {
+  item = items[index]
+  match item.widget {
+    :text => item.is_required and sent == "{item.name}= "
+    :upload | :multiple_upload => item.is_required and sent == "{item.name}@ "
+    :box(_) | :prompting_menu(_, _) | :multiple_menu(_, _) => item.is_required and sent == ""
+
+    // Only the first option can be a placeholder. The customer may have chosen a blank second one.
+    :menu(_, second) => item.is_required and sent == "{item.name}= " and second != :blank
+
+    // A group is one mistake, which is put down to its first enabled radio.
+    :radio(_, _) => items.any(other => is_radio(other, item.name) and other.is_required)
+      and not chosen.any(at => at != nothing and is_radio(items[at], item.name))
+      and items[..index].all(other => other.is_disabled or not is_radio(other, item.name))
+
+    :hidden(_) | :button(_) | :nameless_button | :image => false
+  }
+}
+
+fn is_radio(item: Item, name: Name) -> Bool { item.name == name and item.widget is :radio(_, _) }
 
 const nothing = -1
 
@@ -104,15 +164,47 @@ fn radio_choices(items: [Item], name: Name) -> List<Int> {
 fn outputs(item: Item, is_chosen: Bool, most_files: Int) -> List<Text> {
   name = item.name
   match item.widget {
-    :text | :menu => ["{name}=1 ", "{name}=2 "]
-    :hidden(digit) => ["{name}={digit.text} "]
-    :box(digit) => ["", "{name}={digit.text} "]
-    :radio(digit, _) | :button(digit) => if is_chosen { ["{name}={digit.text} "] } else { [""] }
-    :prompting_menu => ["", "{name}=1 ", "{name}=2 "]
-    :multiple_menu => ["", "{name}=1 ", "{name}=2 ", "{name}=1 {name}=2 "]
+    :text => Word.all.map(word => entry(name, word))
+    :hidden(word) => [entry(name, word)]
+    :box(word) => ["", entry(name, word)]
+    :radio(word, _) | :button(word) => if is_chosen { [entry(name, word)] } else { [""] }
+    :menu(first, second) => [entry(name, first), entry(name, second)]
+    :prompting_menu(first, second) => ["", entry(name, first), entry(name, second)]
+    :multiple_menu(first, second) => [
+      "",
+      entry(name, first),
+      entry(name, second),
+      entry(name, first) + entry(name, second),
+    ]
     :upload => ["{name}@ ", "{name}@f "]
     :multiple_upload => ["{name}@ "] + List.filled_by(most_files, n => "{name}@f ".repeat(n + 1))
     :nameless_button => [""]
     :image => if is_chosen { ["{name}.x=1 {name}.y=1 "] } else { [""] }
   }
+}
+
+fn entry(name: Name, word: Word) -> Text { "{name}={word.text} " }
+
+// Generated forms seldom have several controls that compete for one entry, so these are every form
+// of `size` controls that have the same name and can send the same value.
+pub fn crowded_forms(size: Int) -> List<List<Item>> {
+  widgets: List<Widget> = [
+    :text,
+    :box(:one),
+    :radio(:one, false),
+    :radio(:two, false),
+    :multiple_menu(:one, :two),
+  ]
+  items = widgets.map(widget => Item { name: :a, widget, is_required: true })
+    + (widgets + [:hidden(:one), :radio(:one, true), :button(:one)]).map(widget => Item {
+      name: :a,
+      widget,
+    })
+
+  var forms: List<List<Item>> = [[]]
+  for _ in 0..size {
+    forms = forms.flat_map(form => items.map(item => form + [item]))
+  }
+
+  forms
 }

@@ -12,8 +12,12 @@ pub data Input {
   max_length: Int? = none,
 }
 
-// The options are the values of those that are enabled.
-pub data Menu { options: List<Text>, is_multiple: Bool = false, may_be_empty: Bool = false }
+pub data Menu {
+  options: List<Text>,  // the values of those that are enabled
+  is_multiple: Bool = false,
+  may_be_empty: Bool = false,
+  has_blank_answer: Bool = false,  // An option that isn't the placeholder has no value.
+}
 
 pub type Kind =
   | fixed(Text)  // a hidden or read-only field

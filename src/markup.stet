@@ -185,17 +185,25 @@ const digits = ascii_set("0123456789")
 fn menu_of(select: Field) -> Menu {
   enabled = select.choices.filter(choice => not choice.is_disabled)
   is_multiple = select.element.has("multiple")
+  is_list = is_multiple or (count_in(select.element, "size") else 1) > 1
 
   // A menu that starts on a disabled prompt sends nothing, and so does a list with no selection.
   starts_empty = match select.choices.last_where(choice => choice.element.has("selected")) {
     some(selected) => selected.is_disabled
-    none => enabled.is_empty() or (count_in(select.element, "size") else 1) > 1
+    none => enabled.is_empty() or is_list
   }
+
+  // Only a drop-down menu's first option, outside any group, can be a placeholder.
+  may_prompt = not is_list and select.choices.first() is some(first) and not first.is_in_group
+  answers = select.choices[if may_prompt { 1 } else { 0 }..]
 
   Menu {
     options: enabled.map(choice => value_of_option(choice.element)),
     is_multiple,
     may_be_empty: is_multiple or starts_empty,
+    has_blank_answer: answers.any(
+      choice => not choice.is_disabled and value_of_option(choice.element).is_empty()
+    ),
   }
 }
 

@@ -51,7 +51,7 @@ test "a disabled field has no control" {
 
 test "a menu's options, and when it may send nothing" {
   expect menu_with("", "<option> A\n B </option><option value=''>C</option><option disabled=''/>")
-    == Menu { options: ["A B", ""] }
+    == Menu { options: ["A B", ""], has_blank_answer: true }
   expect menu_with("", "<option disabled='' selected=''/><option>A</option>").may_be_empty
   expect not menu_with("", "<option disabled=''/><option>A</option>").may_be_empty
   expect menu_with("", "").may_be_empty

@@ -48,12 +48,20 @@ pub fn find(form: Form, entries: [Entry], bounds: [Int]) -> List<Mistake> {
   mistakes
 }
 
+// Whether the customer has to choose one of the radios that have this name.
+pub fn needs_answer(form: Form, name: Str) -> Bool {
+  form.controls.any(
+    control => control.is_required and control.kind is :radio(_) and control.name == name
+  )
+}
+
 // A radio has no problem by itself, since another in its group may have been chosen.
 pub fn problem_in(control: Control, run: [Entry]) -> Problem? {
   is_blank = run.all(entry => is_blank_value(entry.value))
   problem: Problem = try match control.kind {
     :checkbox(_) if run.is_empty() => Problem.unchecked
     :upload(_) if is_blank => :no_file
+    :menu(menu) if menu.has_blank_answer and not run.is_empty() => none
     :menu(_) | :typed(_) if is_blank => :blank
     :typed(input) if run[0].value is :text(text) => return problem_in_text(input, text)
     else => none

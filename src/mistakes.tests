@@ -34,6 +34,18 @@ test "a required menu that's left on its prompt" {
   expect problems_in("{menu}<option disabled='' selected=''/></select>", "") == [:blank]
 }
 
+test "a blank option is an answer unless it's the placeholder" {
+  options = each(
+    "><option>1</option><option/>",
+    "><optgroup><option/></optgroup>",
+    "multiple=''><option/>",
+    "size='2'><option/>",
+  )
+  expect problems_in("<select name='a' required='' {options}</select>", "a=") == []
+  expect problems_in("<select name='a' required=''><option/><option disabled=''/></select>", "a=")
+    == [:blank]
+}
+
 test "a required radio group is reported once" {
   radios = "<input type='radio' name='r' value='1' required=''/><input type='radio' name='r'/>"
   expect problems_in(radios, "") == [:unanswered]
@@ -49,6 +61,19 @@ test "the customer isn't blamed if the body can be read another way" {
   optional = "<input type='checkbox' name='a'/>"
   required = "<input type='checkbox' name='a' required=''/>"
   expect problems_in(each(optional + required, required + optional), "a=on") == []
+}
+
+test "an entry that a box could have sent answers a required radio" {
+  radio = "<input type='radio' name='r' value='1' required=''/>"
+  box = "<input type='checkbox' name='r' value='1'/>"
+  expect problems_in(each(radio + box, box + radio), "r=1") == []
+}
+
+test "a hidden default doesn't answer a required radio" {
+  fields =
+    "<input type='hidden' name='r' value='1'/><input type='radio' name='r' value='1' required=''/>"
+  expect problems_in(fields, "r=1") == [:unanswered]
+  expect problems_in(fields, "r=1 r=1") == []
 }
 
 test "lengths count as a browser does" {

@@ -3,7 +3,7 @@ import ./xhtml { Element, Xhtml }
 
 pub type Error = not_xhtml(reason: Text) | no_form | no_such_id(id: Text) | several_forms | not_utf8
 
-pub data Choice { element: Element, is_disabled: Bool }
+pub data Choice { element: Element, is_disabled: Bool, is_in_group: Bool }
 
 // An input, a button, a select or a textarea. Only a select has choices.
 pub data Field { element: Element, is_disabled: Bool, choices: List<Choice> }
@@ -121,6 +121,7 @@ fn choices_of(elements: [Element], select: Int) -> List<Choice> {
     choices.push(Choice {
       element: elements[at],
       is_disabled: elements[at].has("disabled") or is_group_disabled,
+      is_in_group: group is not none,
     })
   }
 

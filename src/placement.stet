@@ -95,7 +95,7 @@ fn search(form: Form, entries: [Entry], is_complete: Bool) -> Placement {
         // Dropping the readings that no later control can continue leaves just one in most forms.
         if next.next < entries.size and last_senders[next.next] <= index { continue }
 
-        is_mistake = mistakes.problem_in(control, rest[..count]) is not none
+        is_mistake = turn.is_mistake(control, progress, rest[..count])
         total = steps[step].mistakes + if is_mistake { 1 } else { 0 }
         if advanced.get(next) is some(rival) and steps[rival].mistakes <= total { continue }
         steps.push(Step { end: next.next, mistakes: total, previous: step })
@@ -114,17 +114,25 @@ fn search(form: Form, entries: [Entry], is_complete: Bool) -> Placement {
 }
 
 // Where a control stands in its group.
-data Turn { group: Int?, is_last: Bool, is_last_chance: Bool }
+data Turn {
+  group: Int? = none,
+  is_last: Bool = false,
+  is_last_chance: Bool = false,    // It's the last of a group that's always answered.
+  is_last_required: Bool = false,  // It's the last of a group that the customer should answer.
+}
 
 fn turn_of(form: Form, index: Int) -> Turn {
   claim if result.is_last_chance { is_not_a_box(form, index) }
 
-  group = form.controls[index].group()
-    else return Turn { group: none, is_last: false, is_last_chance: false }
-
+  group = form.controls[index].group() else return Turn {}
   last = form.controls.find_last_where(control => control.group() == group)
   is_last = last == index
-  Turn { group: last, is_last, is_last_chance: is_last and form.always_answered.has(group) }
+  Turn {
+    group: last,
+    is_last,
+    is_last_chance: is_last and form.always_answered.has(group),
+    is_last_required: is_last and group is :radios(name) and mistakes.needs_answer(form, name),
+  }
 }
 
 fn Turn.is_barred(self, progress: Progress) -> Bool {
@@ -133,6 +141,12 @@ fn Turn.is_barred(self, progress: Progress) -> Bool {
 
 fn Turn.has_to_send(self, control: Control, progress: Progress) -> Bool {
   control.always_sends() or (@is_last_chance and not @is_barred(progress))
+}
+
+// A required group is only known to be unanswered once its last radio has sent nothing.
+fn Turn.is_mistake(self, control: Control, progress: Progress, run: [Entry]) -> Bool {
+  mistakes.problem_in(control, run) is not none
+    or (@is_last_required and run.is_empty() and not @is_barred(progress))
 }
 
 // Returns the progress once the control has sent `count` entries, or none if it can't stop there.
