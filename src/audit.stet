@@ -45,6 +45,7 @@ pub fn judge(form: Form, submission: Submission) -> Verdict {
     :placed(bounds) => :fits(Fit { bounds, mistakes: mistakes.find(form, entries, bounds) })
     :started => :possible
     :stuck_at_entry(at) => :ruled_out([:out_of_order(entries[at], entries.get(at - 1))])
-    :stuck_at_control(at) => :ruled_out([:lost(form.controls[at].name, form.controls[at].line)])
+    :stuck_at_control(at) => :ruled_out([conflicts.unsent(form, form.controls[at])])
+    :stuck_in_control(at) => :ruled_out([conflicts.unfinished(form.controls[at])])
   }
 }

@@ -1,6 +1,7 @@
 import ./bodies { entries_of }
 import ./browser { Item, Visit }
 import ./pages { form_with }
+import ./reasons { Case }
 import ./submission { Ending, Entry }
 
 fn verdict_on(fields: Str, short: Str, take ending: Ending = :complete) -> Verdict {
@@ -75,6 +76,18 @@ test "exactly one button is clicked" {
   expect verdict_on(fields + "<input name='map.x'/>", "go= map.x=1") is :fits(_)
 }
 
+test "no one button is called missing, since another could have been clicked" {
+  expect conflicts_in("<input name='a'/><button name='a'/><button name='b'/>", "a=")
+    == [:no_button(["a", "b"])]
+}
+
+test "a click's first coordinate isn't blamed for what happens to its second" {
+  image = "<input type='image'/>"
+  expect conflicts_in(image + "<input name='t'/>", "x=1 t= y=2")
+    == [:out_of_order(entry("t="), entry("x=1"))]
+  expect conflicts_in("<input name='y'/>" + image, "y=2 x=1") == [:lost("y", 1)]
+}
+
 test "a form that isn't sent as multipart sent none of these bodies" {
   expect conflicts_in("<button formmethod='get'/>", "") == [:not_multipart]
 }
@@ -139,4 +152,38 @@ test "a changed body fits only if the model browser could send it too" (items: I
     expect (judge(form, Submission { entries, ending: :cut_off }) is :possible)
       == sendable.any(other => other.starts_with(short))
   }
+}
+
+fn check_reasons(items: [Item], bodies: [Text]) {
+  most_files = bodies.map(body => body.count("@f")).max() else 0
+  var case = Case {
+    items,
+    sendable: browser.bodies_of(items, most_files).map(body => entries_of(body)),
+  }
+
+  form = form_with(browser.markup_of(items))
+  for body in bodies {
+    case.entries = entries_of(body)
+    for ending in [Ending.complete, :cut_off] {
+      case.is_complete = ending == :complete
+      :ruled_out(found) = judge(form, Submission { entries: case.entries, ending }) else continue
+      expect (body, found.filter(reason => not case.bears_out(reason))) == (body, [])
+    }
+  }
+}
+
+test "each reason is true of a body with one change" (items: Items, pick: u16) {
+  choices = browser.bodies_of(items, 1).keys()
+  check_reasons(items, neighbors_of(choices[Int(pick) % choices.size]))
+}
+
+type Picks = List<u8> where it.size <= 5
+
+test "each reason is true of any body" (items: Items, picks: Picks) {
+  check_reasons(items, [picks.map(pick => words[Int(pick) % words.size]).join(" ")])
+}
+
+test "each reason is true where controls compete for the same entries" {
+  bodies: List<Text> = ["", "a=1", "a=2", "a=1 a=1", "a=1 a=2", "a=2 a=1", "a=2 a=2", "a=1 a=2 a=1"]
+  for items in browser.crowded_forms(3) { check_reasons(items, bodies) }
 }

@@ -29,6 +29,14 @@ pub type Widget =
 
 pub data Item { name: Name, widget: Widget, is_required: Bool = false, is_disabled: Bool = false }
 
+pub fn Item.names(self) -> List<Text> {
+  match @widget {
+    :image => ["{@name}.x", "{@name}.y"]
+    :nameless_button => []
+    else => ["{@name}"]
+  }
+}
+
 // Each item has a line of its own.
 pub fn markup_of(items: [Item]) -> Text {
   items

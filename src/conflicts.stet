@@ -78,6 +78,21 @@ pub fn find(form: Form, entries: [Entry], is_complete: Bool) -> List<Conflict> {
   conflicts
 }
 
+// The reason for a body that ends just before a control that had to send something. A button is
+// only the last of those that could have been clicked.
+pub fn unsent(form: Form, control: Control) -> Conflict {
+  if is_button(control) {
+    :no_button(button_names(form))
+  } else {
+    :lost(control.name, control.line)
+  }
+}
+
+// The reason for a body that ends partway through a control's run.
+pub fn unfinished(control: Control) -> Conflict {
+  :lost(if control.kind is :image(y_name) { y_name } else { control.name }, control.line)
+}
+
 // Looks for what shouldn't be there among the entries that have this name.
 fn excess_in(form: Form, name: Str, sent: [Entry]) -> Conflict? {
   claim if is_radio_group(form, name) and sent.size >= 2 {
@@ -162,7 +177,11 @@ fn missing_button(form: Form, entries: [Entry]) -> Conflict? {
   if not form.always_answered.has(:buttons) { return none }
   buttons = form.controls.filter(is_button)
   if entries.any(entry => buttons.any(button => button.has_name(entry.name))) { return none }
-  :no_button(Set.of(buttons.map(button => button.name)).keys())
+  :no_button(button_names(form))
+}
+
+fn button_names(form: Form) -> List<Text> {
+  Set.of(form.controls.filter(is_button).map(button => button.name)).keys()
 }
 
 // An image button sends both of its coordinates or neither.

@@ -8,13 +8,14 @@ pub type Placement =
   | placed(bounds: List<Int>)  // Control i sent the entries from bounds[i] to bounds[i + 1].
   | started  // The entries of an incomplete body are how some complete one starts.
   | stuck_at_entry(position: Int)  // The form can send the entries before this one, but not it.
-  | stuck_at_control(position: Int)  // The entries ran out, and this control had more to send.
+  | stuck_at_control(position: Int)  // The entries ran out, and this control had to send one.
+  | stuck_in_control(position: Int)  // They ran out partway through this control's run.
 
 // If the entries can be placed in several ways, this takes the one that's kindest to the customer.
 pub fn place(form: Form, entries: [Entry], is_complete: Bool) -> Placement {
   claim if result is :placed(bounds) { is_complete and is_valid(form, entries, bounds) }
   claim if result is :started { not is_complete }
-  claim if result is :stuck_at_control(at) { is_not_a_box(form, at) }
+  claim spares_boxes(form, result)
 
   placement = search(form, entries, is_complete)
   if placement is :placed(bounds) and not is_valid(form, entries, bounds) {
@@ -22,6 +23,10 @@ pub fn place(form: Form, entries: [Entry], is_complete: Bool) -> Placement {
   }
 
   placement
+}
+
+spec fn spares_boxes(form: Form, placement: Placement) -> Bool {
+  if placement is :stuck_at_control(at) | :stuck_in_control(at) { is_not_a_box(form, at) }
 }
 
 spec fn is_not_a_box(form: Form, at: Int) -> Bool {
@@ -70,27 +75,33 @@ data Step { end: Int, mistakes: Int, previous: Int? }
 fn search(form: Form, entries: [Entry], is_complete: Bool) -> Placement {
   claim if result is :placed(_) { is_complete }
   claim if result is :started { not is_complete }
-  claim if result is :stuck_at_control(at) { is_not_a_box(form, at) }
+  claim spares_boxes(form, result)
 
   last_senders =
     entries.map(entry => form.controls.find_last_where(control => control.offers(entry)) else -1)
   var steps: List<Step> = [Step { end: 0, mistakes: 0, previous: none }]
   var readings = Map.of_pairs([(Progress { next: 0, answered: [] }, 0)])
-  var furthest = 0, unmet: Int? = none
+  var furthest = 0, unmet: Placement? = none
   for index, control in form.controls {
-    invariant if unmet is some(at) { is_not_a_box(form, at) }
+    invariant if unmet is some(stuck) {
+      stuck is :stuck_at_control(_) | :stuck_in_control(_) and spares_boxes(form, stuck)
+    }
 
     turn = turn_of(form, index)
     var advanced = Map<Progress, Int>()
     for progress, step in readings {
       rest = entries[progress.next..]
       longest = if turn.is_barred(progress) { 0 } else { longest_run(control, rest) }
-      if not is_complete and longest == rest.size { return :started }
-      if rest.is_empty() and turn.has_to_send(control, progress) { unmet = index }
+      furthest = max(furthest, progress.next + longest)
+      if longest == rest.size {
+        if not is_complete { return :started }
+        if turn.advance(control, progress, longest) is none {
+          unmet = if longest == 0 { :stuck_at_control(index) } else { :stuck_in_control(index) }
+        }
+      }
 
       for count in 0..=longest {
         next = turn.advance(control, progress, count) else continue
-        furthest = max(furthest, next.next)
 
         // Dropping the readings that no later control can continue leaves just one in most forms.
         if next.next < entries.size and last_senders[next.next] <= index { continue }
@@ -110,7 +121,7 @@ fn search(form: Form, entries: [Entry], is_complete: Bool) -> Placement {
     return if is_complete { :placed(bounds_of(steps, step)) } else { :started }
   }
 
-  if unmet is some(index) { :stuck_at_control(index) } else { :stuck_at_entry(furthest) }
+  unmet else :stuck_at_entry(furthest)
 }
 
 // Where a control stands in its group.
