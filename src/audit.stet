@@ -3,6 +3,7 @@ import ./conflicts { Conflict }
 import ./form { Form }
 import ./mistakes { Mistake }
 import ./placement
+import ./readings
 import ./submission { Submission }
 
 // The bounds say which control sent each entry, as in a Placement.
@@ -18,8 +19,9 @@ pub fn judge(form: Form, submission: Submission) -> Verdict {
   claim if result is :fits(_) { submission.ending is :complete }
   claim if result is :possible { submission.ending is not :complete }
 
-  // Each entry of a body that fits is from one control, in the form's order.
-  claim if result is :fits(fit) { placement.is_valid(form, submission.entries, fit.bounds) }
+  // Each entry of a body that fits is from one control, in the form's order, and no two radios of
+  // a group, or two buttons, both sent something.
+  claim if result is :fits(fit) { readings.is_reading(form, submission.entries, fit.bounds) }
 
   // An unchecked optional box is neither lost data nor a mistake.
   claim if result is :ruled_out(found) { conflicts.spares_boxes(form, found) }

@@ -2,6 +2,7 @@
 // from an optional box or from a later field of the same name, and only what follows will tell.
 import ./form { Control, Form, Group }
 import ./mistakes
+import ./readings { are_rivals, has_sent, is_answered_before, is_reading }
 import ./submission { Entry }
 
 pub type Placement =
@@ -13,7 +14,7 @@ pub type Placement =
 
 // If the entries can be placed in several ways, this takes the one that's kindest to the customer.
 pub fn place(form: Form, entries: [Entry], is_complete: Bool) -> Placement {
-  claim if result is :placed(bounds) { is_complete and is_valid(form, entries, bounds) }
+  claim if result is :placed(bounds) { is_complete and is_reading(form, entries, bounds) }
   claim if result is :started { not is_complete }
   claim spares_boxes(form, result)
 
@@ -33,24 +34,26 @@ spec fn is_not_a_box(form: Form, at: Int) -> Bool {
   0 <= at < form.controls.size and form.controls[at].kind is not :checkbox(_)
 }
 
-// This is what it means for a form to fit: the entries split, in order and with none left over,
-// into a run that each control can send, and each group is answered as it has to be.
-pub fn is_valid(form: Form, entries: [Entry], bounds: [Int]) -> Bool {
-  claim if result {
-    bounds.size == form.controls.size + 1
-      and bounds[0] == 0
-      and bounds[form.controls.size] == entries.size
-      and every at, control in form.controls {
-        0 <= bounds[at] <= bounds[at + 1] <= entries.size
-          and control.can_send(entries[bounds[at]..bounds[at + 1]])
-      }
-  }
+fn is_valid(form: Form, entries: [Entry], bounds: [Int]) -> Bool {
+  claim result == is_reading(form, entries, bounds)
 
   if bounds.size != form.controls.size + 1 or not bounds.is_sorted() { return false }
   if bounds[0] != 0 or bounds[form.controls.size] != entries.size { return false }
 
   var answered = Set<Group>()
   for index, control in form.controls {
+    invariant every group: Group {
+      answered.has(group) == is_answered_before(form, bounds, group, index)
+    }
+
+    invariant every later in 0..index {
+      every earlier in 0..later {
+        not (has_sent(bounds, earlier)
+          and has_sent(bounds, later)
+          and are_rivals(form.controls[earlier], form.controls[later]))
+      }
+    }
+
     run = entries[bounds[index]..bounds[index + 1]]
     if not control.can_send(run) { return false }
     if not run.is_empty() and control.group() is some(group) {
