@@ -54,6 +54,13 @@ test "a field that shares a radio group's name isn't a second answer, and doesn'
   expect conflicts_in(other, "r=1 r=2 r=") == [:two_answers("r")]
 }
 
+test "a hidden default hides no second answer, even one with its own value" {
+  fields = "<input type='hidden' name='r' value='1'/>" + radios
+  expect verdict_on(fields, each("r=1", "r=1 r=1", "r=1 r=2")) is :fits(_)
+  short = each("r=1 r=1 r=2", "r=1 r=1 r=1", "r=1 r=8 r=9")
+  expect conflicts_in(fields, short, each(Ending.complete, :cut_off)) == [:two_answers("r")]
+}
+
 test "every field at fault is named" {
   fields = "<input name='off' disabled=''/><input type='hidden' name='v' value='2'/>"
     + "<input type='file' name='f'/><input type='radio' name='r' checked=''/>"

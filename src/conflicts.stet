@@ -33,15 +33,45 @@ spec fn has_more_than_boxes(form: Form, name: Str) -> Bool {
   any control in form.controls { control.has_name(name) and control.kind is not :checkbox(_) }
 }
 
-// The name belongs to radios alone.
-spec fn is_radio_group(form: Form, name: Str) -> Bool {
-  (any control in form.controls { control.name == name }) and every control in form.controls {
-    if control.has_name(name) { control.kind is :radio(_) }
+// The name has two entries that only its radios offer. Or, whatever the values, it has two more
+// than could come from the controls that share it with the radios, such as a hidden default.
+pub spec fn is_answered_twice(form: Form, entries: [Entry], name: Str) -> Bool {
+  has_radios(form, name)
+    and (named(entries, name).count(entry => is_answer(form.controls, entry)) >= 2
+      or (has_limit(form, name)
+        and named(entries, name).size >= room_beside_radios(form, name) + 2))
+}
+
+spec fn named(entries: [Entry], name: Str) -> [Entry] {
+  entries.filter(entry => entry.name == name)
+}
+
+spec fn is_answer(controls: [Control], entry: Entry) -> Bool {
+  (any control in controls { control.offers(entry) }) and every control in controls {
+    if control.offers(entry) { control.kind is :radio(_) }
   }
 }
 
-pub spec fn is_answered_twice(form: Form, entries: [Entry], name: Str) -> Bool {
-  is_radio_group(form, name) and entries.count(entry => entry.name == name) >= 2
+spec fn has_radios(form: Form, name: Str) -> Bool {
+  any control in form.controls { control.kind is :radio(_) and control.name == name }
+}
+
+spec fn has_limit(form: Form, name: Str) -> Bool {
+  every control in form.controls {
+    if control.has_name(name) { control.kind is not :upload(true) }
+  }
+}
+
+spec fn room_beside_radios(form: Form, name: Str) -> Int {
+  form.controls.filter(control => control.has_name(name)).sum(room_in)
+}
+
+spec fn room_in(control: Control) -> Int {
+  match control.kind {
+    :radio(_) => 0
+    :menu(menu) if menu.is_multiple => menu.options.size
+    else => 1
+  }
 }
 
 // Nothing counts as missing from an incomplete body, since it may have been in the rest.
@@ -95,7 +125,8 @@ pub fn unfinished(control: Control) -> Conflict {
 
 // Looks for what shouldn't be there among the entries that have this name.
 fn excess_in(form: Form, name: Str, sent: [Entry]) -> Conflict? {
-  claim if is_radio_group(form, name) and sent.size >= 2 {
+  proved require every entry in sent { entry.name == name }
+  claim if is_answered_twice(form, sent, name) {
     result is some(:two_answers(flagged)) and flagged == name
   }
 
@@ -106,6 +137,12 @@ fn excess_in(form: Form, name: Str, sent: [Entry]) -> Conflict? {
     return if form.disabled_names.has(name) { :disabled(name) } else { :unknown(name) }
   }
 
+  prove identical(named(sent, name), sent)
+  proof count_same(
+    sent,
+    entry => is_answer(form.controls, entry),
+    entry => is_answer(controls, entry),
+  )
   if has_two_answers(controls, sent) { return :two_answers(name) }
   if sent.first_where(entry => not is_offered(controls, entry)) is some(entry) {
     return :not_offered(entry)
@@ -122,16 +159,34 @@ fn is_offered(controls: [Control], entry: Entry) -> Bool {
 // Other controls may share a radio group's name, as a box for "other" does. Their entries aren't
 // answers.
 fn has_two_answers(controls: [Control], sent: [Entry]) -> Bool {
+  proved require not controls.is_empty()
+  claim result
+    == (controls.any(control => control.kind is :radio(_))
+      and (sent.count(entry => is_answer(controls, entry)) >= 2
+        or (not controls.any(control => control.kind is :upload(true))
+          and sent.size >= controls.sum(room_in) + 2)))
+
   if controls.all(control => control.kind is :radio(_)) { return sent.size >= 2 }
   if not controls.any(control => control.kind is :radio(_)) { return false }
 
   others = controls.filter(control => control.kind is not :radio(_))
+  prove others.sum(room_in) == controls.sum(room_in)
+  proof count_same(
+    sent,
+    entry => is_answer(controls, entry),
+    entry => is_offered(controls, entry) and not is_offered(others, entry),
+  )
   sent.count(entry => is_offered(controls, entry) and not is_offered(others, entry)) >= 2
     or (most_entries(others) is some(most) and sent.size >= most + 2)
 }
 
 // Returns none if there's no limit. The radios of one name send one entry between them.
 fn most_entries(controls: [Control]) -> Int? {
+  claim (result is none) == controls.any(control => control.kind is :upload(true))
+  claim if result is some(most) {
+    most == controls.sum(room_in) + Int(controls.any(control => control.kind is :radio(_)))
+  }
+
   var most = if controls.any(control => control.kind is :radio(_)) { 1 } else { 0 }
   for control in controls {
     if control.kind is not :radio(_) { most += try control.most_entries() }
@@ -146,8 +201,8 @@ fn loss_in(form: Form, name: Str, sent: [Entry]) -> Conflict? {
 
   controls = form.controls.filter(control => control.has_name(name))
   certain = controls.filter(control => control.always_sends())
-  has_radios = controls.any(control => control.kind is :radio(_))
-  least = certain.size + if has_radios and form.always_answered.has(:radios(name)) { 1 } else { 0 }
+  is_group = controls.any(control => control.kind is :radio(_))
+  least = certain.size + if is_group and form.always_answered.has(:radios(name)) { 1 } else { 0 }
   if sent.size < least { return :too_few(name, sent.size, least) }
 
   // An entry that no control offers has been reported, and may be the missing one with a new value.

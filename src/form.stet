@@ -141,7 +141,12 @@ pub fn Control.can_stop_after(self, count: Int) -> Bool {
 pub fn Control.can_begin(self, run: [Entry]) -> Bool {
   if not run.all(entry => @offers(entry)) { return false }
   match @kind {
-    :image(_) => run.size <= 2 and run.map(entry => entry.name) == @names()[..run.size]
+    :image(y_name) => match run {
+      [] => true
+      [x] => x.name == @name
+      [x, y] => x.name == @name and y.name == y_name
+      else => false
+    }
     :menu(menu) if menu.is_multiple => follows_options(run, menu.options)
     :upload(true) => run.size <= 1 or run.all(entry => entry.value != :no_file)
     else => run.size <= 1

@@ -45,10 +45,13 @@ pub fn Format.sanitize(self, text: Str) -> Text {
 // Returns a number that puts this format's values in order. It's none if the format has no order,
 // or the text isn't one of its values.
 pub fn Format.rank(self, text: Str) -> F64? {
+  claim never panics
+  claim terminates
+
   match self {
     :number | :range => number_of(text)
     :date => rank_of_date(text)
-    :month => rank_of_date("{text}-01")
+    :month => rank_of_day(text, 1)
     :week => rank_of_week(text)
     :time => seconds_of(text)
     :date_time => {
@@ -85,9 +88,15 @@ fn year_of(text: Str) -> Int? {
 fn like_year(year: Int) -> Int { 2000 + year % 400 }
 
 fn rank_of_date(text: Str) -> F64? {
-  [year_text, month_text, day_text] = text.split('-').list() else return none
+  (month, day) = text.cut_last('-')
+  rank_of_day(month, try two_digits(try day))
+}
+
+// The month is written as in 2027-01.
+fn rank_of_day(month: Str, day: Int) -> F64? {
+  (year_text, month_text) = month.cut('-')
   year = try year_of(year_text)
-  date = try Date.of(like_year(year), try two_digits(month_text), try two_digits(day_text))
+  date = try Date.of(like_year(year), try two_digits(try month_text), day)
   F64(year) * 366.0 + F64(date.day_of_year())
 }
 
@@ -104,11 +113,12 @@ fn rank_of_week(text: Str) -> F64? {
 // Reads HH:MM or HH:MM:SS, which may have up to three decimals.
 fn seconds_of(text: Str) -> F64? {
   (clock, decimals) = text.cut('.')
-  fields = clock.split(':').list()
-  if fields.size != 3 and (fields.size != 2 or decimals is not none) { return none }
-  hour = try two_digits(fields[0])
-  minute = try two_digits(fields[1])
-  second = if fields.size == 3 { try two_digits(fields[2]) } else { 0 }
+  (hour_text, rest) = clock.cut(':')
+  (minute_text, second_text) = (try rest).cut(':')
+  if second_text is none and decimals is not none { return none }
+  hour = try two_digits(hour_text)
+  minute = try two_digits(minute_text)
+  second = try two_digits(second_text else "00")
   if hour > 23 or minute > 59 or second > 59 { return none }
 
   whole = F64(hour * 3600 + minute * 60 + second)

@@ -13,14 +13,20 @@ test "what each format can hold" {
   holds_only(
     :date,
     ["", "2024-02-29", "2000-02-29", "202701-01-08"],
-    ["2027-02-29", "1900-02-29", "0000-01-01", "27-01-08", "2027-1-8", "08/01/2027"],
+    [
+      "2027-02-29", "1900-02-29", "0000-01-01", "27-01-08", "2027-1-8", "08/01/2027", "2027-01",
+      "2027-01-08-01",
+    ],
   )
-  holds_only(:month, ["", "2027-12"], ["2027-13", "2027-12-01"])
+  holds_only(:month, ["", "2027-12"], ["2027", "2027-13", "2027-12-01"])
   holds_only(:week, ["", "2026-W53"], ["2027-W53", "2027-W00", "2027-01"])
   holds_only(
     :time,
     ["", "23:59", "00:00:59", "09:30:00.5"],
-    ["24:00", "9:30", "09", "09:30.5", "09:30:60", "09:30:00.", "09:30:00.1234"],
+    [
+      "24:00", "9:30", "09", "09:30.5", "09:30:60", "09:30:00.", "09:30:00.1234", "09:30:",
+      "09:30:00:00",
+    ],
   )
   holds_only(:date_time, ["", "2027-01-08T09:30"], ["2027-01-08", "2027-01-08 09:30"])
 }

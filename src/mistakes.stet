@@ -75,7 +75,8 @@ fn is_blank_value(value: Value) -> Bool {
 }
 
 fn problem_in_text(input: Input, text: Str) -> Problem? {
-  length = text.char_count() + text.char_list().count(char => Int(char) > 0xffff)
+  // A character that takes four bytes in UTF-8 takes two units in UTF-16.
+  length = text.char_count() + text.bytes.count(byte => byte >= 0xf0)
   if input.min_length is some(least) and length < least { return :too_short(least) }
   if input.max_length is some(most) and length > most { return :too_long(most) }
   if not input.is_in_limits(text) { return :out_of_limits(text) }
