@@ -36,7 +36,17 @@ pub fn judge(form: Form, submission: Submission) -> Verdict {
     }
   }
 
+  // A version is only ruled out with a reason, and each names a field that's at fault.
   claim if result is :ruled_out(found) { not found.is_empty() }
+  claim if result is :ruled_out(found) {
+    (every conflict in found { conflicts.is_true(form, submission.entries, conflict) })
+      or (found.size == 1 and conflicts.is_dead_end(form, submission.entries, found[0]))
+  }
+
+  // Nothing is called missing from a body that isn't all there.
+  claim if result is :ruled_out(found) and submission.ending is not :complete {
+    not found.any(conflicts.is_about_loss)
+  }
 
   entries = submission.entries
   is_complete = submission.ending is :complete

@@ -1,6 +1,9 @@
 // The reasons why a form can't have sent a body. Those found here hold in whatever order the
 // entries came, and say more than the place where a search got stuck.
+part conflict_meanings
+
 import ./form { Control, Form }
+import ./readings { is_in }
 import ./submission { Entry }
 
 pub type Conflict =
@@ -16,66 +19,10 @@ pub type Conflict =
   | no_button(names: List<Text>)
   | out_of_order(Entry, after: Entry?)
 
-// Whatever is called missing has a control that isn't a checkbox.
-pub spec fn spares_boxes(form: Form, found: [Conflict]) -> Bool {
-  every conflict in found { spares_box(form, conflict) }
-}
-
-spec fn spares_box(form: Form, conflict: Conflict) -> Bool {
-  match conflict {
-    :too_few(name, _, _) | :lost(name, _) => has_more_than_boxes(form, name)
-    :no_button(names) => every name in names { has_more_than_boxes(form, name) }
-    else => true
-  }
-}
-
-spec fn has_more_than_boxes(form: Form, name: Str) -> Bool {
-  any control in form.controls { control.has_name(name) and control.kind is not :checkbox(_) }
-}
-
-// The name has two entries that only its radios offer. Or, whatever the values, it has two more
-// than could come from the controls that share it with the radios, such as a hidden default.
-pub spec fn is_answered_twice(form: Form, entries: [Entry], name: Str) -> Bool {
-  has_radios(form, name)
-    and (named(entries, name).count(entry => is_answer(form.controls, entry)) >= 2
-      or (has_limit(form, name)
-        and named(entries, name).size >= room_beside_radios(form, name) + 2))
-}
-
-spec fn named(entries: [Entry], name: Str) -> [Entry] {
-  entries.filter(entry => entry.name == name)
-}
-
-spec fn is_answer(controls: [Control], entry: Entry) -> Bool {
-  (any control in controls { control.offers(entry) }) and every control in controls {
-    if control.offers(entry) { control.kind is :radio(_) }
-  }
-}
-
-spec fn has_radios(form: Form, name: Str) -> Bool {
-  any control in form.controls { control.kind is :radio(_) and control.name == name }
-}
-
-spec fn has_limit(form: Form, name: Str) -> Bool {
-  every control in form.controls {
-    if control.has_name(name) { control.kind is not :upload(true) }
-  }
-}
-
-spec fn room_beside_radios(form: Form, name: Str) -> Int {
-  form.controls.filter(control => control.has_name(name)).sum(room_in)
-}
-
-spec fn room_in(control: Control) -> Int {
-  match control.kind {
-    :radio(_) => 0
-    :menu(menu) if menu.is_multiple => menu.options.size
-    else => 1
-  }
-}
-
 // Nothing counts as missing from an incomplete body, since it may have been in the rest.
 pub fn find(form: Form, entries: [Entry], is_complete: Bool) -> List<Conflict> {
+  claim every conflict in result { is_true(form, entries, conflict) }
+  claim is_complete or not result.any(is_about_loss)
   claim spares_boxes(form, result)
   claim every name: Text {
     if is_answered_twice(form, entries, name) { result.has(:two_answers(name)) }
@@ -92,7 +39,9 @@ pub fn find(form: Form, entries: [Entry], is_complete: Bool) -> List<Conflict> {
       }
     }
 
-    if excess_in(form, name, sent) is some(conflict) { conflicts.push(conflict) }
+    if excess_in(form, name, sent, proof_only(entries)) is some(conflict) {
+      conflicts.push(conflict)
+    }
   }
 
   if extra_buttons(form, entries) is some(conflict) { conflicts.push(conflict) }
@@ -100,7 +49,7 @@ pub fn find(form: Form, entries: [Entry], is_complete: Bool) -> List<Conflict> {
 
   for name in Set.of(form.controls.flat_map(control => control.names())) {
     sent = if by_name.get(name) is some(found) { found[..] } else { [] }
-    if loss_in(form, name, sent) is some(conflict) { conflicts.push(conflict) }
+    if loss_in(form, name, sent, proof_only(entries)) is some(conflict) { conflicts.push(conflict) }
   }
 
   if half_click(form, entries) is some(conflict) { conflicts.push(conflict) }
@@ -124,9 +73,10 @@ pub fn unfinished(control: Control) -> Conflict {
 }
 
 // Looks for what shouldn't be there among the entries that have this name.
-fn excess_in(form: Form, name: Str, sent: [Entry]) -> Conflict? {
-  proved require every entry in sent { entry.name == name }
-  claim if is_answered_twice(form, sent, name) {
+fn excess_in(form: Form, name: Str, sent: [Entry], entries: ProofOnly<List<Entry>>) -> Conflict? {
+  proved require identical(sent, named(entries, name)) and not sent.is_empty()
+  claim if result is some(conflict) { is_true(form, entries, conflict) }
+  claim if is_answered_twice(form, entries, name) {
     result is some(:two_answers(flagged)) and flagged == name
   }
 
@@ -137,7 +87,6 @@ fn excess_in(form: Form, name: Str, sent: [Entry]) -> Conflict? {
     return if form.disabled_names.has(name) { :disabled(name) } else { :unknown(name) }
   }
 
-  prove identical(named(sent, name), sent)
   proof count_same(
     sent,
     entry => is_answer(form.controls, entry),
@@ -196,24 +145,40 @@ fn most_entries(controls: [Control]) -> Int? {
 }
 
 // Looks for what's missing among the entries that have this name.
-fn loss_in(form: Form, name: Str, sent: [Entry]) -> Conflict? {
-  claim if result is some(conflict) { spares_box(form, conflict) }
+fn loss_in(form: Form, name: Str, sent: [Entry], entries: ProofOnly<List<Entry>>) -> Conflict? {
+  proved require identical(sent, named(entries, name))
+  claim if result is some(conflict) {
+    is_true(form, entries, conflict) and spares_box(form, conflict)
+  }
 
   controls = form.controls.filter(control => control.has_name(name))
   certain = controls.filter(control => control.always_sends())
+  prove certain.size
+    == form.controls.count(control => control.has_name(name) and control.always_sends())
   is_group = controls.any(control => control.kind is :radio(_))
+  prove is_group == has_radios(form, name)
   least = certain.size + if is_group and form.always_answered.has(:radios(name)) { 1 } else { 0 }
   if sent.size < least { return :too_few(name, sent.size, least) }
 
   // An entry that no control offers has been reported, and may be the missing one with a new value.
   if not sent.all(entry => is_offered(controls, entry)) { return none }
   control = try certain.first_where(control => not sent.any(entry => control.offers(entry)))
+  prove every entry in entries {
+    if entry.name == name { sent.has(entry) }
+  }
+
+  prove control.has_name(name) and is_lost(form, entries, control, name)
+  prove any other in form.controls { identical(other, control) }
   :lost(name, control.line)
 }
 
 fn is_button(control: Control) -> Bool { control.group() == :buttons }
 
 fn extra_buttons(form: Form, entries: [Entry]) -> Conflict? {
+  claim if result is some(conflict) {
+    conflict is :two_buttons(_) and is_true(form, entries, conflict)
+  }
+
   buttons = form.controls.filter(is_button)
 
   // An image button's second entry isn't another click.
@@ -223,11 +188,20 @@ fn extra_buttons(form: Form, entries: [Entry]) -> Conflict? {
     })
   )
 
+  proof filter_same(
+    entries,
+    entry => is_click(form, entry),
+    entry => is_offered(buttons, entry) and form.controls.all(control => {
+      not control.offers(entry) or (is_button(control) and control.name == entry.name)
+    }),
+  )
   if clicks.size >= 2 { :two_buttons(clicks.map(entry => entry.name)) } else { none }
 }
 
 fn missing_button(form: Form, entries: [Entry]) -> Conflict? {
-  claim if result is some(conflict) { spares_box(form, conflict) }
+  claim if result is some(conflict) {
+    is_true(form, entries, conflict) and spares_box(form, conflict)
+  }
 
   if not form.always_answered.has(:buttons) { return none }
   buttons = form.controls.filter(is_button)
@@ -236,12 +210,16 @@ fn missing_button(form: Form, entries: [Entry]) -> Conflict? {
 }
 
 fn button_names(form: Form) -> List<Text> {
+  claim if form.always_answered.has(:buttons) { are_all_buttons(form, result) }
+
   Set.of(form.controls.filter(is_button).map(button => button.name)).keys()
 }
 
 // An image button sends both of its coordinates or neither.
 fn half_click(form: Form, entries: [Entry]) -> Conflict? {
-  claim if result is some(conflict) { spares_box(form, conflict) }
+  claim if result is some(conflict) {
+    is_true(form, entries, conflict) and spares_box(form, conflict)
+  }
 
   for control in form.controls {
     :image(y_name) = control.kind else continue
@@ -249,9 +227,16 @@ fn half_click(form: Form, entries: [Entry]) -> Conflict? {
     if has_x == entries.any(entry => entry.name == y_name) { continue }
 
     // Another kind of control may have sent the one that's there.
-    sent = if has_x { control.name[..] } else { y_name[..] }
-    if form.controls.all(other => not other.has_name(sent) or other.kind is :image(_)) {
-      return :lost(if has_x { y_name } else { control.name }, control.line)
+    (sent, lost) = if has_x {
+      (control.name[..], y_name[..])
+    } else {
+      (y_name[..], control.name[..])
+    }
+
+    if form.controls.all(
+      other => not other.has_name(sent) or (other.kind is :image(_) and other.has_name(lost))
+    ) {
+      return :lost(lost, control.line)
     }
   }
 

@@ -2,7 +2,7 @@
 // from an optional box or from a later field of the same name, and only what follows will tell.
 import ./form { Control, Form, Group }
 import ./mistakes
-import ./readings { are_rivals, has_sent, is_answered_before, is_reading }
+import ./readings { are_rivals, has_sent, is_answered_before, is_in, is_reading }
 import ./submission { Entry }
 
 pub type Placement =
@@ -16,7 +16,8 @@ pub type Placement =
 pub fn place(form: Form, entries: [Entry], is_complete: Bool) -> Placement {
   claim if result is :placed(bounds) { is_complete and is_reading(form, entries, bounds) }
   claim if result is :started { not is_complete }
-  claim spares_boxes(form, result)
+  claim is_complete or result is :started | :stuck_at_entry(_)
+  claim is_owed(form, result)
 
   placement = search(form, entries, is_complete)
   if placement is :placed(bounds) and not is_valid(form, entries, bounds) {
@@ -26,12 +27,14 @@ pub fn place(form: Form, entries: [Entry], is_complete: Bool) -> Placement {
   placement
 }
 
-spec fn spares_boxes(form: Form, placement: Placement) -> Bool {
-  if placement is :stuck_at_control(at) | :stuck_in_control(at) { is_not_a_box(form, at) }
-}
-
-spec fn is_not_a_box(form: Form, at: Int) -> Bool {
-  0 <= at < form.controls.size and form.controls[at].kind is not :checkbox(_)
+// A search is only stuck at a control that has to send more, which a box never does.
+spec fn is_owed(form: Form, placement: Placement) -> Bool {
+  match placement {
+    :stuck_at_control(at) => form.controls.get(at) is some(control)
+      and (control.always_sends() or any group in form.always_answered { is_in(control, group) })
+    :stuck_in_control(at) => form.controls.get(at) is some(control) and control.kind is :image(_)
+    else => true
+  }
 }
 
 fn is_valid(form: Form, entries: [Entry], bounds: [Int]) -> Bool {
@@ -78,7 +81,8 @@ data Step { end: Int, mistakes: Int, previous: Int? }
 fn search(form: Form, entries: [Entry], is_complete: Bool) -> Placement {
   claim if result is :placed(_) { is_complete }
   claim if result is :started { not is_complete }
-  claim spares_boxes(form, result)
+  claim is_complete or result is :started | :stuck_at_entry(_)
+  claim is_owed(form, result)
 
   last_senders =
     entries.map(entry => form.controls.find_last_where(control => control.offers(entry)) else -1)
@@ -87,7 +91,7 @@ fn search(form: Form, entries: [Entry], is_complete: Bool) -> Placement {
   var furthest = 0, unmet: Placement? = none
   for index, control in form.controls {
     invariant if unmet is some(stuck) {
-      stuck is :stuck_at_control(_) | :stuck_in_control(_) and spares_boxes(form, stuck)
+      is_complete and stuck is :stuck_at_control(_) | :stuck_in_control(_) and is_owed(form, stuck)
     }
 
     turn = turn_of(form, index)
@@ -136,8 +140,6 @@ data Turn {
 }
 
 fn turn_of(form: Form, index: Int) -> Turn {
-  claim if result.is_last_chance { is_not_a_box(form, index) }
-
   group = form.controls[index].group() else return Turn {}
   last = form.controls.find_last_where(control => control.group() == group)
   is_last = last == index
