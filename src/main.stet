@@ -46,6 +46,14 @@ fn read_version(file: cli.File, options: Options) -> Version {
 }
 
 fn audit_file(file: cli.File, versions: [Version]) -> report.Report {
+  // The report is on this file's own bytes, and on every version.
+  claim before read_file(opened) { identical(opened, file) }
+  claim before submission.parse(saved) { last read_file returned bytes and saved == bytes }
+  claim if succeeds {
+    last submission.parse returned found
+      and result == report.on_submission(label_of(file), found, versions)
+  }
+
   label = label_of(file)
   found = submission.parse(read_file(file)) catch submission.Encoded(_) {
     fail Unreadable { message: "{label}: the body is chunked or compressed. Save it decoded" }
@@ -58,8 +66,28 @@ fn complain(exit_code: u8, message: Str) -> u8 {
   io.report(exit_code, "quote-audit: {system.unquoted_line(message)}")
 }
 
+// The exit code for the submissions that have been audited so far.
+spec fn earned_code() -> Int {
+  if audit_file failed {
+    2
+  } else if any audit_file returned found { found.outcome is not :sound } {
+    1
+  } else {
+    0
+  }
+}
+
 // A submission that can't be read doesn't stop the others from being audited.
 fn audit_files(files: [cli.File], versions: [Version]) -> u8 {
+  // Each file is audited once, in order, against every version.
+  claim before audit_file(file, used) {
+    identical(files.get(audit_file.calls.size), some(file)) and identical(used, versions)
+  }
+
+  claim if succeeds {
+    audit_file.calls.size == files.size and result == earned_code()
+  }
+
   var outcomes = List<Outcome>(), exit_code: u8 = 0
   for file in files {
     found = audit_file(file, versions) catch e {
@@ -77,6 +105,17 @@ fn audit_files(files: [cli.File], versions: [Version]) -> u8 {
 }
 
 fn main() -> u8 {
+  // Unless it stops at the options, as it does for --help, the exit code follows from the outcomes.
+  claim every cli.read<Options> returned options {
+    if read_version failed {
+      result == 2
+    } else if audit_files failed {
+      result == 3
+    } else {
+      audit_file.calls.size == options.submissions.size and result == earned_code()
+    }
+  }
+
   options = cli.read<Options>("quote-audit") catch e { return cli.report(e) }
   versions = options.forms.map(file => read_version(file, options)) catch e {
     return complain(2, e.message)

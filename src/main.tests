@@ -102,3 +102,29 @@ test "a submission that can't be read doesn't" with scenarios {
     }
   })
 }
+
+table Saved | exit_code: u8 | headline: Str {
+  good      | 0             | "complete"
+  blank     | 1             | "customer mistake"
+  extra     | 1             | "no version could have sent it"
+  short     | 1             | "cut off after \"name\""
+  long      | 1             | "malformed: there's more after the closing boundary"
+  absent    | 2             | ""
+}
+
+test "the exit code is the worst submission's, whatever order they're in" with scenarios {
+  saved = [each(Saved.all), each(Saved.all)]
+  with_tool(() => {
+    good = body_of(entries_of("name=Ann"))
+    write_file("blank", body_of(entries_of("name=")))
+    write_file("extra", body_of(entries_of("name=Ann age=4")))
+    write_file("short", good.trim_suffix("--\r\n"))
+    write_file("long", good + "more")
+
+    run = run_command("-f v2 -f v1 {saved[0]} {saved[1]}")
+    expect run.exit_code == max(saved[0].exit_code, saved[1].exit_code)
+    for file in saved {
+      expect file == :absent or run.stdout.lines().has("{file}: {file.headline}")
+    }
+  })
+}

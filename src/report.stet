@@ -22,7 +22,20 @@ pub data Report { outcome: Outcome, text: Text }
 pub fn on_submission(label: Str, submission: Submission, versions: [Version]) -> Report {
   // A cut-off body is always reported as one.
   claim (result.outcome is :cut_off) == (submission.ending is :cut_off)
+  claim (result.outcome is :malformed) == (submission.ending is :malformed(_))
   claim if result.outcome is :sound | :mistaken { submission.ending is :complete }
+
+  // It's "complete" just if a version fits with no mistakes, and a "customer mistake" just if one
+  // fits and all that fit have mistakes.
+  claim (result.outcome is :sound) == any version in versions {
+    audit.judge(version.form, submission) is :fits(fit) and fit.mistakes.is_empty()
+  }
+
+  claim (result.outcome is :mistaken)
+    == ((any version in versions { audit.judge(version.form, submission) is :fits(_) })
+      and every version in versions {
+        if audit.judge(version.form, submission) is :fits(fit) { not fit.mistakes.is_empty() }
+      })
 
   verdicts = versions.map(version => audit.judge(version.form, submission))
   outcome = outcome_of(submission, verdicts)

@@ -32,3 +32,9 @@ expect_exit 2 "$PROGRAM" --form form absent
 expect_text err 'no such file or folder'
 expect_exit 0 "$PROGRAM" --help
 expect_text out usage
+
+# A report that can't be written is never a success.
+if [ -w /dev/full ]; then
+  expect_exit 3 sh -c '"$PROGRAM" --form form whole > /dev/full'
+  expect_text err 'the output is incomplete'
+fi
