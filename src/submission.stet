@@ -34,6 +34,17 @@ const header_name = ascii_set_where(c => c is 'a'..='z' | 'A'..='Z' | '0'..='9' 
 
 // Reads a bare body, whose first line gives its boundary, or one that follows HTTP headers.
 pub fn parse(saved: [u8]) -> Submission {
+  // Whatever Go says of its parts, a complete submission is a whole bare body, or a whole request
+  // with or without its first line.
+  claim if succeeds and result.ending is :complete {
+    (first_line, rest) = saved.cut('\n')
+    if first_line.trim_end().strip_prefix("--") is some(boundary) {
+      is_whole(saved, boundary, none)
+    } else {
+      is_whole_request(saved) or (rest is some(request) and is_whole_request(request))
+    }
+  }
+
   if saved.cut('\n').0.trim_end().strip_prefix("--") is some(boundary) {
     return parse_body(saved, boundary, none)
   }
@@ -44,6 +55,22 @@ pub fn parse(saved: [u8]) -> Submission {
     some(':') => parse_request(saved)
     some(_) => with_no_fields(:malformed(:not_multipart))
     none => with_no_fields(:cut_off)
+  }
+}
+
+// The last line is the closing boundary, and no declared byte is missing.
+spec fn is_whole(body: [u8], boundary: [u8], declared_size: Size?) -> Bool {
+  closing = "--".bytes + boundary + "--".bytes
+  (body.trim_end() == closing or body.trim_end().ends_with("\n".bytes + closing))
+    and body.size >= (declared_size else 0)
+}
+
+// What follows the headers is whole, by the boundary and the Content-Length that Go read in them.
+spec fn is_whole_request(request: [u8]) -> Bool {
+  any Headers.read_head(lines) returned head {
+    request.starts_with(lines)
+      and head.boundary is some(boundary)
+      and is_whole(request[lines.size..], boundary, head.content_length)
   }
 }
 
@@ -72,12 +99,8 @@ fn body_start(request: [u8]) -> Int? {
 }
 
 fn parse_body(body: [u8], boundary: [u8], declared_size: Size?) -> Submission {
-  // Whatever Go says, a complete body ends with its closing boundary, and has all its bytes.
-  claim if result.ending is :complete {
-    body.trim_end().ends_with("--".bytes + boundary + "--".bytes)
-  }
-
-  claim if result.ending is :complete and declared_size is some(size) { body.size >= size }
+  claim if result.ending is :complete { is_whole(body, boundary, declared_size) }
+  claim if declared_size is some(size) and body.size < size { result.ending is :cut_off }
 
   split = Multipart.split_body(body, boundary)
   Submission {

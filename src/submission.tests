@@ -106,6 +106,22 @@ test "a request that stops at any byte is cut off" {
   for size in 0..request.size { expect parse(request[..size]).ending == :cut_off }
 }
 
+test "any submission is cut off, wherever it stops" (
+  first: Sample,
+  rest: List<Sample>,
+  is_request: Bool,
+  stop: u16,
+) {
+  body = body_of([first.entry] + rest.map(sample => sample.entry))
+  saved = if is_request { request_of(body, body.size) } else { copy body.trim_end() }
+  expect parse(saved.bytes[..saved.size - 1 - Int(stop) % saved.size]).ending == :cut_off
+}
+
+test "a value that ends as the closing boundary does doesn't close the body" {
+  body = body_of(entries_of("a=x--frontier--"))
+  expect parse(body.trim_suffix("--frontier--\r\n")).ending == :cut_off
+}
+
 test "a body has to agree with its Content-Length, and be closed as well" {
   body = body_of(entries_of("a=1"))
   expect parse(request_of(body, body.size + 1)).ending == :cut_off
