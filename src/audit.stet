@@ -23,6 +23,11 @@ pub fn judge(form: Form, submission: Submission) -> Verdict {
   // a group, or two buttons, both sent something.
   claim if result is :fits(fit) { readings.is_reading(form, submission.entries, fit.bounds) }
 
+  // Its mistakes are counted in that reading.
+  claim if result is :fits(fit) {
+    fit.mistakes.size == mistakes.count_in(form, submission.entries, fit.bounds)
+  }
+
   // An unchecked optional box is neither lost data nor a mistake.
   claim if result is :ruled_out(found) { conflicts.spares_boxes(form, found) }
   claim if result is :fits(fit) {

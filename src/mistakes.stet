@@ -1,6 +1,7 @@
 // What a customer got wrong in a body that the form could have sent. These are the things that a
 // browser only stops by validation, which can be turned off.
 import ./form { Control, Form, Input }
+import ./readings { is_answered_before, splits }
 import ./submission { Entry, Value }
 
 pub type Problem =
@@ -22,12 +23,42 @@ pub spec fn is_fair(mistake: Mistake) -> Bool {
   mistake.control.is_required or mistake.control.kind is not :checkbox(_) | :upload(_)
 }
 
+pub spec fn count_in(form: Form, entries: [Entry], bounds: [Int]) -> Int {
+  range_list(0, form.controls.size).count(at => is_mistaken(form, entries, bounds, at))
+}
+
+pub spec fn is_mistaken(form: Form, entries: [Entry], bounds: [Int], at: Int) -> Bool {
+  0 <= at < form.controls.size
+    and splits(form, entries, bounds)
+    and (problem_in(form.controls[at], entries[bounds[at]..bounds[at + 1]]) is not none
+      or is_unanswered(form, bounds, at))
+}
+
+// No radio of this one's group sent anything, and it's the first that's required.
+pub spec fn is_unanswered(form: Form, bounds: [Int], at: Int) -> Bool {
+  form.controls.get(at) is some(control)
+    and is_required_radio(control, control.name)
+    and (every earlier in 0..at { not is_required_radio(form.controls[earlier], control.name) })
+    and not is_answered_before(form, bounds, :radios(control.name), form.controls.size)
+}
+
 // Control i sent the entries from bounds[i] to bounds[i + 1].
 pub fn find(form: Form, entries: [Entry], bounds: [Int]) -> List<Mistake> {
+  proved require splits(form, entries, bounds)
   claim every mistake in result { is_fair(mistake) }
+  claim result.size == count_in(form, entries, bounds)
+  claim every mistake in result {
+    any at, control in form.controls {
+      identical(control, mistake.control) and is_mistaken(form, entries, bounds, at)
+    }
+  }
 
   var settled_radios = Set<Text>()
   for index, control in form.controls {
+    invariant every name: Text {
+      settled_radios.has(name) == is_answered_before(form, bounds, :radios(name), index)
+    }
+
     if control.kind is :radio(_) and bounds[index] < bounds[index + 1] {
       settled_radios.add(control.name)
     }
@@ -35,6 +66,14 @@ pub fn find(form: Form, entries: [Entry], bounds: [Int]) -> List<Mistake> {
 
   var mistakes = List<Mistake>()
   for index, control in form.controls {
+    invariant mistakes.size
+      == range_list(0, index).count(at => is_mistaken(form, entries, bounds, at))
+    invariant every name: Text {
+      settled_radios.has(name)
+        == (is_answered_before(form, bounds, :radios(name), form.controls.size)
+          or any earlier in 0..index { is_required_radio(form.controls[earlier], name) })
+    }
+
     if problem_in(control, entries[bounds[index]..bounds[index + 1]]) is some(problem) {
       mistakes.push(Mistake { control, problem })
     }
@@ -50,13 +89,30 @@ pub fn find(form: Form, entries: [Entry], bounds: [Int]) -> List<Mistake> {
 
 // Whether the customer has to choose one of the radios that have this name.
 pub fn needs_answer(form: Form, name: Str) -> Bool {
-  form.controls.any(
-    control => control.is_required and control.kind is :radio(_) and control.name == name
-  )
+  form.controls.any(control => is_required_radio(control, name))
+}
+
+pub fn is_required_radio(control: Control, name: Str) -> Bool {
+  control.is_required and control.kind is :radio(_) and control.name == name
 }
 
 // A radio has no problem by itself, since another in its group may have been chosen.
 pub fn problem_in(control: Control, run: [Entry]) -> Problem? {
+  // Leaving an optional control empty is never a mistake, and leaving a required one always is.
+  claim if not control.is_required and run.all(entry => entry.value is :no_file | :text("")) {
+    result is none
+  }
+
+  claim if control.is_required {
+    match control.kind {
+      :checkbox(_) => (result is none) == not run.is_empty()
+      :upload(_) => if run is [entry] and entry.value is :no_file { result == :no_file }
+      :typed(_) => if run is [entry] and entry.value is :text("") { result == :blank }
+      :menu(_) => if run.is_empty() { result == :blank }
+      :fixed(_) | :radio(_) | :button(_) | :image(_) => result is none
+    }
+  }
+
   is_blank = run.all(entry => is_blank_value(entry.value))
   problem: Problem = try match control.kind {
     :checkbox(_) if run.is_empty() => Problem.unchecked
