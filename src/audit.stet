@@ -23,9 +23,15 @@ pub fn judge(form: Form, submission: Submission) -> Verdict {
   // a group, or two buttons, both sent something.
   claim if result is :fits(fit) { readings.is_reading(form, submission.entries, fit.bounds) }
 
-  // Its mistakes are counted in that reading.
+  // Its mistakes are counted in that reading, and no other reading has fewer.
   claim if result is :fits(fit) {
     fit.mistakes.size == mistakes.count_in(form, submission.entries, fit.bounds)
+  }
+
+  claim every other: List<Int> {
+    if result is :fits(fit) and readings.is_reading(form, submission.entries, other) {
+      fit.mistakes.size <= mistakes.count_in(form, submission.entries, other)
+    }
   }
 
   // An unchecked optional box is neither lost data nor a mistake.

@@ -153,10 +153,39 @@ pub fn Control.can_begin(self, run: [Entry]) -> Bool {
   }
 }
 
+pub proof fn can_begin_shorter(control: Control, entries: [Entry], fewer: Int, count: Int) {
+  require 0 <= fewer <= count <= entries.size, control.can_begin(entries[..count])
+  claim control.can_begin(entries[..fewer])
+
+  if control.kind is :menu(menu) { matches_shorter(entries, menu.options, fewer, count) }
+}
+
+proof fn matches_shorter(entries: [Entry], options: [Text], fewer: Int, count: Int) {
+  require 0 <= fewer <= count <= entries.size
+  claim matched_in(entries[..fewer], options) == min(fewer, matched_in(entries[..count], options))
+
+  if not options.is_empty() {
+    matches_shorter(entries, options[..options.size - 1], fewer, count)
+  }
+}
+
+// How many of the run's first values can be found among the options, in order.
+spec fn matched_in(run: [Entry], options: [Text]) -> Int {
+  claim 0 <= result <= min(run.size, options.size)
+
+  option = options.last() else return 0
+  matched = matched_in(run, options[..options.size - 1])
+  matched + Int(run.get(matched) is some(entry) and could_be(entry.value, option))
+}
+
 // Whether the values are some of the options, in the options' order.
 fn follows_options(run: [Entry], options: [Text]) -> Bool {
+  claim result == (matched_in(run, options) == run.size)
+
   var matched = 0
-  for option in options {
+  for at, option in options {
+    invariant matched == matched_in(run, options[..at])
+
     if run.get(matched) is some(entry) and could_be(entry.value, option) { matched += 1 }
   }
 
