@@ -23,6 +23,16 @@ pub fn judge(form: Form, submission: Submission) -> Verdict {
   // a group, or two buttons, both sent something.
   claim if result is :fits(fit) { readings.is_reading(form, submission.entries, fit.bounds) }
 
+  // A version that could have sent a complete body fits it.
+  claim if result is :fits(_) { form.sends_multipart }
+  claim every bounds: List<Int> {
+    if submission.ending is :complete
+        and form.sends_multipart
+        and readings.is_reading(form, submission.entries, bounds) {
+      result is :fits(_)
+    }
+  }
+
   // Its mistakes are counted in that reading, and no other reading has fewer.
   claim if result is :fits(fit) {
     fit.mistakes.size == mistakes.count_in(form, submission.entries, fit.bounds)

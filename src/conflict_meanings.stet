@@ -72,11 +72,16 @@ spec fn is_lost(form: Form, entries: [Entry], control: Control, name: Str) -> Bo
   match control.kind {
     :image(y_name) => {
       partner = if name == y_name { control.name } else { y_name }
-      not was_sent(entries, name) and was_sent(entries, partner) and every other in form.controls {
-        if other.has_name(partner) { other.kind is :image(_) and other.has_name(name) }
-      }
+      not was_sent(entries, name) and was_sent(entries, partner) and comes_with(form, partner, name)
     }
     else => control.always_sends() and every entry in entries { not control.offers(entry) }
+  }
+}
+
+// Only image buttons send the one name, and each of them sends the other too.
+spec fn comes_with(form: Form, name: Str, other: Str) -> Bool {
+  every control in form.controls {
+    if control.has_name(name) { control.kind is :image(_) and control.has_name(other) }
   }
 }
 

@@ -1,9 +1,9 @@
 // The reasons why a form can't have sent a body. Those found here hold in whatever order the
 // entries came, and say more than the place where a search got stuck.
-part conflict_meanings
+part conflict_meanings, proofs/conflicts
 
-import ./form { Control, Form }
-import ./readings { is_in }
+import ./form { Control, Form, Group }
+import ./readings { has_sent, is_answered_before, is_in, is_reading, splits }
 import ./submission { Entry }
 
 pub type Conflict =
@@ -22,6 +22,13 @@ pub type Conflict =
 // Nothing counts as missing from an incomplete body, since it may have been in the rest.
 pub fn find(form: Form, entries: [Entry], is_complete: Bool) -> List<Conflict> {
   claim every conflict in result { is_true(form, entries, conflict) }
+  claim every bounds: List<Int> {
+    if form.sends_multipart and is_reading(form, entries, bounds) { result.is_empty() }
+  } by {
+    if not result.is_empty() { reading_refutes(form, entries, bounds, result[0]) }
+  }
+
+  claim form.sends_multipart or result.has(:not_multipart)
   claim is_complete or not result.any(is_about_loss)
   claim spares_boxes(form, result)
   claim every name: Text {

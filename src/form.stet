@@ -31,6 +31,7 @@ pub type Kind =
 
 // An enabled control that has a name, which is spelled as a browser sends it.
 pub data Control { name: Text, kind: Kind, is_required: Bool = false, line: Size = 1 }
+  where not (kind is :image(y_name) and y_name == name)
 
 // At most one control of a group sends anything.
 pub type Group = radios(name: Text) | buttons

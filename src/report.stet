@@ -5,6 +5,7 @@ import ./audit { Verdict }
 import ./conflicts { Conflict }
 import ./form { Form }
 import ./mistakes { Mistake, Problem }
+import ./readings
 import ./submission { Entry, Flaw, Submission }
 
 pub data Version { label: Text, form: Form }
@@ -36,6 +37,18 @@ pub fn on_submission(label: Str, submission: Submission, versions: [Version]) ->
       and every version in versions {
         if audit.judge(version.form, submission) is :fits(fit) { not fit.mistakes.is_empty() }
       })
+
+  // Nobody is blamed for a whole body that some version could have sent with no mistakes.
+  claim every version in versions {
+    every bounds: List<Int> {
+      if submission.ending is :complete
+          and version.form.sends_multipart
+          and readings.is_reading(version.form, submission.entries, bounds)
+          and mistakes.count_in(version.form, submission.entries, bounds) == 0 {
+        result.outcome is :sound
+      }
+    }
+  }
 
   verdicts = versions.map(version => audit.judge(version.form, submission))
   outcome = outcome_of(submission, verdicts)
