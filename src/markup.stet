@@ -137,7 +137,11 @@ fn text_kind_of(element: Element, is_varying: Bool) -> Kind {
   if not is_read_only(element) { return :typed(input_of(element, format)) }
 
   // Hard wrapping adds line breaks wherever the browser drew them.
-  if is_varying or element.keyword("wrap") == "hard" { return :typed(Input { format }) }
+  if is_varying or element.keyword("wrap") == "hard" {
+    // A read-only field isn't validated, so a bad address in it is no mistake of the customer's.
+    return :typed(Input { format: if format is :email | :emails | :url { :line } else { format } })
+  }
+
   value = if element.tag == "textarea" { element.text[..] } else { element.attribute("value") }
   :fixed(format.sanitize(with_line_feeds(value)))
 }

@@ -76,6 +76,15 @@ test "a hidden default doesn't answer a required radio" {
   expect problems_in(fields, "r=1 r=1") == []
 }
 
+test "the customer isn't blamed for a read-only field that varies" {
+  form = form_with(
+    "<input name='a' readonly='' {each("type='email'", "type='email' multiple=''", "type='url'")}/>",
+    ["a"],
+  )
+  verdict = audit.judge(form, Submission { entries: entries_of("a=x"), ending: :complete })
+  expect verdict is :fits(fit) and fit.mistakes == []
+}
+
 test "lengths count as a browser does" {
   expect input_problems("minlength='2' maxlength='3'", each("a=ab", "a=ééé", "a=🚗")) == []
   expect input_problems("minlength='2'", "a=é") == [:too_short(2)]
