@@ -1,4 +1,4 @@
-import ./bodies { entries_of }
+import ./bodies { body_of, entries_of }
 import ./browser { Item, Visit }
 import ./pages { form_with }
 import ./reasons { Case }
@@ -71,6 +71,13 @@ test "every field at fault is named" {
     :too_few("f", 0, 1),
     :too_few("r", 0, 1),
   ]
+}
+
+test "no control sends a garbled value" {
+  form = form_with(each("<input name='a'/>", "<input name='a' type='file'/>"))
+  garbled = Entry { name: "a", value: :garbled }
+  expect judge(form, Submission { entries: [garbled], ending: :complete })
+    == :ruled_out([:not_offered(garbled)])
 }
 
 test "exactly one button is clicked" {
@@ -159,6 +166,18 @@ test "a changed body fits only if the model browser could send it too" (items: I
     expect (judge(form, Submission { entries, ending: :cut_off }) is :possible)
       == sendable.any(other => other.starts_with(short))
   }
+}
+
+test "a model browser's body that stops at any byte neither fits nor is ruled out" (
+  items: Items,
+  pick: u16,
+  stop: u16,
+) {
+  choices = browser.bodies_of(items, 2).keys()
+  body = body_of(entries_of(choices[Int(pick) % choices.size])).trim_end().bytes
+  found = submission.parse(body[..Int(stop) % body.size])
+  expect found.ending == :cut_off
+  expect judge(form_with(browser.markup_of(items)), found) == :possible
 }
 
 fn check_reasons(items: [Item], bodies: [Text]) {

@@ -25,6 +25,28 @@ test "each field's kind" {
     == [:button(none), :button("")]
 }
 
+test "each type of input has its own format" {
+  (keyword, format) = each(
+    ("email", Format.email),
+    ("url", :url),
+    ("number", :number),
+    ("color", :color),
+    ("date", :date),
+    ("month", :month),
+    ("week", :week),
+    ("time", :time),
+    ("datetime-local", :date_time),
+  )
+  expect kinds_of("<input name='a' type='{keyword}'/>") == [:typed(Input { format })]
+}
+
+test "a slider's maximum is never below its minimum" {
+  expect kinds_of("<input name='a' type='range' min='5' max='9'/>")
+    == [:typed(Input { format: :range, low: 5.0, high: 9.0 })]
+  expect kinds_of("<input name='a' type='range' min='5' max='1'/>")
+    == [:typed(Input { format: :range, low: 5.0, high: 5.0 })]
+}
+
 test "hidden and read-only fields are fixed, unless they're said to vary" {
   expect kinds_of("<input name='a' type='hidden' value='1&#13;&#10;2'/>") == [:fixed("1\n2")]
   expect kinds_of("<input name='a' readonly='' value='1&#10;2'/>") == [:fixed("12")]
