@@ -163,16 +163,12 @@ fn loss_in(form: Form, name: Str, sent: [Entry], entries: ProofOnly<List<Entry>>
   prove certain.size
     == form.controls.count(control => control.has_name(name) and control.always_sends())
   is_group = controls.any(control => control.kind is :radio(_))
-  prove is_group == has_radios(form, name)
   least = certain.size + if is_group and form.always_answered.has(:radios(name)) { 1 } else { 0 }
   if sent.size < least { return :too_few(name, sent.size, least) }
 
   // An entry that no control offers has been reported, and may be the missing one with a new value.
   if not sent.all(entry => is_offered(controls, entry)) { return none }
   control = try certain.first_where(control => not sent.any(entry => control.offers(entry)))
-  prove every entry in entries {
-    if entry.name == name { sent.has(entry) }
-  }
 
   prove control.has_name(name) and is_lost(form, entries, control, name)
   prove any other in form.controls { identical(other, control) }

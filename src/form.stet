@@ -184,9 +184,7 @@ fn follows_options(run: [Entry], options: [Text]) -> Bool {
   claim result == (matched_in(run, options) == run.size)
 
   var matched = 0
-  for at, option in options {
-    invariant matched == matched_in(run, options[..at])
-
+  for option in options {
     if run.get(matched) is some(entry) and could_be(entry.value, option) { matched += 1 }
   }
 

@@ -52,6 +52,7 @@ pub fn place(form: Form, entries: [Entry], is_complete: Bool) -> Placement {
 
   var furthest = 0, unmet: Placement? = none
   for index, control in form.controls {
+    // For any reading at all, a trail has got as far with no more mistakes.
     invariant leads(trails, form, entries, index)
     invariant if unmet is some(stuck) {
       is_complete and stuck is :stuck_at_control(_) | :stuck_in_control(_) and is_owed(form, stuck)
@@ -60,6 +61,7 @@ pub fn place(form: Form, entries: [Entry], is_complete: Bool) -> Placement {
     turn = turn_of(form, index)
     var advanced: Trails = Map()
     for progress, trail in trails {
+      // Each trail that's done has been continued in every way that could lead to a reading.
       invariant every done, its_trail in trails {
         _rest.has(done) or has_all_moves(advanced, form, entries, turn, done, its_trail)
       }
@@ -122,21 +124,13 @@ fn Search.try_runs(
         has_all_moves(trails, @form, @entries, turn, done, its_trail)
       }
     }
-  } by {
-    keeps_all_moves(old trails, trails, @form, @entries, turn, done, its_trail)
   }
 
   control = @form.controls[turn.index]
   rest = @entries[progress.next..]
   longest = if turn.is_barred(progress) { 0 } else { longest_run(control, rest) }
-  prove every count: Int {
-    if is_move(@form, @entries, turn, progress, count) { 0 <= count <= longest }
-  } by {
-    prove identical(rest[..count], @entries[progress.next..progress.next + count])
-  }
 
   for count in 0..longest + 1 {
-    invariant is_no_worse(trails, old trails)
     invariant every tried in 0..count {
       has_tried(trails, @form, @entries, turn, progress, trail, tried)
     }
@@ -148,7 +142,6 @@ fn Search.try_runs(
     if end < @entries.size and @last_senders[end] <= turn.index { continue }
 
     cost = Int(turn.is_mistake(control, progress, @entries[progress.next..end]))
-    prove cost == cost_of(@form, @entries, turn, progress, count)
     longer = Trail { mistakes: trail.mistakes + cost, step: steps.size }
     if keep_if_kinder(edit trails, turn, progress, count, longer) {
       steps.push(Step { end, previous: trail.step })
@@ -288,8 +281,6 @@ fn longest_run(control: Control, entries: [Entry]) -> Int {
   if not control.can_begin(entries.first_items(1)) { return 0 }
   var low = 0, high = entries.size
   while low < high {
-    invariant every count in high + 1..entries.size + 1 { not control.can_begin(entries[..count]) }
-
     middle = high - (high - low) / 2
     if control.can_begin(entries[..middle]) { low = middle } else { high = middle - 1 }
   }

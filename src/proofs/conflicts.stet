@@ -52,11 +52,6 @@ proof fn all_are_offered(form: Form, entries: [Entry], bounds: [Int]) {
     any control in form.controls { control.offers(entry) }
   } by {
     has_sender(form, entries, bounds, sent, form.controls.size)
-    prove every at, control in form.controls {
-      if bounds[at] <= sent < bounds[at + 1] { control.offers(entry) }
-    } by {
-      offers_run(form, entries, bounds, at)
-    }
   }
 }
 
@@ -67,8 +62,6 @@ proof fn is_not_lost(form: Form, entries: [Entry], bounds: [Int], at: Int, name:
   control = form.controls[at]
   if control.kind is :image(y_name) {
     click_is_whole(form, entries, bounds, if name == y_name { control.name } else { y_name }, name)
-  } else {
-    offers_run(form, entries, bounds, at)
   }
 }
 
@@ -82,13 +75,6 @@ proof fn click_is_whole(form: Form, entries: [Entry], bounds: [Int], partner: St
     if entry.name == partner and comes_with(form, partner, name) { was_sent(entries, name) }
   } by {
     has_sender(form, entries, bounds, sent, form.controls.size)
-    prove every at, control in form.controls {
-      if bounds[at] <= sent < bounds[at + 1] { was_sent(entries, name) }
-    } by {
-      offers_run(form, entries, bounds, at)
-      prove control.kind is :image(_) and control.has_name(name)
-      prove entries[bounds[at]].name == name or entries[bounds[at] + 1].name == name
-    }
   }
 }
 
@@ -138,20 +124,9 @@ proof fn sends_one(
     prove every entry in run {
       if is_counted(entry) { is_in(control, group) and control.name == entry.name }
     }
-
-    count_range(run, is_counted)
-    run_has_room(control, run, control.name)
-    prove run.count(is_counted) <= run.count(entry => entry.name == control.name)
   }
 
   sends_at_most(form, entries, bounds, group, is_counted, _ => 0, form.controls.size)
-}
-
-proof fn run_has_room(control: Control, run: [Entry], name: Str) {
-  require control.can_send(run)
-  claim control.kind is :upload(true)
-    or run.count(entry => entry.name == name) <= room_in(control) + Int(control.kind is :radio(_))
-  claim control.has_name(name) or run.count(entry => entry.name == name) == 0
 }
 
 proof fn has_room(form: Form, entries: [Entry], bounds: [Int], name: Str) {
@@ -165,8 +140,6 @@ proof fn has_room(form: Form, entries: [Entry], bounds: [Int], name: Str) {
       entries[bounds[at]..bounds[at + 1]].count(entry => entry.name == name)
         <= (if control.has_name(name) { room_in(control) } else { 0 })
           + Int(is_in(control, :radios(name)))
-    } by {
-      run_has_room(control, entries[bounds[at]..bounds[at + 1]], name)
     }
 
     sends_at_most(
@@ -204,10 +177,6 @@ proof fn sends_at_most(
 
   if end > 0 {
     sends_at_most(form, entries, bounds, group, is_counted, room, end - 1)
-    counts_run(entries, bounds[end - 1], bounds[end], is_counted)
-    answers_once(form, entries, bounds, group, end - 1)
-    prove form.controls[..end].sum(room)
-      == form.controls[..end - 1].sum(room) + room(form.controls[end - 1])
   }
 }
 
@@ -226,8 +195,6 @@ proof fn sends_at_least(form: Form, entries: [Entry], bounds: [Int], name: Str, 
 
   if end > 0 {
     sends_at_least(form, entries, bounds, name, end - 1)
-    counts_run(entries, bounds[end - 1], bounds[end], entry => entry.name == name)
-    answers_once(form, entries, bounds, :radios(name), end - 1)
     run_has_name(form.controls[end - 1], entries[bounds[end - 1]..bounds[end]], name)
   }
 }
@@ -238,17 +205,4 @@ proof fn run_has_name(control: Control, run: [Entry], name: Str) {
       and (control.always_sends() or (control.kind is :radio(_) and not run.is_empty())) {
     run[0].name == name and run.count(entry => entry.name == name) >= 1
   }
-}
-
-proof fn answers_once(form: Form, entries: [Entry], bounds: [Int], group: Group, at: Int) {
-  require is_reading(form, entries, bounds), 0 <= at < form.controls.size
-  claim Int(is_answered_before(form, bounds, group, at + 1))
-    == Int(is_answered_before(form, bounds, group, at))
-      + Int(is_in(form.controls[at], group) and has_sent(bounds, at))
-}
-
-proof fn counts_run(entries: [Entry], start: Int, end: Int, is_counted: fn(Entry) -> Bool) {
-  require 0 <= start <= end <= entries.size
-  claim entries[..end].count(is_counted)
-    == entries[..start].count(is_counted) + entries[start..end].count(is_counted)
 }

@@ -168,39 +168,12 @@ proof fn keeps_move(
   }
 }
 
-proof fn keeps_all_moves(
-  earlier: Trails,
-  trails: Trails,
-  form: Form,
-  entries: [Entry],
-  turn: Turn,
-  progress: Progress,
-  trail: Trail,
-) {
-  require is_no_worse(trails, earlier), has_all_moves(earlier, form, entries, turn, progress, trail)
-  claim has_all_moves(trails, form, entries, turn, progress, trail)
-
-  prove every count: Int {
-    has_tried(trails, form, entries, turn, progress, trail, count)
-  } by {
-    most = trail.mistakes + cost_of(form, entries, turn, progress, count)
-    prove has_tried(earlier, form, entries, turn, progress, trail, count)
-    prove if has_move(earlier, turn, progress, count, most) {
-      has_move(trails, turn, progress, count, most)
-    }
-  }
-}
-
 proof fn leads_at_first(trails: Trails, form: Form, entries: [Entry]) {
   require any progress, trail in trails {
     progress.next == 0 and progress.answered.is_empty() and trail.mistakes == 0
   }
 
   claim leads(trails, form, entries, 0)
-
-  prove every rival: List<Int> {
-    if is_reading(form, entries, rival) { keeps_up(trails, form, entries, rival, 0) }
-  }
 }
 
 proof fn leads_after_turn(
@@ -290,14 +263,6 @@ proof fn keeps_up_at_last(
   require finish.next == entries.size, finish.answered.is_empty()
   claim trails.get(finish) is some(trail)
     and trail.mistakes <= mistakes.count_in(form, entries, rival)
-
-  prove mistakes_by(form, entries, rival, form.controls.size)
-    <= mistakes.count_in(form, entries, rival)
-  prove every progress, _ in trails {
-    if is_progress_of(form, rival, form.controls.size, progress) { progress == finish }
-  } by {
-    prove if progress.answered.first() is some(last) { progress.answered.has(last) }
-  }
 }
 
 // The rival's own run is one of those that the search tries.
@@ -324,11 +289,7 @@ proof fn is_offered_later(form: Form, entries: [Entry], rival: [Int], index: Int
   decreases form.controls.size - index
   claim any later, other in form.controls { later >= index and other.offers(entries[rival[index]]) }
 
-  if has_sent(rival, index) {
-    prove form.controls[index].offers(entries[rival[index]..rival[index + 1]][0])
-  } else {
-    is_offered_later(form, entries, rival, index + 1)
-  }
+  if not has_sent(rival, index) { is_offered_later(form, entries, rival, index + 1) }
 }
 
 proof fn rival_advances(
@@ -361,7 +322,6 @@ proof fn rival_pays(form: Form, entries: [Entry], rival: [Int], turn: Turn, prog
     turn.index
   }
 
-  barred_by_rival(form, rival, turn, progress)
   prove if cost_of(form, entries, turn, progress, rival[turn.index + 1] - rival[turn.index]) > 0 {
     mistakes.is_mistaken(form, entries, rival, blamed)
       and is_settled(form, blamed, turn.index + 1)
