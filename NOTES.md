@@ -12,10 +12,12 @@
 4. A cut-off body is never treated as a complete submission.
 5. A version that could have sent a body is never ruled out, and one that couldn't never fits.
 6. A version is never ruled out without a reason that names the field at fault, unless the form can't send multipart at all.
+7. If versions that fit disagree, or repeated names can be read in several ways, the reading with the fewest customer mistakes is preferred.
 
 ## Other rules
 - Fields have to come in the form's order, across names as well as within one.
-- If versions that fit disagree, or repeated names can be read in several ways, the reading with the fewest customer mistakes is preferred.
+- A required radio group that isn't answered is one mistake, and a hidden default of the same name doesn't answer it.
+- A hidden or read-only field is never a customer mistake.
 - A submit button has to be sent if all of the form's enabled ones have names.
 - A required menu is left blank if it sends nothing, or its placeholder. Any other option with an empty value is an answer.
 - A required field that's left blank is a mistake even if the button that was clicked has `formnovalidate`.

@@ -30,12 +30,23 @@ It exits with 0 if every submission is complete and fits a version with no mista
 - **A cut-off or malformed body** fits no version. The fields that could be read may still rule some out.
 
 ## What's proved
-These hold for the controls and fields that were read from the files:
-- A name that only checkboxes have is never called missing, and a box is only a customer mistake if it's required.
-- If a name that only radios have comes twice, the version is ruled out for two answers, even if the body is cut off.
-- A body only counts as complete if it ends with its closing boundary and is at least as long as its Content-Length. One that isn't complete never fits, and its outcome is never "complete" or "customer mistake".
-- A version is never ruled out with an empty list of reasons.
+These hold for the controls and fields that were read from the files. A *reading* shares all of a body's fields out among the form's controls, in order, so that each control gets what it could send. In it, no two radios of a group both send something, nor do two buttons, and a group that can't be left unanswered isn't.
+- **Fitting.** A complete body fits a version exactly if the form is posted as multipart and the body has a reading. Otherwise the version is ruled out. So repeated fields keep their order and count.
+- **Mistakes.** A fit has as many mistakes as its reading does, and no other reading has fewer. Leaving an optional control empty is never one.
+- **Boxes.** A name that only checkboxes have is never called missing, and a box is only a customer mistake if it's required.
+- **Radios.** A version is ruled out for two answers if a name has two values that only its radios offer. So it is, whatever the values, if the radios' name comes at least two times more than a hidden default, or any other controls that share it, could account for. Both hold for a cut-off body too. Where they don't apply, a complete body that needs two answers is still ruled out, but for another reason.
+- **Reasons.** A version is never ruled out without a reason, and each reason's names, values and counts are true of the form and the body. Less is proved of a reason that depends on the order: fields that "can't come" first or one after the other did come that way, and what's missing at the end is something that the form can't leave out.
+- **Cut-off bodies.** A saved submission only counts as complete if its last line is its closing boundary, and its body is at least as long as its Content-Length. Any other never fits, has nothing called missing, and has the outcome "cut off" or "malformed".
+- **Outcomes.** The outcome is "complete" exactly if a version fits with no mistakes, and "customer mistake" exactly if one fits and all that fit have mistakes.
+- **Exit codes.** Once the options are accepted, the code is 2 if a form can't be read, and 3 if the report can't be written. Otherwise it's 2 if a submission can't be read, or else 1 if any outcome isn't "complete", or else 0.
 
-**Checked on every call:** a version fits only if all the fields, in the order they came, can be shared out among its controls in the form's order, with the right count for each. So repeated fields keep their order and count.
+**Checked on every call:** that the reading which the search returns is one, and has the number of mistakes that the search counted. If it weren't, the audit would panic, and the rules on fitting and mistakes rely on that. That the search misses no reading, and no kinder one, is proved.
 
-**Only tested:** reading the XHTML and the submissions, including finding the boundary and the Content-Length; deriving the controls; the values that each can hold; finding mistakes; radios and boxes that share a name with other controls; the report's words; and that a version which could have sent a body is never ruled out. The verdicts are compared with a model browser, written from the HTML standard, on generated forms. They haven't been compared with a real one.
+**Only tested:**
+- reading the options, the XHTML and a submission's fields, finding where a request's headers end, and reading its boundary and Content-Length
+- deriving the controls, which values each can send, and which values are mistakes. The proofs use the program's own definitions of those
+- that a whole body is recognized as complete, and that a cut-off one never rules out a version that could have sent it
+- that a reason which depends on the order names the first place where the body goes wrong
+- the report's words, and that the audit doesn't panic
+
+The verdicts, the reasons and the mistakes about `required` are compared with a model browser, written from the HTML standard. That's done on generated forms, and on about 2,000 in which three controls compete for one name. They haven't been compared with a real browser.
