@@ -106,6 +106,7 @@ fn audit_files(files: [cli.File], versions: [Version]) -> u8 {
 
 fn main() -> u8 {
   // Unless it stops at the options, as it does for --help, the exit code follows from the outcomes.
+  claim cli.read<Options> called
   claim every cli.read<Options> returned options {
     if read_version failed {
       result == 2

@@ -148,6 +148,11 @@ spec fn has_move(trails: Trails, turn: Turn, progress: Progress, count: Int, mos
   }
 }
 
+spec fn reaches(trails: Trails, progress: Progress, most: Int) -> Bool {
+  opaque
+  trails.get(progress) is some(trail) and trail.mistakes <= most
+}
+
 spec fn is_no_worse(trails: Trails, earlier: Trails) -> Bool {
   every progress, trail in earlier {
     trails.get(progress) is some(now) and now.mistakes <= trail.mistakes
@@ -202,7 +207,7 @@ proof fn leads_at_last(trails: Trails, form: Form, entries: [Entry], finish: Pro
   require finish.next == entries.size, finish.answered.is_empty()
   claim every rival: List<Int> {
     if is_reading(form, entries, rival) {
-      trails.get(finish) is some(best) and best.mistakes <= mistakes.count_in(form, entries, rival)
+      reaches(trails, finish, mistakes.count_in(form, entries, rival))
     }
   } by {
     keeps_up_at_last(trails, form, entries, rival, finish)
@@ -227,27 +232,42 @@ proof fn keeps_up_after_turn(
 
   claim keeps_up(advanced, form, entries, rival, turn.index + 1)
 
-  count = rival[turn.index + 1] - rival[turn.index]
   prove every progress, trail in trails {
     if is_progress_of(form, rival, turn.index, progress)
         and trail.mistakes <= mistakes_by(form, entries, rival, turn.index) {
       keeps_up(advanced, form, entries, rival, turn.index + 1)
     }
   } by {
-    rival_moves(form, entries, rival, turn, progress)
-    rival_pays(form, entries, rival, turn, progress)
-    prove has_move(
-      advanced,
-      turn,
-      progress,
-      count,
-      trail.mistakes + cost_of(form, entries, turn, progress, count),
-    )
-    prove every next, _ in advanced {
-      if is_next(turn, progress, count, next) { is_progress_of(form, rival, turn.index + 1, next) }
-    } by {
-      rival_advances(form, entries, rival, turn, progress, next)
-    }
+    trail_keeps_up(advanced, form, entries, rival, turn, progress, trail)
+  }
+}
+
+proof fn trail_keeps_up(
+  advanced: Trails,
+  form: Form,
+  entries: [Entry],
+  rival: [Int],
+  turn: Turn,
+  progress: Progress,
+  trail: Trail,
+) {
+  require is_reading(form, entries, rival),
+    0 <= turn.index < form.controls.size,
+    is_turn(form, turn)
+  require is_progress_of(form, rival, turn.index, progress)
+  require trail.mistakes <= mistakes_by(form, entries, rival, turn.index)
+  require has_all_moves(advanced, form, entries, turn, progress, trail)
+  claim keeps_up(advanced, form, entries, rival, turn.index + 1)
+
+  // The search has tried the rival's own run, and charged no more for it.
+  count = rival[turn.index + 1] - rival[turn.index]
+  rival_moves(form, entries, rival, turn, progress)
+  rival_pays(form, entries, rival, turn, progress)
+  prove has_tried(advanced, form, entries, turn, progress, trail, count)
+  prove every next: Progress {
+    if is_next(turn, progress, count, next) { is_progress_of(form, rival, turn.index + 1, next) }
+  } by {
+    rival_advances(form, entries, rival, turn, progress, next)
   }
 }
 
@@ -261,8 +281,21 @@ proof fn keeps_up_at_last(
   require is_reading(form, entries, rival),
     keeps_up(trails, form, entries, rival, form.controls.size)
   require finish.next == entries.size, finish.answered.is_empty()
-  claim trails.get(finish) is some(trail)
-    and trail.mistakes <= mistakes.count_in(form, entries, rival)
+  claim reaches(trails, finish, mistakes.count_in(form, entries, rival))
+
+  // No mistake is counted early, and every group has been forgotten by the end.
+  counts_more(
+    form.controls.size,
+    0,
+    at => is_settled(form, at, form.controls.size)
+      and mistakes.is_mistaken(form, entries, rival, at),
+    at => mistakes.is_mistaken(form, entries, rival, at),
+  )
+  prove every progress, _ in trails {
+    if is_progress_of(form, rival, form.controls.size, progress) { progress == finish }
+  } by {
+    prove if progress.answered.first() is some(last) { progress.answered.has(last) }
+  }
 }
 
 // The rival's own run is one of those that the search tries.
