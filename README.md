@@ -34,7 +34,7 @@ These hold for the controls and fields that were read from the files. A *reading
 - **Fitting.** A complete body fits a version exactly if the form is posted as multipart and the body has a reading. Otherwise the version is ruled out. So repeated fields keep their order and count.
 - **Mistakes.** A fit has as many mistakes as its reading does, and no other reading has fewer. Leaving an optional control empty is never one.
 - **Boxes.** A name that only checkboxes have is never called missing, and a box is only a customer mistake if it's required.
-- **Radios.** A version is ruled out for two answers if a name has two values that only its radios offer. So it is, whatever the values, if the radios' name comes at least two times more than a hidden default, or any other controls that share it, could account for. Both hold for a cut-off body too. Where they don't apply, a complete body that needs two answers is still ruled out, but for another reason.
+- **Radios.** A version is ruled out for two answers if a name has two values that only its radios offer. It also is, whatever the values, if two fields of that name are left over once a hidden default, and any other controls that share the name, have sent all that they can. Both hold for a cut-off body too. Where they don't apply, a complete body that needs two answers is still ruled out, but for another reason.
 - **Reasons.** A version is never ruled out without a reason, and each reason's names, values and counts are true of the form and the body. Less is proved of a reason that depends on the order: fields that "can't come" first or one after the other did come that way, and what's missing at the end is something that the form can't leave out.
 - **Cut-off bodies.** A saved submission only counts as complete if its last line is its closing boundary, and its body is at least as long as its Content-Length. Any other never fits, has nothing called missing, and has the outcome "cut off" or "malformed".
 - **Outcomes.** The outcome is "complete" exactly if a version fits with no mistakes, and "customer mistake" exactly if one fits and all that fit have mistakes.
