@@ -170,7 +170,6 @@ fn loss_in(form: Form, name: Str, sent: [Entry], entries: ProofOnly<List<Entry>>
   if not sent.all(entry => is_offered(controls, entry)) { return none }
   control = try certain.first_where(control => not sent.any(entry => control.offers(entry)))
 
-  prove control.has_name(name) and is_lost(form, entries, control, name)
   prove any other in form.controls { identical(other, control) }
   :lost(name, control.line)
 }

@@ -48,12 +48,16 @@ pub fn place(form: Form, entries: [Entry], is_complete: Bool) -> Placement {
   var steps: List<Step> = [Step { end: 0, previous: none }]
   var trails: Trails = Map()
   trails[Progress { next: 0, answered: [] }] = Trail { mistakes: 0, step: 0 }
+
+  // Every reading starts here.
   proof leads_at_first(trails, form, entries)
 
   var furthest = 0, unmet: Placement? = none
   for index, control in form.controls {
     // For any reading at all, a trail has got as far with no more mistakes.
     invariant leads(trails, form, entries, index)
+
+    // Only a control that had to send more is ever blamed.
     invariant if unmet is some(stuck) {
       is_complete and stuck is :stuck_at_control(_) | :stuck_in_control(_) and is_owed(form, stuck)
     }

@@ -32,9 +32,7 @@ proof fn reading_refutes(form: Form, entries: [Entry], bounds: [Int], conflict: 
 
 proof fn offers_run(form: Form, entries: [Entry], bounds: [Int], at: Int) {
   require is_reading(form, entries, bounds), 0 <= at < form.controls.size
-  claim every sent in bounds[at]..bounds[at + 1] { form.controls[at].offers(entries[sent]) } by {
-    prove form.controls[at].offers(entries[bounds[at]..bounds[at + 1]][sent - bounds[at]])
-  }
+  claim every sent in bounds[at]..bounds[at + 1] { form.controls[at].offers(entries[sent]) }
 
   claim if has_sent(bounds, at) { form.controls[at].offers(entries[bounds[at]]) }
 }
@@ -136,12 +134,6 @@ proof fn has_room(form: Form, entries: [Entry], bounds: [Int], name: Str) {
   }
 
   if has_limit(form, name) {
-    prove every at, control in form.controls {
-      entries[bounds[at]..bounds[at + 1]].count(entry => entry.name == name)
-        <= (if control.has_name(name) { room_in(control) } else { 0 })
-          + Int(is_in(control, :radios(name)))
-    }
-
     sends_at_most(
       form,
       entries,

@@ -267,6 +267,7 @@ proof fn trail_keeps_up(
   prove every next: Progress {
     if is_next(turn, progress, count, next) { is_progress_of(form, rival, turn.index + 1, next) }
   } by {
+    // That run ends where the rival stands at the next control.
     rival_advances(form, entries, rival, turn, progress, next)
   }
 }
@@ -293,8 +294,6 @@ proof fn keeps_up_at_last(
   )
   prove every progress, _ in trails {
     if is_progress_of(form, rival, form.controls.size, progress) { progress == finish }
-  } by {
-    prove if progress.answered.first() is some(last) { progress.answered.has(last) }
   }
 }
 
