@@ -113,6 +113,20 @@ test "an incomplete body never fits, even with every field, and nothing is lost 
   expect conflicts_in(fields, "c=1", ending) == [:unknown("c")]
 }
 
+// The request has no Content-Length, so the body may be any size.
+fn request_with(body: Str) -> Text {
+  "Content-Type: multipart/form-data; boundary=frontier\r\n\r\n{body}"
+}
+
+test "a field isn't out of order because the one before it can't be read" {
+  form = form_with("<input name='a'/><input name='b' type='file'/><input name='c'/>")
+  saved = each(
+    body_of(entries_of(`a=1 b@5"dent.jpg c=3`)),
+    request_with(body_of(entries_of("a=1 b@f c=3"))[5..]),
+  )
+  expect judge(form, submission.parse(saved)) == :possible
+}
+
 type Items = List<Item> where it.size <= 5
 
 const words = ["a=", "a=1", "a=2", "b=", "b=1", "b=2", "a@", "a@f", "b@", "b@f", "a.x=1", "a.y=1"]
