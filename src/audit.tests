@@ -194,6 +194,38 @@ test "a model browser's body that stops at any byte neither fits nor is ruled ou
   expect judge(form_with(browser.markup_of(items)), found) == :possible
 }
 
+// Ways to spoil a part's header so that it has no name.
+table Damage  | whole: Str    | damaged: Str {
+  no_name     | "; name="     | "; nome="
+  open_quote  | "; name=\""   | "; name=\"\""
+  not_a_field | "form-data"   | "attachment"
+  no_header   | "Disposition" | "Description"
+}
+
+test "a model browser's body isn't ruled out for the parts that can't be read" (
+  items: Items,
+  pick: u16,
+  damages: List<Damage?>,
+  first_line: Text,
+) {
+  choices = browser.bodies_of(items, 2).keys()
+  var body = ""
+  for at, sent in entries_of(choices[Int(pick) % choices.size]) {
+    saved = body_of([sent]).replace("--frontier--\r\n", "")
+    body.add(match damages.get(at) {
+      some(some(damage)) => saved.replace(damage.whole, damage.damaged)
+      else => saved
+    })
+  }
+
+  // Go passes over the first part too, if the line before it isn't the boundary.
+  body.add("--frontier--\r\n")
+  rest = body.cut('\n').1 else ""
+  start = each("--frontier", "--frontier{first_line}", first_line)
+  found = submission.parse(request_with("{start}\r\n{rest}"))
+  expect found.ending == :complete or judge(form_with(browser.markup_of(items)), found) == :possible
+}
+
 fn check_reasons(items: [Item], bodies: [Text]) {
   most_files = bodies.map(body => body.count("@f")).max() else 0
   var case = Case {
