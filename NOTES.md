@@ -29,4 +29,5 @@
 - The line break after the closing boundary may be missing, unless Content-Length counts it.
 - A bare body that's only a closing boundary counts as cut off, since it could be the first line of a longer one.
 - Anything before the first boundary, or other than white space after the last, makes a body malformed.
+- Past a part that can't be read, or a damaged start, the order of the fields isn't judged.
 - The report shows at most the first 80 bytes of a value.

@@ -64,6 +64,14 @@ pub fn judge(form: Form, submission: Submission) -> Verdict {
       or (found.size == 1 and conflicts.is_dead_end(form, submission.entries, found[0]))
   }
 
+  // Two fields are only said to be neighbors if nothing unreadable came before or between them.
+  claim if result is :ruled_out(found) and submission.gap_at is some(gap) {
+    every conflict in found {
+      conflict is not :out_of_order(_, _)
+        or conflicts.is_dead_end(form, submission.entries.first_items(gap), conflict)
+    }
+  }
+
   // Nothing is called missing from a body that isn't all there.
   claim if result is :ruled_out(found) and submission.ending is not :complete {
     not found.any(conflicts.is_about_loss)
@@ -74,10 +82,12 @@ pub fn judge(form: Form, submission: Submission) -> Verdict {
   found = conflicts.find(form, entries, is_complete)
   if not found.is_empty() { return :ruled_out(found) }
 
-  match placement.place(form, entries, is_complete) {
+  // What follows a gap could have come from anywhere in the rest of the form.
+  unbroken = entries.first_items(submission.gap_at else entries.size)
+  match placement.place(form, unbroken, is_complete) {
     :placed(bounds) => :fits(Fit { bounds, mistakes: mistakes.find(form, entries, bounds) })
     :started => :possible
-    :stuck_at_entry(at) => :ruled_out([:out_of_order(entries[at], entries.get(at - 1))])
+    :stuck_at_entry(at) => :ruled_out([:out_of_order(unbroken[at], unbroken.get(at - 1))])
     :stuck_at_control(at) => :ruled_out([conflicts.unsent(form, form.controls[at])])
     :stuck_in_control(at) => :ruled_out([conflicts.unfinished(form.controls[at])])
   }

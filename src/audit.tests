@@ -127,6 +127,12 @@ test "a field isn't out of order because the one before it can't be read" {
   expect judge(form, submission.parse(saved)) == :possible
 }
 
+test "the fields before one that can't be read still have to be in order" {
+  form = form_with("<input name='a'/><input name='b' type='file'/><input name='c'/>")
+  found = submission.parse(body_of(entries_of(`c=3 b@5"dent.jpg a=1`)))
+  expect judge(form, found) == :ruled_out([:out_of_order(entry("c=3"), none)])
+}
+
 type Items = List<Item> where it.size <= 5
 
 const words = ["a=", "a=1", "a=2", "b=", "b=1", "b=2", "a@", "a@f", "b@", "b@f", "a.x=1", "a.y=1"]

@@ -25,12 +25,18 @@ pub type Ending = complete | cut_off | malformed(Flaw)
 
 // The entries are in the order that they were sent. If the body isn't complete, they're those that
 // could be read.
-pub data Submission { entries: List<Entry>, ending: Ending }
+pub data Submission {
+  entries: List<Entry>,
+  ending: Ending,
+  // How many entries came before the first part that was passed over, if any was.
+  gap_at: Size? = none,
+} where gap_at is none or ending is not :complete
 
 // The body was saved chunked or compressed, so nothing can be said about it.
 pub data Encoded {}
 
 const header_name = ascii_set_where(c => c is 'a'..='z' | 'A'..='Z' | '0'..='9' | '-' | '_')
+const spaces_and_tabs = ascii_set(" \t")
 
 // Reads a bare body, whose first line gives its boundary, or one that follows HTTP headers.
 pub fn parse(saved: [u8]) -> Submission {
@@ -106,7 +112,20 @@ fn parse_body(body: [u8], boundary: [u8], declared_size: Size?) -> Submission {
   Submission {
     entries: split.parts.filter_map(entry_of),
     ending: ending_of(body, boundary, declared_size, split),
+    gap_at: first_gap(body, boundary, split),
   }
+}
+
+// Go passes over whatever comes before the first line that's a boundary, and a part with no name
+// gives no entry.
+fn first_gap(body: [u8], boundary: [u8], split: multipart.Split) -> Size? {
+  if split.parts.is_empty() { return none }
+  padding = body.cut('\n').0.strip_prefix(concat(["--", boundary])) else return 0
+  if padding.trim_chars(spaces_and_tabs) is "" | "\r" { first_unnamed(split) } else { 0 }
+}
+
+fn first_unnamed(split: multipart.Split) -> Size? {
+  split.parts.find_where(part => part.name is none)
 }
 
 // Go's reader takes some cut-off bodies for complete ones, so this looks at the bytes itself.
@@ -134,10 +153,7 @@ fn ending_of(body: [u8], boundary: [u8], declared_size: Size?, split: multipart.
     return :malformed(:unreadable_part("a boundary is out of place"))
   }
 
-  if split.parts.find_where(part => part.name is none) is some(index) {
-    return :malformed(:unnamed_part(index + 1))
-  }
-
+  if first_unnamed(split) is some(index) { return :malformed(:unnamed_part(index + 1)) }
   :complete
 }
 
