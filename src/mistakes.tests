@@ -17,6 +17,13 @@ fn input_problems(attributes: Str, short: Str) -> List<Problem> {
   problems_in("<input name='a' {attributes}/>", short)
 }
 
+// The short form has no way to write white space.
+fn text_problems(field: Str, take text: Text) -> List<Problem> {
+  submission = Submission { entries: [Entry { name: "a", value: :text(text) }], ending: :complete }
+  :fits(fit) = audit.judge(form_with(field), submission) else panic("the form should fit")
+  fit.mistakes.map(mistake => mistake.problem)
+}
+
 test "leaving a field empty is a mistake only if it's required" {
   expect input_problems("required=''", "a=") == [:blank]
   expect input_problems("required='' type='checkbox'", "") == [:unchecked]
@@ -89,6 +96,18 @@ test "lengths count as a browser does" {
   expect input_problems("minlength='2' maxlength='3'", each("a=ab", "a=ééé", "a=🚗")) == []
   expect input_problems("minlength='2'", "a=é") == [:too_short(2)]
   expect input_problems("maxlength='3'", "a=🚗🚗") == [:too_long(3)]
+}
+
+test "the line breaks that hard wrapping adds don't make a text too long" {
+  field = "<textarea name='a' maxlength='11' cols='6' wrap='hard'/>"
+  expect text_problems(field, "hello \nworld") == []
+  expect text_problems(field, "hello \nworlds") == [:too_long(11)]
+}
+
+test "the length of the page's own text isn't the customer's mistake" {
+  expect text_problems("<textarea name='a' minlength='20'>\n</textarea>", "\n") == []
+  expect input_problems("maxlength='3' value='Alexander'", "a=Alexander") == []
+  expect input_problems("maxlength='3' value='Alexander'", "a=Alex") == [:too_long(3)]
 }
 
 test "limits include their ends, and a range of times may pass midnight" {
