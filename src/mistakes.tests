@@ -2,6 +2,7 @@ import ./audit
 import ./bodies { entries_of }
 import ./pages { form_with }
 import ./submission { Submission }
+import ./typing { Keys, Textarea }
 
 fn mistakes_in(fields: Str, short: Str) -> List<Mistake> {
   submission = Submission { entries: entries_of(short), ending: :complete }
@@ -108,6 +109,20 @@ test "the length of the page's own text isn't the customer's mistake" {
   expect text_problems("<textarea name='a' minlength='20'>\n</textarea>", "\n") == []
   expect input_problems("maxlength='3' value='Alexander'", "a=Alexander") == []
   expect input_problems("maxlength='3' value='Alexander'", "a=Alex") == [:too_long(3)]
+}
+
+test "a length is a mistake only if a model browser refuses it" (
+  area: Textarea,
+  typed: Keys,
+  wraps: List<Bool>,
+) {
+  keys = each(typed, area.initial)
+  text = area.sends(keys, wraps)
+  problems = text_problems(area.markup(), text)
+  if area.accepts(keys) { expect problems == [] }
+
+  // The body doesn't show which of a wrapped text's line breaks were typed.
+  if not area.is_wrapped or not text.has('\n') { expect problems.is_empty() == area.accepts(keys) }
 }
 
 test "limits include their ends, and a range of times may pass midnight" {
