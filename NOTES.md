@@ -18,6 +18,7 @@
 - Fields have to come in the form's order, across names as well as within one.
 - A required radio group that isn't answered is one mistake, and a hidden default of the same name doesn't answer it.
 - A hidden or read-only field is never a customer mistake.
+- A text that's as the page gave it is never too short or too long. With `wrap="hard"`, line breaks don't count toward `maxlength`.
 - A submit button has to be sent if all of the form's enabled ones have names.
 - A required menu is left blank if it sends nothing, or its placeholder. Any other option with an empty value is an answer.
 - A required field that's left blank is a mistake even if the button that was clicked has `formnovalidate`.

@@ -10,6 +10,8 @@ pub data Input {
   high: F64? = none,
   min_length: Int? = none,
   max_length: Int? = none,
+  initial: Text = "",        // the text that the page puts in it
+  is_wrapped: Bool = false,  // The browser adds a line break wherever it drew one.
 }
 
 pub data Menu {
@@ -103,6 +105,20 @@ fn Kind.offers_text(self, text: Str) -> Bool {
 // A slider can't be moved past its limits, where anything can be typed into other inputs.
 fn Input.can_hold(self, text: Str) -> Bool {
   @format.can_hold(text) and (@format != :range or @is_in_limits(text))
+}
+
+// Whether the input could send this if the customer left it alone.
+pub fn Input.is_untouched(self, text: Str) -> Bool {
+  var matched = 0
+  for byte in text.bytes {
+    if @initial.bytes.get(matched) == byte {
+      matched += 1
+    } else if byte != '\n' or not @is_wrapped {
+      return false
+    }
+  }
+
+  matched == @initial.size
 }
 
 pub fn Input.is_in_limits(self, text: Str) -> Bool {

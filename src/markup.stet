@@ -142,8 +142,16 @@ fn text_kind_of(element: Element, is_varying: Bool) -> Kind {
     return :typed(Input { format: if format is :email | :emails | :url { :line } else { format } })
   }
 
+  :fixed(initial_text(element, format))
+}
+
+fn initial_text(element: Element, format: Format) -> Text {
   value = if element.tag == "textarea" { element.text[..] } else { element.attribute("value") }
-  :fixed(format.sanitize(with_line_feeds(value)))
+  format.sanitize(with_line_feeds(value))
+}
+
+fn is_wrapped(element: Element) -> Bool {
+  element.tag == "textarea" and element.keyword("wrap") == "hard"
 }
 
 // A browser treats a type that it doesn't know as text.
@@ -174,6 +182,8 @@ fn input_of(element: Element, format: Format) -> Input {
       format,
       min_length: count_in(element, "minlength"),
       max_length: count_in(element, "maxlength"),
+      initial: initial_text(element, format),
+      is_wrapped: is_wrapped(element),
     }
   }
 }

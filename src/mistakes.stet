@@ -131,10 +131,7 @@ fn is_blank_value(value: Value) -> Bool {
 }
 
 fn problem_in_text(input: Input, text: Str) -> Problem? {
-  // A character that takes four bytes in UTF-8 takes two units in UTF-16.
-  length = text.char_count() + text.bytes.count(byte => byte >= 0xf0)
-  if input.min_length is some(least) and length < least { return :too_short(least) }
-  if input.max_length is some(most) and length > most { return :too_long(most) }
+  if problem_in_length(input, text) is some(problem) { return problem }
   if not input.is_in_limits(text) { return :out_of_limits(text) }
   match input.format {
     :email if not is_email(text) => :not_email(text)
@@ -142,6 +139,19 @@ fn problem_in_text(input: Input, text: Str) -> Problem? {
     :url if not has_scheme(text) => :not_url(text)
     else => none
   }
+}
+
+// A browser only checks the length of what the customer has edited, and before it's wrapped.
+fn problem_in_length(input: Input, text: Str) -> Problem? {
+  if input.is_untouched(text) { return none }
+
+  // A character that takes four bytes in UTF-8 takes two units in UTF-16.
+  length = text.char_count() + text.bytes.count(byte => byte >= 0xf0)
+  if input.min_length is some(least) and length < least { return :too_short(least) }
+
+  // Any of the line breaks may be the browser's.
+  added = if input.is_wrapped { text.bytes.count(byte => byte == '\n') } else { 0 }
+  if input.max_length is some(most) and length - added > most { :too_long(most) } else { none }
 }
 
 const letters_and_digits = ascii_set_where(c => c is 'a'..='z' | 'A'..='Z' | '0'..='9')

@@ -2,11 +2,11 @@
 // calls none of the program's code.
 
 pub table Key | text: Str | units: Int {
-  letter    | "a"  | 1
-  space     | " "  | 1
-  accent    | "é"  | 1
-  emoji     | "🚗" | 2
-  line_feed | "\n" | 1
+  letter      | "a"       | 1
+  space       | " "       | 1
+  accent      | "é"       | 1
+  emoji       | "🚗"      | 2
+  line_feed   | "\n"      | 1
 }
 
 pub type Keys = List<Key> where it.size <= 4
