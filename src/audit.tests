@@ -73,6 +73,21 @@ test "every field at fault is named" {
   ]
 }
 
+test "hard wrapping doesn't let a read-only or hidden field have any value" {
+  field = each(
+    "<textarea name='a' readonly='' wrap='hard' cols='9'>Terms2026</textarea>",
+    "<input name='a' type='hidden' wrap='hard' value='Terms2026'/>",
+  )
+  expect verdict_on(field, "a=Terms2026") is :fits(_)
+  expect conflicts_in(field, "a=Terms2027") == [:not_offered(entry("a=Terms2027"))]
+}
+
+test "a slider can't stop between its steps" {
+  slider = "<input name='excess' type='range' max='1000' step='250'/>"
+  expect verdict_on(slider, each("excess=0", "excess=250", "excess=1000")) is :fits(_)
+  expect conflicts_in(slider, "excess=100") == [:not_offered(entry("excess=100"))]
+}
+
 test "no control sends a garbled value" {
   form = form_with(each("<input name='a'/>", "<input name='a' type='file'/>"))
   garbled = Entry { name: "a", value: :garbled }
