@@ -3,6 +3,7 @@ import ./browser { Item, Visit }
 import ./pages { form_with }
 import ./reasons { Case }
 import ./submission { Ending, Entry }
+import ./typing { Keys, Textarea }
 
 fn verdict_on(fields: Str, short: Str, take ending: Ending = :complete) -> Verdict {
   judge(form_with(fields), Submission { entries: entries_of(short), ending })
@@ -126,6 +127,57 @@ test "an incomplete body never fits, even with every field, and nothing is lost 
   fields = "<input name='a'/><input name='b'/>"
   expect verdict_on(fields, each("", "a=1", "a=1 b=2"), ending) == :possible
   expect conflicts_in(fields, "c=1", ending) == [:unknown("c")]
+}
+
+fn fits_text(form: Form, take text: Text) -> Bool {
+  entries: List<Entry> = [Entry { name: "a", value: :text(text) }]
+  judge(form, Submission { entries, ending: :complete }) is :fits(_)
+}
+
+test "a read-only textarea sends its own text, wrapped anywhere, and no other" (
+  area: Textarea,
+  other: Keys,
+  wraps: List<Bool>,
+) {
+  form = form_with(area.markup("readonly=''"))
+  expect fits_text(form, area.sends(area.initial, wraps))
+
+  // Wrapping only ever adds line breaks.
+  own = area.sends(area.initial, [])
+  text = area.sends(other, wraps)
+  if text != own and fits_text(form, text) {
+    expect area.is_wrapped and text.size > own.size
+    expect text.replace("\n", "") == own.replace("\n", "")
+  }
+}
+
+// A slider's numbers are in tenths, which a float can't hold exactly.
+type Tenths = Int where -40 <= it <= 40
+
+fn decimal(tenths: Int) -> Text { (F64(tenths) / 10.0).to_fixed(1) }
+
+fn attribute(name: Str, tenths: Tenths?) -> Text {
+  if tenths is some(number) { " {name}='{decimal(number)}'" } else { "" }
+}
+
+test "a slider sends just the values that it can stop at" (
+  low: Tenths?,
+  high: Tenths,
+  step: Tenths?,
+  start: Tenths?,
+) {
+  form = form_with(
+    "<input name='a' type='range'{attribute("min", low)}{attribute("max", high)}"
+      + "{attribute("step", step)}{attribute("value", start)}/>"
+  )
+
+  // By the standard, steps count from min or else from value. If none is in range, any value is.
+  tried = List.filled_by(83, at => at - 41)
+  stride = if step is some(given) and given > 0 { given } else { 10 }
+  in_range = tried.filter(tenths => (low else 0) <= tenths <= max(high, low else 0))
+  stops = in_range.filter(tenths => (tenths - (low else start else 0)) % stride == 0)
+  expect tried.filter(tenths => fits_text(form, decimal(tenths)))
+    == if stops.is_empty() { in_range } else { stops }
 }
 
 // The request has no Content-Length, so the body may be any size.
