@@ -25,8 +25,8 @@ Pass `demo/*.txt` to see the other outcomes. A submission is a file with either 
 It exits with 0 if every submission is complete and fits a version with no mistakes, 1 if any doesn't, 2 for a file that can't be read or a wrong option, and 3 if the report can't be written.
 
 ## What counts as what
-- **A version is ruled out** by a field that's unknown, disabled, missing, out of order or sent too often, by two answers from a radio group, by two submit buttons or a missing one, or by a value that its control can't hold, such as an option that isn't offered or a date that doesn't exist.
-- **A customer mistake** breaks `required`, `minlength`, `maxlength`, `min` or `max`, or is a bad email address or a URL with no scheme. The version still fits. `pattern`, `step` and `accept` aren't checked.
+- **A version is ruled out** by a field that's unknown, disabled, missing, out of order or sent too often, by two answers from a radio group, by two submit buttons or a missing one, or by a value that its control can't hold, such as an option that isn't offered, a date that doesn't exist or a slider between its steps.
+- **A customer mistake** breaks `required`, `minlength`, `maxlength`, `min` or `max`, or is a bad email address or a URL with no scheme. The version still fits. `pattern`, `accept` and the `step` of a typed number or time aren't checked.
 - **A cut-off or malformed body** fits no version. The fields that could be read may still rule some out.
 
 ## What's proved

@@ -87,6 +87,10 @@ test "a slider can't stop between its steps" {
   slider = "<input name='excess' type='range' max='1000' step='250'/>"
   expect verdict_on(slider, each("excess=0", "excess=250", "excess=1000")) is :fits(_)
   expect conflicts_in(slider, "excess=100") == [:not_offered(entry("excess=100"))]
+  expect verdict_on(slider.replace("250", "any"), "excess=100.5") is :fits(_)
+
+  fine = "<input name='a' type='range' min='0.1' max='1e12' step='0.01'/>"
+  expect verdict_on(fine, each("a=0.3", "a=999999999999.97")) is :fits(_)
 }
 
 test "no control sends a garbled value" {

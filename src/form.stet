@@ -8,11 +8,16 @@ pub data Input {
   format: Format,
   low: F64? = none,
   high: F64? = none,
+  stops: Stops? = none,
   min_length: Int? = none,
   max_length: Int? = none,
   initial: Text = "",        // the text that the page puts in it
   is_wrapped: Bool = false,  // The browser adds a line break wherever it drew one.
+  is_locked: Bool = false,   // The customer can't edit it.
 }
+
+// A slider only stops at whole steps from its base.
+pub data Stops { base: F64, step: F64 }
 
 pub data Menu {
   options: List<Text>,  // the values of those that are enabled
@@ -102,10 +107,22 @@ fn Kind.offers_text(self, text: Str) -> Bool {
   }
 }
 
-// A slider can't be moved past its limits, where anything can be typed into other inputs.
+// A slider can't be moved past its limits or off its stops, where anything can be typed into other
+// inputs.
 fn Input.can_hold(self, text: Str) -> Bool {
-  @format.can_hold(text) and (@format != :range or @is_in_limits(text))
+  if @is_locked { return @is_untouched(text) }
+  @format.can_hold(text) and (@format != :range or (@is_in_limits(text) and @is_at_stop(text)))
 }
+
+fn Input.is_at_stop(self, text: Str) -> Bool {
+  stops = @stops else return true
+  rank = @format.rank(text) else return true
+  steps = (rank - stops.base) / stops.step
+  (steps - steps.round()).abs() <= rounding * (1.0 + (rank.abs() + stops.base.abs()) / stops.step)
+}
+
+// A float can't hold a step of 0.1 exactly, so this much of a number may be rounding.
+pub const rounding = 1e-12
 
 // Whether the input could send this if the customer left it alone.
 pub fn Input.is_untouched(self, text: Str) -> Bool {

@@ -1,6 +1,6 @@
 // Works out from a form's markup what a browser could send, following the HTML standard's steps
 // for "constructing the entry list".
-import ./form { Control, Form, Group, Input, Kind, Menu }
+import ./form { Control, Form, Group, Input, Kind, Menu, Stops, rounding }
 import ./formats { Format }
 import ./page { Field, PageForm }
 import ./submission { with_line_feeds }
@@ -136,13 +136,14 @@ fn text_kind_of(element: Element, is_varying: Bool) -> Kind {
   format = format_of(element)
   if not is_read_only(element) { return :typed(input_of(element, format)) }
 
-  // Hard wrapping adds line breaks wherever the browser drew them.
-  if is_varying or element.keyword("wrap") == "hard" {
+  if is_varying {
     // A read-only field isn't validated, so a bad address in it is no mistake of the customer's.
     return :typed(Input { format: if format is :email | :emails | :url { :line } else { format } })
   }
 
-  :fixed(initial_text(element, format))
+  initial = initial_text(element, format)
+  if not is_wrapped(element) { return :fixed(initial) }
+  :typed(Input { format, initial, is_wrapped: true, is_locked: true })
 }
 
 fn initial_text(element: Element, format: Format) -> Text {
@@ -176,7 +177,7 @@ fn input_of(element: Element, format: Format) -> Input {
   low = format.rank(element.attribute("min"))
   high = format.rank(element.attribute("max"))
   match format {
-    :range => Input { format, low: low else 0.0, high: max(high else 100.0, low else 0.0) }
+    :range => slider_of(element, low, high)
     :number | :date | :month | :week | :time | :date_time | :color => Input { format, low, high }
     :line | :lines | :email | :emails | :url => Input {
       format,
@@ -186,6 +187,27 @@ fn input_of(element: Element, format: Format) -> Input {
       is_wrapped: is_wrapped(element),
     }
   }
+}
+
+fn slider_of(element: Element, min_given: F64?, max_given: F64?) -> Input {
+  low = min_given else 0.0
+  high = max(max_given else 100.0, low)
+  slider = Input { format: :range, low, high }
+  step = step_of(element) else return slider
+  base = min_given else Format.range.rank(element.attribute("value")) else 0.0
+
+  // With no stop between its limits, a slider isn't held to its steps.
+  first = ((low - base) / step - rounding).ceil()
+  if first > (high - base) / step + rounding { return slider }
+  Input { ..slider, stops: Stops { base, step } }
+}
+
+// Returns none for "any", and for other words too, since browsers differ on such as "5px".
+fn step_of(element: Element) -> F64? {
+  text = element.attribute("step")
+  if text.is_empty() { return 1.0 }
+  step = try Format.range.rank(text)
+  if step > 0.0 { step } else { 1.0 }
 }
 
 // A browser ignores whatever follows the digits.

@@ -16,8 +16,9 @@ test "each field's kind" {
     == [:typed(Input { format: :line })]
   expect kinds_of("<textarea name='a' maxlength=' 9px'/>")
     == [:typed(Input { format: :lines, max_length: 9 })]
-  expect kinds_of("<input name='a' type='range' min='x'/>")
-    == [:typed(Input { format: :range, low: 0.0, high: 100.0 })]
+  expect kinds_of("<input name='a' type='range' min='x'/>") == [
+    :typed(Input { format: :range, low: 0.0, high: 100.0, stops: Stops { base: 0.0, step: 1.0 } }),
+  ]
   expect kinds_of("<input name='a' type='checkbox'/><input name='a' type='radio' value=''/>")
     == [:checkbox("on"), :radio("")]
   expect kinds_of("<input name='a' type='file' multiple='multiple'/>") == [:upload(true)]
@@ -41,10 +42,11 @@ test "each type of input has its own format" {
 }
 
 test "a slider's maximum is never below its minimum" {
+  stops = Stops { base: 5.0, step: 1.0 }
   expect kinds_of("<input name='a' type='range' min='5' max='9'/>")
-    == [:typed(Input { format: :range, low: 5.0, high: 9.0 })]
+    == [:typed(Input { format: :range, low: 5.0, high: 9.0, stops })]
   expect kinds_of("<input name='a' type='range' min='5' max='1'/>")
-    == [:typed(Input { format: :range, low: 5.0, high: 5.0 })]
+    == [:typed(Input { format: :range, low: 5.0, high: 5.0, stops })]
 }
 
 test "hidden and read-only fields are fixed, unless they're said to vary" {
