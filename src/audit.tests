@@ -93,6 +93,11 @@ test "a slider can't stop between its steps" {
   expect verdict_on(fine, each("a=0.3", "a=999999999999.97")) is :fits(_)
 }
 
+test "a list box whose choice was cleared isn't lost data" {
+  list = "<select name='a' size='3'><option selected=''>1</option><option>2</option></select>"
+  expect verdict_on(list + "<input name='t'/>", "t=") is :fits(_)
+}
+
 test "no control sends a garbled value" {
   form = form_with(each("<input name='a'/>", "<input name='a' type='file'/>"))
   garbled = Entry { name: "a", value: :garbled }
