@@ -20,6 +20,7 @@ pub type Widget =
   | radio(Word, is_checked: Bool)
   | menu(first: Word, second: Word)
   | prompting_menu(first: Word, second: Word)
+  | list_box(first: Word, second: Word, is_selected: Bool)
   | multiple_menu(first: Word, second: Word)
   | upload
   | multiple_upload
@@ -51,6 +52,9 @@ pub fn markup_of(items: [Item]) -> Text {
         :menu(first, second) => "<select {name}>{options(first, second)}</select>"
         :prompting_menu(first, second) =>
           "<select {name}><option disabled='' selected=''/>{options(first, second)}</select>"
+        :list_box(first, second, is_selected) => "<select {name} size='2'>"
+          + "<option{if is_selected { " selected=''" } else { "" }}>{first.text}</option>"
+          + "<option>{second.text}</option></select>"
         :multiple_menu(first, second) =>
           "<select {name} multiple=''>{options(first, second)}</select>"
         :upload => "<input {name} type='file'/>"
@@ -127,7 +131,7 @@ fn is_missing(items: [Item], chosen: [Int], index: Int, sent: Str) -> Bool {
   match item.widget {
     :text => item.is_required and sent == "{item.name}= "
     :upload | :multiple_upload => item.is_required and sent == "{item.name}@ "
-    :box(_) | :prompting_menu(_, _) | :multiple_menu(_, _) => item.is_required and sent == ""
+    :box(_) | :prompting_menu(_, _) | :list_box(_, _, _) | :multiple_menu(_, _) => item.is_required and sent == ""
 
     // Only the first option can be a placeholder. The customer may have chosen a blank second one.
     :menu(_, second) => item.is_required and sent == "{item.name}= " and second != :blank
@@ -177,7 +181,7 @@ fn outputs(item: Item, is_chosen: Bool, most_files: Int) -> List<Text> {
     :box(word) => ["", entry(name, word)]
     :radio(word, _) | :button(word) => if is_chosen { [entry(name, word)] } else { [""] }
     :menu(first, second) => [entry(name, first), entry(name, second)]
-    :prompting_menu(first, second) => ["", entry(name, first), entry(name, second)]
+    :prompting_menu(first, second) | :list_box(first, second, _) => ["", entry(name, first), entry(name, second)]
     :multiple_menu(first, second) => [
       "",
       entry(name, first),
