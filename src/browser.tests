@@ -131,7 +131,8 @@ fn is_missing(items: [Item], chosen: [Int], index: Int, sent: Str) -> Bool {
   match item.widget {
     :text => item.is_required and sent == "{item.name}= "
     :upload | :multiple_upload => item.is_required and sent == "{item.name}@ "
-    :box(_) | :prompting_menu(_, _) | :list_box(_, _, _) | :multiple_menu(_, _) => item.is_required and sent == ""
+    :box(_) | :prompting_menu(_, _) | :list_box(_, _, _) | :multiple_menu(_, _) =>
+      item.is_required and sent == ""
 
     // Only the first option can be a placeholder. The customer may have chosen a blank second one.
     :menu(_, second) => item.is_required and sent == "{item.name}= " and second != :blank
@@ -181,7 +182,11 @@ fn outputs(item: Item, is_chosen: Bool, most_files: Int) -> List<Text> {
     :box(word) => ["", entry(name, word)]
     :radio(word, _) | :button(word) => if is_chosen { [entry(name, word)] } else { [""] }
     :menu(first, second) => [entry(name, first), entry(name, second)]
-    :prompting_menu(first, second) | :list_box(first, second, _) => ["", entry(name, first), entry(name, second)]
+    :prompting_menu(first, second) | :list_box(first, second, _) => [
+      "",
+      entry(name, first),
+      entry(name, second),
+    ]
     :multiple_menu(first, second) => [
       "",
       entry(name, first),

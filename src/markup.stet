@@ -223,10 +223,10 @@ fn menu_of(select: Field) -> Menu {
   is_multiple = select.element.has("multiple")
   is_list = is_multiple or (count_in(select.element, "size") else 1) > 1
 
-  // A menu that starts on a disabled prompt sends nothing, and so does a list with no selection.
+  // A menu that starts on a disabled prompt sends nothing, and a list can always be cleared.
   starts_empty = match select.choices.last_where(choice => choice.element.has("selected")) {
     some(selected) => selected.is_disabled
-    none => enabled.is_empty() or is_list
+    none => enabled.is_empty()
   }
 
   // Only a drop-down menu's first option, outside any group, can be a placeholder.
@@ -236,7 +236,7 @@ fn menu_of(select: Field) -> Menu {
   Menu {
     options: enabled.map(choice => value_of_option(choice.element)),
     is_multiple,
-    may_be_empty: is_multiple or starts_empty,
+    may_be_empty: is_list or starts_empty,
     has_blank_answer: answers.any(
       choice => not choice.is_disabled and value_of_option(choice.element).is_empty()
     ),

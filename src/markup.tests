@@ -80,7 +80,8 @@ test "a menu's options, and when it may send nothing" {
   expect not menu_with("", "<option disabled=''/><option>A</option>").may_be_empty
   expect menu_with("", "").may_be_empty
   expect menu_with("size='4'", "<option/>").may_be_empty
-  expect not menu_with("size='4'", "<option selected=''/>").may_be_empty
+  expect menu_with("size='4'", "<option selected=''/>").may_be_empty
+  expect not menu_with("size='1'", "<option selected=''/>").may_be_empty
   expect menu_with("multiple=''", "<option selected=''/>").may_be_empty
 }
 
