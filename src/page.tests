@@ -51,6 +51,15 @@ test "a form that's sent in another encoding is refused" {
   expect names_in(`<form accept-charset="UTF-8"/>`) == ""
 }
 
+test "so is a page whose meta element declares one" {
+  meta = `<meta http-equiv="Content-Type" content="text/html; charset=iso-8859-1"/>`
+  expect names_in("<html><head>{meta}</head><form/></html>") fails Error.not_utf8
+}
+
+test "XHTML 1.0 lets commas separate a form's encodings, and has UNKNOWN for the page's" {
+  expect names_in("<form accept-charset='{each("UTF-8,ISO-8859-1", "UNKNOWN")}'/>") == ""
+}
+
 test "an option is disabled by itself or by its group" {
   page = """
     <form><select>
