@@ -60,6 +60,36 @@ test "XHTML 1.0 lets commas separate a form's encodings, and has UNKNOWN for the
   expect names_in("<form accept-charset='{each("UTF-8,ISO-8859-1", "UNKNOWN")}'/>") == ""
 }
 
+table Charset | label: Str     | is_utf8: Bool {
+  upper       | "UTF-8"        | true
+  short       | "utf8"         | true
+  latin       | "ISO-8859-1"   | false
+  windows     | "windows-1252" | false
+}
+
+test "a form is read just if its own first encoding, or else its page's, is UTF-8" (
+  declared: Charset?,
+  accepted: List<Charset>,
+) {
+  meta = if declared is some(charset) {
+    each(
+      "<meta charset='{charset.label}'/>",
+      "<meta http-equiv='content-type' content='text/html;charset={charset.label}'/>",
+      "<meta http-equiv='Content-Type' content='text/html; CHARSET = \"{charset.label}\"; a=b'/>",
+    )
+  } else {
+    each("", "<meta name='description' content='charset=latin1'/>")
+  }
+
+  labels = accepted.map(charset => charset.label).join(each(" ", ",", " , "))
+  page = "<html><head>{meta}</head><form accept-charset='{labels}'/></html>"
+  if accepted.first()?.is_utf8 else declared?.is_utf8 else true {
+    expect names_in(page) == ""
+  } else {
+    expect names_in(page) fails Error.not_utf8
+  }
+}
+
 test "an option is disabled by itself or by its group" {
   page = """
     <form><select>
