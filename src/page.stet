@@ -14,8 +14,7 @@ pub data PageForm { element: Element, fields: List<Field> }
 pub fn find_form(page: [u8], id: Str?) -> PageForm {
   elements = Xhtml.read_elements(page) catch e { fail Error.not_xhtml("{e.message}") }
   form = choose_form(elements, id)
-  charset = elements[form].keyword("accept-charset")
-  if charset.words().first() is some(first) and first.trim_suffix(",") is not "utf-8" | "utf8" {
+  if charset_of(elements, form) is some(charset) and charset is not "utf-8" | "utf8" {
     fail Error.not_utf8
   }
 
@@ -63,6 +62,29 @@ fn choose_form(elements: [Element], id: Str?) -> Int {
   if forms.size > 1 { forms.retain(at => is_multipart_form(elements[at])) }
   [form] = forms else fail Error.several_forms
   form
+}
+
+// A form is sent in the first encoding that it accepts, or else in its page's.
+fn charset_of(elements: [Element], form: Int) -> Text? {
+  accepted = first_label(elements[form].keyword("accept-charset"))
+  if accepted is some(label) and label != "unknown" { return label }
+  for element in elements {
+    if element.tag == "meta" and declared_charset(element) is some(label) { return label }
+  }
+
+  none
+}
+
+fn declared_charset(meta: Element) -> Text? {
+  if meta.has("charset") { return first_label(meta.keyword("charset")) }
+  if meta.keyword("http-equiv") != "content-type" { return none }
+  first_label(try meta.keyword("content").cut_text("charset").1)
+}
+
+const around_labels = ascii_set(" \t\r\n,;=\"'")
+
+fn first_label(text: Str) -> Text? {
+  try text.split_in(around_labels).first_where(label => not label.is_empty())
 }
 
 fn nearest_ancestor(elements: [Element], at: Int, is_wanted: fn(Int) -> Bool) -> Int? {
@@ -134,6 +156,7 @@ pub fn Error.message(self) -> Text {
     :no_form => "has no form"
     :no_such_id(id) => "has no form with the id {id}"
     :several_forms => "has several forms. Choose one with --form-id"
-    :not_utf8 => "the form's accept-charset isn't UTF-8, and no other encoding is supported"
+    :not_utf8 => "the form's accept-charset, or else the page's charset, isn't UTF-8, "
+      + "and no other encoding is supported"
   }
 }
