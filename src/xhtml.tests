@@ -33,6 +33,7 @@ test "a page that isn't well-formed XML in UTF-8 is refused" {
     "<form><input></form>",
     "<form><input/>",
     "<input checked/>",
+    "<input name='driver' name='owner'/>",
     "<?xml version='1.0' encoding='ISO-8859-1'?><form/>",
   )
   expect Xhtml.read_elements(page) fails glue.LibraryError { .. }
