@@ -39,3 +39,20 @@ test "a page that isn't well-formed XML in UTF-8 is refused" {
   expect Xhtml.read_elements(page) fails glue.LibraryError { .. }
   expect Xhtml.read_elements(concat(["<p>", [0xe9], "</p>"])) fails glue.LibraryError { .. }
 }
+
+table Attribute | spelling: Str {
+  field_name    | "name"
+  kind          | "type"
+  prefixed      | "xml:lang"
+  plain         | "lang"
+}
+
+test "a tag is read just if no attribute is repeated" (attributes: List<Attribute>) {
+  written = attributes.map(attribute => "{attribute.spelling}='{attribute}'")
+  page = "<input {written.join(each(" ", "\n"))}/>"
+  if Set.of(attributes).size == attributes.size {
+    expect Xhtml.read_elements(page)[0].attributes.size == attributes.count(one => one != :prefixed)
+  } else {
+    expect Xhtml.read_elements(page) fails glue.LibraryError { .. }
+  }
+}
