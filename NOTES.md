@@ -24,7 +24,7 @@
 - A required field that's left blank is a mistake even if the button that was clicked has `formnovalidate`.
 - With no `--form-id`, a page's form is its only one, or else its only multipart one.
 - A form that isn't posted as multipart/form-data is ruled out for every submission.
-- A page is read as XML, not as text/html. One that isn't well-formed, or whose bytes or XML declaration aren't UTF-8, stops the audit.
+- A page is read as XML, not as text/html. One that isn't well-formed, or whose bytes or XML declaration aren't UTF-8, stops the audit. So does an entity that's neither XML's nor HTML 4's. A fragment with several top-level elements is let through.
 - A form is sent in the first encoding of its `accept-charset`, or else in the one that a `meta` element declares, or else in UTF-8. Any other than UTF-8 stops the audit.
 - A submission that can't be read, or has a Transfer-Encoding or a Content-Encoding, is reported on standard error, and the rest are still audited.
 - CR LF, LF and CR in a value are all the same line break, and a saved body may have LF alone throughout.

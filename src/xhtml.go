@@ -32,7 +32,7 @@ func ReadElements(page []byte) ([]Element, error) {
 		case xml.StartElement:
 			attributes, err := attributesOf(token, page[start:decoder.InputOffset()])
 			if err != nil {
-				return nil, err
+				return nil, &xml.SyntaxError{Msg: err.Error(), Line: line}
 			}
 			element := Element{Attributes: attributes, Line: line}
 			if token.Name.Space == xhtmlNamespace || token.Name.Space == "" {
@@ -81,7 +81,13 @@ func attributesOf(tag xml.StartElement, source []byte) (map[string]string, error
 	}
 
 	attributes := map[string]string{}
+	seen := map[xml.Name]bool{}
 	for _, attribute := range tag.Attr {
+		// XML forbids this, but encoding/xml doesn't check.
+		if seen[attribute.Name] {
+			return nil, errors.New("attribute " + attribute.Name.Local + " is repeated")
+		}
+		seen[attribute.Name] = true
 		if attribute.Name.Space == "" {
 			attributes[attribute.Name.Local] = attribute.Value
 		}
