@@ -117,6 +117,19 @@ fn main() -> u8 {
     }
   }
 
+  // Each form is read, in order, and none is left out of the audit.
+  claim before read_version(file, given) {
+    last cli.read<Options> returned options
+      and identical(given, options)
+      and identical(options.forms.get(read_version.calls.size), some(file))
+  }
+
+  claim before audit_files(files, used) {
+    last cli.read<Options> returned options
+      and identical(files, options.submissions[..])
+      and used.size == options.forms.size
+  }
+
   options = cli.read<Options>("quote-audit") catch e { return cli.report(e) }
   versions = options.forms.map(file => read_version(file, options)) catch e {
     return complain(2, e.message)
