@@ -209,6 +209,17 @@ test "the fields before one that can't be read still have to be in order" {
   expect judge(form, found) == :ruled_out([:out_of_order(entry("c=3"), none)])
 }
 
+test "a value isn't blamed for line breaks that change partway through the body" {
+  body = body_of(entries_of("a=1 b=2"))
+  saved = each(
+    body.replace("--frontier\r\n", "--frontier\n"),
+    body.replace("1\r\n", "1\n"),
+    request_with("--frontier\na:\r\n" + body.trim_prefix("--frontier\r\n")),
+  )
+  expect judge(form_with("<input name='a'/><input name='b'/>"), submission.parse(saved))
+    == :possible
+}
+
 type Items = List<Item> where it.size <= 5
 
 const words = ["a=", "a=1", "a=2", "b=", "b=1", "b=2", "a@", "a@f", "b@", "b@f", "a.x=1", "a.y=1"]
