@@ -319,6 +319,22 @@ test "a model browser's body isn't ruled out for the parts that can't be read" (
   expect found.ending == :complete or judge(form_with(browser.markup_of(items)), found) == :possible
 }
 
+test "nor for which of its lines have lost their CR" (items: Items, pick: u16, losses: List<Bool>) {
+  choices = browser.bodies_of(items, 2).keys()
+  entries = entries_of(choices[Int(pick) % choices.size])
+  var saved = ""
+  for at, line in body_of(entries).lines() {
+    saved.add(line + if losses.get(at) == true { "\n" } else { "\r\n" })
+  }
+
+  found = submission.parse(each(saved, copy saved.trim_end()))
+  if found.ending == :complete {
+    expect found.entries == entries
+  } else {
+    expect judge(form_with(browser.markup_of(items)), found) == :possible
+  }
+}
+
 fn check_reasons(items: [Item], bodies: [Text]) {
   most_files = bodies.map(body => body.count("@f")).max() else 0
   var case = Case {

@@ -41,6 +41,19 @@ test "an editor may have changed the line breaks, or dropped the last" {
   expect parse(saved) == Submission { entries, ending: :complete }
 }
 
+table Space       | text: Str {
+  line_feed       | "\n"
+  carriage_return | "\r"
+  blank           | " "
+}
+
+test "any white space may follow the closing boundary" (spaces: List<Space>) {
+  entries = Sample.all.map(sample => sample.entry)
+  body = body_of(entries).replace("\r\n", each("\r\n", "\n"))
+  saved = body.trim_end() + spaces.map(space => space.text).join("")
+  expect parse(saved) == Submission { entries, ending: :complete }
+}
+
 test "a lone closing boundary could be the first line of a longer body" {
   expect parse("--b--\r\n").ending == :cut_off
 }
