@@ -28,6 +28,7 @@
 - A form is sent in the first encoding of its `accept-charset`, or else in the one that a `meta` element declares, or else in UTF-8. Any other than UTF-8 stops the audit.
 - A submission that can't be read, or has a Transfer-Encoding or a Content-Encoding, is reported on standard error, and the rest are still audited.
 - CR LF, LF and CR in a value are all the same line break, and a saved body may have LF alone throughout.
+- A body with both CR LF and LF around its boundaries is malformed, and is only read as far as the change.
 - The line break after the closing boundary may be missing, unless Content-Length counts it.
 - A bare body that's only a closing boundary counts as cut off, since it could be the first line of a longer one.
 - Anything before the first boundary, or other than white space after the last, makes a body malformed.

@@ -101,6 +101,7 @@ fn flaw_text(flaw: Flaw) -> Text {
     :data_before_start => "the body doesn't start with its boundary"
     :data_after_end => "there's more after the closing boundary"
     :longer_than_declared => "the body is longer than its Content-Length"
+    :mixed_line_breaks => "its boundaries have both CR LF and LF around them"
     :unnamed_part(number) => "part {number} has no form-data name"
     :unreadable_part(reason) => "a part can't be read: {printable(reason)}"
   }

@@ -18,6 +18,7 @@ pub type Flaw =
   | data_before_start
   | data_after_end
   | longer_than_declared
+  | mixed_line_breaks
   | unnamed_part(number: Int)
   | unreadable_part(reason: Text)
 
@@ -108,12 +109,30 @@ fn parse_body(body: [u8], boundary: [u8], declared_size: Size?) -> Submission {
   claim if result.ending is :complete { is_whole(body, boundary, declared_size) }
   claim if declared_size is some(size) and body.size < size { result.ending is :cut_off }
 
-  split = Multipart.split_body(body, boundary)
+  split = Multipart.split_body(readable_start(body, boundary), boundary)
   Submission {
     entries: split.parts.filter_map(entry_of),
     ending: ending_of(body, boundary, declared_size, split),
     gap_at: first_gap(body, boundary, split),
   }
+}
+
+// Go expects the first line's kind of line break around every boundary, and takes any other for
+// part of a value or for damage. So it's shown nothing from there on, or after the body is closed.
+fn readable_start(body: [u8], boundary: [u8]) -> [u8] {
+  if first_odd_boundary(body, boundary) is some(end) { return body[..end] }
+  if body.trim_end().ends_with(concat(["--", boundary, "--"])) { body.trim_end() } else { body }
+}
+
+// Finds the first boundary that has a line break beside it of another kind than the first line's.
+fn first_odd_boundary(body: [u8], boundary: [u8]) -> Int? {
+  content = body.trim_end()
+  is_crlf = content.cut('\n').0.ends_with("\r")
+  content.find_all_bytes(concat(["\n--", boundary])).first_where(at => {
+    (line, rest) = content[at + 1..].cut('\n')
+    content[..at].ends_with("\r") != is_crlf
+      or (rest is not none and line.ends_with("\r") != is_crlf)
+  })
 }
 
 // Go passes over whatever comes before the first line that's a boundary, and a part with no name
@@ -146,6 +165,7 @@ fn ending_of(body: [u8], boundary: [u8], declared_size: Size?, split: multipart.
     return if content.contains(closing) { :malformed(:data_after_end) } else { :cut_off }
   }
 
+  if first_odd_boundary(body, boundary) is not none { return :malformed(:mixed_line_breaks) }
   if split.error is some(reason) { return :malformed(:unreadable_part(reason)) }
 
   // A line break and a boundary follow each part, so this counts the parts without Go.

@@ -82,6 +82,7 @@ test "other damage is malformed" {
   body = body_of(entries_of("a=1"))
   expect parse("a=1&b=2").ending == :malformed(:not_multipart)
   expect parse(body + "more").ending == :malformed(:data_after_end)
+  expect parse(body.replace("1\r\n", "1\n")).ending == :malformed(:mixed_line_breaks)
   expect parse(body + body).ending is :malformed(:unreadable_part(_))
   expect parse("--b\r\nno colon\r\n\r\nx\r\n--b--\r\n").ending is :malformed(:unreadable_part(_))
 
