@@ -1,7 +1,11 @@
 # Notes
 
 ## Open questions
-- **Does a required field left blank rule a version out?** A browser normally refuses to send it, but `novalidate` and old browsers let it through. Here the version still fits, and the blank is a customer mistake. The same goes for all that a browser only checks by validation.
+- **Does a required field left blank rule a version out?** A browser normally refuses to send it, but `novalidate` and old browsers let it through. Here the version still fits, and the blank is a customer mistake. The same goes for all that a browser only checks by validation, even if the button that was clicked has `formnovalidate`, as a "save draft" may.
+- **Should `pattern`, `accept` and a typed value's `step` be checked?** They aren't, so a bad postcode, an .exe for a photo or an age of 17.5 is "complete". Go's regular expressions aren't JavaScript's, so checking `pattern` could blame a customer wrongly.
+- **Is a request cut off if an editor or git has changed its CR LF to LF?** Here it is, since the body is then shorter than its Content-Length. Allowing a byte for each line could hide a real loss. Deleting that header gets the body audited.
+- **Is a bare body with no fields complete?** A form of unchecked boxes sends only a closing boundary. Here that's cut off, since it could be the first line of a longer body. With its request's headers, it's complete.
+- **Could a form give many radio groups a box with the same name and value?** If those groups are also interleaved, the time doubles with each, and 22 take 6 to 8 seconds. The audit sets no limit, which would leave such a body with no verdict.
 - **Do the forms have scripts?** The audit assumes that none changes the form. If a script enables a group or adds rows, save each state as a version of its own.
 - **How are submissions saved?** The spec doesn't say, so both a bare body and a whole HTTP request are read.
 
@@ -21,16 +25,17 @@
 - A text that's as the page gave it is never too short or too long. With `wrap="hard"`, line breaks don't count toward `maxlength`.
 - A submit button has to be sent if all of the form's enabled ones have names.
 - A required menu is left blank if it sends nothing, or its placeholder. Any other option with an empty value is an answer.
-- A required field that's left blank is a mistake even if the button that was clicked has `formnovalidate`.
+- A list box, which is a menu with a `size` above 1, may send nothing even if it starts with an option selected.
+- An email address follows the HTML standard, so a domain that isn't ASCII is a mistake.
+- A submit button's `dirname` field is optional, whether or not that button was clicked.
 - With no `--form-id`, a page's form is its only one, or else its only multipart one.
 - A form that isn't posted as multipart/form-data is ruled out for every submission.
 - A page is read as XML, not as text/html. One that isn't well-formed, or whose bytes or XML declaration aren't UTF-8, stops the audit. So does an entity that's neither XML's nor HTML 4's. A fragment with several top-level elements is let through.
 - A form is sent in the first encoding of its `accept-charset`, or else in the one that a `meta` element declares, or else in UTF-8. Any other than UTF-8 stops the audit.
 - A submission that can't be read, or has a Transfer-Encoding or a Content-Encoding, is reported on standard error, and the rest are still audited.
-- CR LF, LF and CR in a value are all the same line break, and a saved body may have LF alone throughout.
+- CR LF, LF and CR in a value are all the same line break, and a saved body may have LF alone throughout, unless Content-Length counts its CRs.
 - A body with both CR LF and LF around its boundaries is malformed, and is only read as far as the change.
 - The line break after the closing boundary may be missing, unless Content-Length counts it.
-- A bare body that's only a closing boundary counts as cut off, since it could be the first line of a longer one.
-- Anything before the first boundary, or other than white space after the last, makes a body malformed.
+- Anything before the first boundary, or other than white space after the last, makes a body malformed. So does a line of a value that starts with the boundary, or a control character other than a tab in a name or a file's name.
 - Past a part that can't be read, or a damaged start, the order of the fields isn't judged.
 - The report shows at most the first 80 bytes of a value.

@@ -35,18 +35,18 @@ These hold for the controls and fields that were read from the files. A *reading
 - **Mistakes.** A fit has as many mistakes as its reading does, and no other reading has fewer. Leaving an optional control empty is never one.
 - **Boxes.** A name that only checkboxes have is never called missing, and a box is only a customer mistake if it's required.
 - **Radios.** A version is ruled out for two answers if a name has two values that only its radios offer. It also is, whatever the values, if two fields of that name are left over once a hidden default, and any other controls that share the name, have sent all that they can. Both hold for a cut-off body too. Where they don't apply, a complete body that needs two answers is still ruled out, but for another reason.
-- **Reasons.** A version is never ruled out without a reason, and each reason's names, values and counts are true of the form and the body. Less is proved of a reason that depends on the order: fields that "can't come" first or one after the other did come that way, and what's missing at the end is something that the form can't leave out.
+- **Reasons.** A version is never ruled out without a reason, and each reason's names, values and counts are true of the form and the body. Less is proved of a reason that depends on the order: fields that "can't come" first or one after the other did come that way, with no unreadable part before or between them, and what's missing at the end is something that the form can't leave out.
 - **Cut-off bodies.** A saved submission only counts as complete if its last line is its closing boundary, and its body is at least as long as its Content-Length. Any other never fits, has nothing called missing, and has the outcome "cut off" or "malformed".
 - **Outcomes.** The outcome is "complete" exactly if a version fits with no mistakes, and "customer mistake" exactly if one fits and all that fit have mistakes.
-- **Exit codes.** Once the options are accepted, the code is 2 if a form can't be read, and 3 if the report can't be written. Otherwise it's 2 if a submission can't be read, or else 1 if any outcome isn't "complete", or else 0.
+- **Exit codes.** Once the options are accepted, the code is 2 if a form can't be read, and 3 if the report can't be written. Otherwise no form or submission is skipped, and it's 2 if a submission can't be read, or else 1 if any outcome isn't "complete", or else 0.
 
 **Checked on every call:** that the reading which the search returns is one, and has the number of mistakes that the search counted. If it weren't, the audit would panic, and the rules on fitting and mistakes rely on that. That the search misses no reading, and no kinder one, is proved.
 
 **Only tested:**
-- reading the options, the XHTML and a submission's fields, finding where a request's headers end, and reading its boundary and Content-Length
+- reading the options, the XHTML and a submission's fields, finding where a request's headers end and which parts can't be read, and reading its boundary and Content-Length
 - deriving the controls, which values each can send, and which values are mistakes. The proofs use the program's own definitions of those
 - that a whole body is recognized as complete, and that a cut-off one never rules out a version that could have sent it
 - that a reason which depends on the order names the first place where the body goes wrong
 - the report's words, and that the audit doesn't panic
 
-The verdicts, the reasons and the mistakes about `required` are compared with a model browser, written from the HTML standard. That's done on generated forms, and on about 2,000 in which three controls compete for one name. They haven't been compared with a real browser.
+The verdicts, the reasons and the mistakes about `required` are compared with a model browser, written from the HTML standard. That's done on generated forms, and on about 2,000 in which three controls compete for one name. Lengths and a slider's steps have small models of their own. They haven't been compared with a real browser.
