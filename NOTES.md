@@ -1,24 +1,29 @@
 # Notes
 
 ## Open questions
-- **Does a required field left blank rule a version out?** A browser normally refuses to send it, but `novalidate` and old browsers let it through. Here the version still fits, and the blank is a customer mistake. The same goes for all that a browser only checks by validation, even if the button that was clicked has `formnovalidate`, as a "save draft" may.
-- **Should `pattern`, `accept` and a typed value's `step` be checked?** They aren't, so a bad postcode, an .exe for a photo or an age of 17.5 is "complete". Go's regular expressions aren't JavaScript's, so checking `pattern` could blame a customer wrongly.
-- **Is a request cut off if an editor or git has changed its CR LF to LF?** Here it is, since the body is then shorter than its Content-Length. Allowing a byte for each line could hide a real loss. Deleting that header gets the body audited.
-- **Is a bare body with no fields complete?** A form of unchecked boxes sends only a closing boundary. Here that's cut off, since it could be the first line of a longer body. With its request's headers, it's complete.
-- **Could a form give many radio groups a box with the same name and value?** If those groups are also interleaved, the time doubles with each, and 22 take 6 to 8 seconds. The audit sets no limit, which would leave such a body with no verdict.
-- **Do the forms have scripts?** The audit assumes that none changes the form. If a script enables a group or adds rows, save each state as a version of its own.
-- **How are submissions saved?** The spec doesn't say, so both a bare body and a whole HTTP request are read.
+None.
 
 ## Rules that must always hold
 1. An unchecked optional box is never reported as lost data.
 2. Repeated fields keep their order and count.
-3. Two answers from one radio group are always flagged.
+3. Two answers from one radio group are always flagged. Where a text field could have sent the second, ruling the version out for order is enough.
 4. A cut-off body is never treated as a complete submission.
 5. A version that could have sent a body is never ruled out, and one that couldn't never fits.
 6. A version is never ruled out without a reason that names the field at fault, unless the form can't send multipart at all.
 7. If versions that fit disagree, or repeated names can be read in several ways, the reading with the fewest customer mistakes is preferred.
+8. `pattern`, `accept` and a typed value's `step` never change which versions fit.
+9. A customer is never blamed for a pattern or a step that today's browsers would let through.
 
 ## Other rules
+- What a browser only checks by validation, such as a required blank, is a customer mistake, and the version still fits. That's so even with `novalidate`, or from a `formnovalidate` button.
+- A control has one mistake at most, and any other comes before one about `pattern`, `step` or `accept`.
+- A `pattern` applies to a text, search, tel, url, email or password input: to its whole value, or to each address with `multiple`, and never to a blank.
+- Steps count from `min`, or else from `value`, or else from the HTML standard's base. A step that's empty, zero or negative is the default, and "any" or other words check nothing. Rounding is never a mistake.
+- `accept` ignores letter case, and any item that's neither an extension nor a type. With no item left, every file passes. Of several files, the first that fails is named.
+- Scripts aren't run, and one inside an option is no part of its text. If a script enables a group or adds rows, save each state as a version of its own.
+- An email field can't send ASCII white space around any of its addresses.
+- A request that has lost the CRs that its Content-Length counts is cut off. So is a bare body with no fields, though with its request's headers it's complete.
+- The search has no limit, so every body gets a verdict.
 - Fields have to come in the form's order, across names as well as within one.
 - A required radio group that isn't answered is one mistake, and a hidden default of the same name doesn't answer it.
 - A hidden or read-only field is never a customer mistake.
