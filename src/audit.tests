@@ -98,6 +98,12 @@ test "a list box whose choice was cleared isn't lost data" {
   expect verdict_on(list + "<input name='t'/>", "t=") is :fits(_)
 }
 
+test "a script is no part of an option's text" {
+  menu = "<select name='cover'><option>Basic<script>track()</script></option></select>"
+  expect verdict_on(menu, "cover=Basic") is :fits(_)
+  expect conflicts_in(menu, "cover=Basictrack()") == [:not_offered(entry("cover=Basictrack()"))]
+}
+
 test "no control sends a garbled value" {
   form = form_with(each("<input name='a'/>", "<input name='a' type='file'/>"))
   garbled = Entry { name: "a", value: :garbled }
