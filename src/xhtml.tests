@@ -56,3 +56,35 @@ test "a tag is read just if no attribute is repeated" (attributes: List<Attribut
     expect Xhtml.read_elements(page) fails glue.LibraryError { .. }
   }
 }
+
+// By the HTML standard, an option's text leaves out HTML's and SVG's scripts, and what's written
+// inside a template isn't among its descendants.
+table Wrapper  | tag: Str   | namespace: Str                 | is_option_text: Bool {
+  bold         | "b"        | ""                             | true
+  style        | "style"    | ""                             | true
+  script       | "script"   | ""                             | false
+  xhtml_script | "script"   | "http://www.w3.org/1999/xhtml" | false
+  svg_script   | "script"   | "http://www.w3.org/2000/svg"   | false
+  other_script | "script"   | "urn:x"                        | true
+  template     | "template" | ""                             | false
+  svg_template | "template" | "http://www.w3.org/2000/svg"   | true
+}
+
+// Each piece is a word inside some elements. A textarea only has the text that's directly in it.
+test "an option or a textarea has just the text that a browser gives it" (
+  pieces: List<List<Wrapper>>,
+) {
+  tag = each("option", "textarea")
+  var content = "", expected = ""
+  for at, wrappers in pieces {
+    var piece = "{at};"
+    if wrappers.all(wrapper => tag == "option" and wrapper.is_option_text) { expected.add(piece) }
+    for wrapper in wrappers {
+      piece = "<{wrapper.tag} xmlns='{wrapper.namespace}'>{piece}</{wrapper.tag}>"
+    }
+
+    content.add(piece)
+  }
+
+  expect Xhtml.read_elements("<{tag}>{content}</{tag}>")[0].text == expected
+}
