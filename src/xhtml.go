@@ -9,7 +9,10 @@ import (
 	"strings"
 )
 
-const xhtmlNamespace = "http://www.w3.org/1999/xhtml"
+const (
+	xhtmlNamespace = "http://www.w3.org/1999/xhtml"
+	svgNamespace   = "http://www.w3.org/2000/svg"
+)
 
 func ReadElements(page []byte) ([]Element, error) {
 	decoder := newDecoder(page)
@@ -53,9 +56,18 @@ func ReadElements(page []byte) ([]Element, error) {
 			if element.Tag == "option" || element.Tag == "textarea" {
 				element.Text = string(text[textStarts[last]:])
 			}
+			if last > 0 && !addsText(*element, token.Name, elements[open[last-1]]) {
+				text = text[:textStarts[last]]
+			}
 			open, textStarts = open[:last], textStarts[:last]
 		}
 	}
+}
+
+// addsText reports whether a browser counts the child's text as part of its parent's.
+func addsText(child Element, name xml.Name, parent Element) bool {
+	isScript := child.Tag == "script" || name == xml.Name{Space: svgNamespace, Local: "script"}
+	return !isScript && child.Tag != "template" && parent.Tag != "textarea"
 }
 
 func newDecoder(page []byte) *xml.Decoder {

@@ -7,7 +7,7 @@ pub data Element {
   tag: Text,
   // These leave out the attributes that have a prefix.
   attributes: Map<Text, Text>,
-  // For an option or a textarea, this is the text inside it. For the rest, it's empty.
+  // For an option or a textarea, this is its text as a browser has it. For the rest, it's empty.
   text: Text,
   line: Size,
   parent: Size?,
