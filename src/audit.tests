@@ -166,6 +166,12 @@ test "a read-only textarea sends its own text, wrapped anywhere, and no other" (
   }
 }
 
+test "a list of addresses isn't sent with a space after its comma" {
+  form = form_with("<input name='a' type='email' multiple=''/>")
+  expect fits_text(form, "a@b,c@d")
+  expect not fits_text(form, "a@b, c@d")
+}
+
 // A slider's numbers are in tenths, which a float can't hold exactly.
 type Tenths = Int where -40 <= it <= 40
 
