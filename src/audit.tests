@@ -172,6 +172,27 @@ test "a list of addresses isn't sent with a space after its comma" {
   expect not fits_text(form, "a@b, c@d")
 }
 
+table Padding    | text: Str | is_stripped: Bool {
+  nothing        | ""        | false
+  space          | " "       | true
+  tab            | "\t"      | true
+  line_feed      | "\n"      | true
+  form_feed      | "\u{c}"   | true
+  vertical_tab   | "\u{b}"   | false
+  no_break_space | "\u{a0}"  | false
+}
+
+test "an email field sends its addresses just if none has ASCII white space around it" (
+  paddings: List<(Padding, Padding)>,
+) {
+  multiple = if paddings.size > 1 { "multiple=''" } else { each("", "multiple=''") }
+  form = form_with("<input name='a' type='email' {multiple} {each("", "readonly=''")}/>", ["a"])
+  address = each("a@b", "not one")
+  text = paddings.map(((before, after)) => "{before.text}{address}{after.text}").join(",")
+  expect fits_text(form, text)
+    == not paddings.any(((before, after)) => before.is_stripped or after.is_stripped)
+}
+
 // A slider's numbers are in tenths, which a float can't hold exactly.
 type Tenths = Int where -40 <= it <= 40
 
