@@ -19,7 +19,7 @@ demo/no-cover.txt: customer mistake
 
 Pass `demo/*.txt` to see the other outcomes. A submission is a file with either a bare body or an HTTP request, headers and all. Forms are XHTML in UTF-8.
 
-- `--varies NAME` lets a hidden or read-only field, such as a CSRF token, have any value. Otherwise it has to match the page.
+- `--varies NAME` lets a hidden or read-only field, such as a CSRF token, have any value that its type can hold. Otherwise it has to match the page.
 - `--form-id ID` chooses the form, if a page has several multipart ones.
 
 It exits with 0 if every submission is complete and fits a version with no mistakes, 1 if any doesn't, 2 for a file that can't be read or a wrong option, and 3 if the report can't be written.

@@ -14,6 +14,7 @@ pub data Input {
   initial: Text = "",        // the text that the page puts in it
   is_wrapped: Bool = false,  // The browser adds a line break wherever it drew one.
   is_locked: Bool = false,   // The customer can't edit it.
+  is_varying: Bool = false,  // The page fills it in anew for each visit, and it isn't validated.
 }
 
 // A slider only stops at whole steps from its base.

@@ -135,11 +135,7 @@ fn kind_of(field: Field, is_varying: Bool) -> Kind? {
 fn text_kind_of(element: Element, is_varying: Bool) -> Kind {
   format = format_of(element)
   if not is_read_only(element) { return :typed(input_of(element, format)) }
-
-  if is_varying {
-    // A read-only field isn't validated, so a bad address in it is no mistake of the customer's.
-    return :typed(Input { format: if format is :email | :emails | :url { :line } else { format } })
-  }
+  if is_varying { return :typed(Input { format, is_varying }) }
 
   initial = initial_text(element, format)
   if not is_wrapped(element) { return :fixed(initial) }

@@ -56,7 +56,7 @@ test "hidden and read-only fields are fixed, unless they're said to vary" {
   expect kinds_of("<input name='_charset_' type='hidden'/>") == [:fixed("UTF-8")]
   expect kinds_of("<input name='a' type='checkbox' readonly=''/>") == [:checkbox("on")]
   expect form_with("<input name='a' type='hidden' value='1'/>", ["a"]).controls[0].kind
-    == :typed(Input { format: :lines })
+    == :typed(Input { format: :lines, is_varying: true })
 }
 
 test "the names that are sent" {

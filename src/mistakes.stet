@@ -131,11 +131,12 @@ fn is_blank_value(value: Value) -> Bool {
 }
 
 fn problem_in_text(input: Input, text: Str) -> Problem? {
+  if input.is_varying { return none }
   if problem_in_length(input, text) is some(problem) { return problem }
   if not input.is_in_limits(text) { return :out_of_limits(text) }
   match input.format {
     :email if not is_email(text) => :not_email(text)
-    :emails if not text.split(',').all(address => is_email(address.trim())) => :not_email(text)
+    :emails if not text.split(',').all(is_email) => :not_email(text)
     :url if not has_scheme(text) => :not_url(text)
     else => none
   }
