@@ -136,6 +136,11 @@ test "limits include their ends, and a range of times may pass midnight" {
   expect input_problems(night, "a=12:00") == [:out_of_limits("12:00")]
 }
 
+test "a local date-time's limit may have a space in place of its T" {
+  expect input_problems("type='datetime-local' min='2027-01-04 09:00'", "a=2027-01-04T08:00")
+    == [:out_of_limits("2027-01-04T08:00")]
+}
+
 test "addresses" {
   expect input_problems("type='email'", each("a=o'neil+1@a-b.example", "a=ann@host")) == []
   address = each("ann", "@host", "ann@", "ann@a..b", "ann@-a", "a@b@c", "a@b,c@d")
