@@ -141,6 +141,26 @@ test "a local date-time's limit may have a space in place of its T" {
     == [:out_of_limits("2027-01-04T08:00")]
 }
 
+// How a page may write a value, and how a browser sends it. Each lacks its last digit.
+table Spelling | keyword: Str     | in_page: Str      | sent: Str {
+  number       | "number"         | "00"              | ""
+  date         | "date"           | "2027-01-0"       | "2027-01-0"
+  month        | "month"          | "02027-0"         | "2027-0"
+  week         | "week"           | "2027-W0"         | "2027-W0"
+  time         | "time"           | "09:0"            | "09:0"
+  with_t       | "datetime-local" | "2027-01-04T09:0" | "2027-01-04T09:0"
+  with_space   | "datetime-local" | "2027-01-04 09:0" | "2027-01-04T09:0"
+}
+
+type Digit = Int where 1 <= it <= 9
+
+test "a limit holds however the page writes it" (spelling: Spelling, limit: Digit, digit: Digit) {
+  (side, is_past) = each(("min", digit < limit), ("max", digit > limit))
+  text = "{spelling.sent}{digit}"
+  expect input_problems("type='{spelling.keyword}' {side}='{spelling.in_page}{limit}'", "a={text}")
+    == if is_past { [:out_of_limits(text)] } else { [] }
+}
+
 test "addresses" {
   expect input_problems("type='email'", each("a=o'neil+1@a-b.example", "a=ann@host")) == []
   address = each("ann", "@host", "ann@", "ann@a..b", "ann@-a", "a@b@c", "a@b,c@d")
