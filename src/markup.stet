@@ -170,8 +170,8 @@ fn format_of(element: Element) -> Format {
 }
 
 fn input_of(element: Element, format: Format) -> Input {
-  low = format.rank(element.attribute("min"))
-  high = format.rank(element.attribute("max"))
+  low = rank_in(element, "min", format)
+  high = rank_in(element, "max", format)
   match format {
     :range => slider_of(element, low, high)
     :number | :date | :month | :week | :time | :date_time | :color => Input { format, low, high }
@@ -185,12 +185,18 @@ fn input_of(element: Element, format: Format) -> Input {
   }
 }
 
+// A page may write a value in more ways than a browser sends it.
+fn rank_in(element: Element, attribute: Str, format: Format) -> F64? {
+  text = element.attribute(attribute)
+  format.rank(format.sanitize(text))
+}
+
 fn slider_of(element: Element, min_given: F64?, max_given: F64?) -> Input {
   low = min_given else 0.0
   high = max(max_given else 100.0, low)
   slider = Input { format: :range, low, high }
   step = step_of(element) else return slider
-  base = min_given else Format.range.rank(element.attribute("value")) else 0.0
+  base = min_given else rank_in(element, "value", :range) else 0.0
 
   // With no stop between its limits, a slider isn't held to its steps.
   first = ((low - base) / step - rounding).ceil()
