@@ -19,7 +19,7 @@ None.
 - A control has one mistake at most, and any other comes before one about `pattern`, `step` or `accept`.
 - A `pattern` applies to a text, search, tel, url, email or password input: to its whole value, or to each address with `multiple`, and never to a blank.
 - Steps count from `min`, or else from `value`, or else from the HTML standard's base. A step that's empty, zero or negative is the default, and "any" or other words check nothing. Rounding is never a mistake.
-- `accept` ignores letter case, and any item that's neither an extension nor a type. With no item left, every file passes. Of several files, the first that fails is named.
+- `accept` ignores letter case, and any item that's neither an extension nor a type, such as `pdf`, `.*` or `.jpg;.png`. `*/*` matches every file. With no item left, every file passes. Of several files, the first that fails is named.
 - Scripts aren't run, and one inside an option is no part of its text. If a script enables a group or adds rows, save each state as a version of its own.
 - An email field can't send ASCII white space around any of its addresses.
 - A request that has lost the CRs that its Content-Length counts is cut off. So is a bare body with no fields, though with its request's headers it's complete.

@@ -1,5 +1,6 @@
 // What a form can send. A browser goes through the controls in order, and each adds a run of
 // entries, which may be empty.
+import ./file_kinds { FileKind }
 import ./formats { Format }
 import ./submission { Entry, Value }
 
@@ -37,9 +38,17 @@ pub type Kind =
   | button(Text?)        // With no value, a button sends a label of the browser's choice.
   | image(y_name: Text)  // It sends where it was clicked, with x under the control's name.
 
+// What a control asks of a value that isn't blank. It has no bearing on what the control can send.
+pub type Constraint = | accept(List<FileKind>)
+
 // An enabled control that has a name, which is spelled as a browser sends it.
-pub data Control { name: Text, kind: Kind, is_required: Bool = false, line: Size = 1 }
-  where not (kind is :image(y_name) and y_name == name)
+pub data Control {
+  name: Text,
+  kind: Kind,
+  is_required: Bool = false,
+  constraint: Constraint? = none,
+  line: Size = 1,
+} where not (kind is :image(y_name) and y_name == name)
 
 // At most one control of a group sends anything.
 pub type Group = radios(name: Text) | buttons
@@ -91,7 +100,7 @@ pub fn Control.offers(self, entry: Entry) -> Bool {
   if not @has_name(entry.name) { return false }
   match entry.value {
     :text(text) => @kind.offers_text(text)
-    :file(_, _) | :no_file => @kind is :upload(_)
+    :file(_, _, _) | :no_file => @kind is :upload(_)
     :garbled => false
     :cut => true
   }

@@ -2,6 +2,7 @@
 import server/scenarios { CommandResult, run_command, write_file }
 import ./bodies { body_of, entries_of }
 import ./pages { page_with }
+import ./submission { Entry }
 
 const common = "<input name='name' required=''/>\n<input type='checkbox' name='offers'/>"
 
@@ -127,4 +128,46 @@ test "the exit code is the worst submission's, whatever order they're in" with s
       expect file == :absent or run.stdout.lines().has("{file}: {file.headline}")
     }
   })
+}
+
+// Audits each body against a form that has one field on each line, from line 2.
+fn expect_audit(fields: [Str], bodies: [List<Entry>], expected: CommandResult) {
+  with_tool(() => {
+    write_file("f", page_with("\n{fields.join("\n")}\n"))
+    names = List.filled_by(bodies.size, at => "s{at + 1}")
+    for at, entries in bodies { write_file(names[at], body_of(entries)) }
+    expect run_command("--form f {names.join(" ")}") == expected
+  })
+}
+
+fn photo(name: Str, media_type: Str) -> Entry {
+  Entry { name: "photo", value: :file(name, 4, media_type) }
+}
+
+test "a program sent as a photo is a customer mistake" with scenarios {
+  fields = ["<input type='file' name='photo' multiple='multiple' accept='image/*, .pdf'/>"]
+  bodies: List<List<Entry>> = [
+    [
+      photo("car.jpg", "image/jpeg"),
+      photo("setup.exe", "application/x-msdownload"),
+      photo("notes.txt", "text/plain"),
+    ],
+    [photo("SCAN.PDF", "application/pdf"), photo("car.heic", "application/octet-stream")],
+    entries_of("photo@"),
+  ]
+  stdout = """
+    s1: customer mistake
+      f: fits, with customer mistakes
+        "photo" (line 2) isn't an accepted kind of file: "setup.exe"
+
+    s2: complete
+      f: fits
+
+    s3: complete
+      f: fits
+
+    3 submissions: 2 complete, 1 with customer mistakes
+
+    """
+  expect_audit(fields, bodies, CommandResult { exit_code: 1, stdout })
 }

@@ -1,6 +1,7 @@
 // Works out from a form's markup what a browser could send, following the HTML standard's steps
 // for "constructing the entry list".
-import ./form { Control, Form, Group, Input, Kind, Menu, Stops, rounding }
+import ./file_kinds
+import ./form { Constraint, Control, Form, Group, Input, Kind, Menu, Stops, rounding }
 import ./formats { Format }
 import ./page { Field, PageForm }
 import ./submission { with_line_feeds }
@@ -86,7 +87,8 @@ fn controls_of(field: Field, varying: [Text]) -> List<Control> {
 
   if name.is_empty() { return [] }
   kind = kind_of(field, varying.has(name)) else return []
-  control = Control { name, kind, is_required: is_required(element), line }
+  constraint = constraint_of(element)
+  control = Control { name, kind, is_required: is_required(element), constraint, line }
   direction = direction_of(element) else return [control]
   [control, direction]
 }
@@ -105,6 +107,12 @@ fn direction_of(element: Element) -> Control? {
 
 fn is_required(element: Element) -> Bool {
   element.has("required") and not is_submit(element) and not is_read_only(element)
+}
+
+fn constraint_of(element: Element) -> Constraint? {
+  if type_of(element) != "file" { return none }
+  kinds = file_kinds.parse(element.attribute("accept"))
+  if kinds.is_empty() { none } else { :accept(kinds) }
 }
 
 fn is_read_only(element: Element) -> Bool {

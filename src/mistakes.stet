@@ -14,13 +14,18 @@ pub type Problem =
   | out_of_limits(Text)
   | not_email(Text)
   | not_url(Text)
+  | not_accepted(file_name: Text)
 
 // For a radio group, the control is its first radio.
 pub data Mistake { control: Control, problem: Problem }
 
-// A box or an upload is only ever a mistake if the form requires it.
+// An optional box is never a mistake, and an optional upload only for the kind of a file.
 pub spec fn is_fair(mistake: Mistake) -> Bool {
-  mistake.control.is_required or mistake.control.kind is not :checkbox(_) | :upload(_)
+  mistake.control.is_required or match mistake.control.kind {
+    :checkbox(_) => false
+    :upload(_) => mistake.problem is :not_accepted(_)
+    else => true
+  }
 }
 
 pub spec fn count_in(form: Form, entries: [Entry], bounds: [Int]) -> Int {
@@ -117,6 +122,7 @@ pub fn problem_in(control: Control, run: [Entry]) -> Problem? {
   problem: Problem = try match control.kind {
     :checkbox(_) if run.is_empty() => Problem.unchecked
     :upload(_) if is_blank => :no_file
+    :upload(_) => return problem_in_files(control, run)
     :menu(menu) if menu.has_blank_answer and not run.is_empty() => none
     :menu(_) | :typed(_) if is_blank => :blank
     :typed(input) if run[0].value is :text(text) => return problem_in_text(input, text)
@@ -128,6 +134,16 @@ pub fn problem_in(control: Control, run: [Entry]) -> Problem? {
 
 fn is_blank_value(value: Value) -> Bool {
   value is :no_file or (value is :text(text) and text.is_empty())
+}
+
+fn problem_in_files(control: Control, run: [Entry]) -> Problem? {
+  some(:accept(kinds)) = control.constraint else return none
+  for entry in run {
+    :file(name, _, media_type) = entry.value else continue
+    if not kinds.any(kind => kind.matches(name, media_type)) { return :not_accepted(name) }
+  }
+
+  none
 }
 
 fn problem_in_text(input: Input, text: Str) -> Problem? {

@@ -169,3 +169,11 @@ test "addresses" {
   expect input_problems("type='url'", "a=https://a.example") == []
   expect input_problems("type='url'", "a=a.example") == [:not_url("a.example")]
 }
+
+test "the first file that matches no item of `accept` is a mistake" {
+  upload = "type='file' multiple='' accept='image/*, .pdf'"
+  expect input_problems(upload, each("a@", "a@a.pdf a@B.PDF")) == []
+  expect input_problems(upload, "a@a.pdf a@b.exe a@c.txt") == [:not_accepted("b.exe")]
+  expect input_problems("{upload} required=''", "a@") == [:no_file]
+  expect input_problems("type='file' accept='{each("", "pdf, image")}'", "a@b.exe") == []
+}

@@ -38,8 +38,9 @@ func readPart(raw *multipart.Part) (Part, error) {
 	// Go's own FormName and FileName can't tell an empty parameter from a missing one.
 	parameters := formDataParameters(raw.Header.Values("Content-Disposition"))
 	part := Part{
-		Name:     optional(parameters, "name"),
-		FileName: optional(parameters, "filename"),
+		Name:        optional(parameters, "name"),
+		FileName:    optional(parameters, "filename"),
+		ContentType: []byte(raw.Header.Get("Content-Type")),
 	}
 
 	var content bytes.Buffer

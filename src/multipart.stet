@@ -5,6 +5,8 @@ pub data Part {
   name: List<u8>?,
   // An upload with no file chosen has an empty file name, and a text field has none.
   file_name: List<u8>?,
+  // This is empty if the part has no such header.
+  content_type: List<u8>,
   // An upload's content is counted in `size`, but isn't kept.
   content: List<u8>,
   size: Size,

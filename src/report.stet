@@ -161,13 +161,14 @@ fn problem_text(problem: Problem) -> Text {
     :out_of_limits(text) => "is out of range: {excerpt(text)}"
     :not_email(text) => "isn't an email address: {excerpt(text)}"
     :not_url(text) => "isn't a full URL: {excerpt(text)}"
+    :not_accepted(name) => "isn't an accepted kind of file: {excerpt(name)}"
   }
 }
 
 fn entry_text(entry: Entry) -> Text {
   value = match entry.value {
     :text(text) => excerpt(text)
-    :file(name, size) => "(the file {excerpt(name)}, {size.with_noun("byte", "bytes")})"
+    :file(name, size, _) => "(the file {excerpt(name)}, {size.with_noun("byte", "bytes")})"
     :no_file => "(no file chosen)"
     :garbled => "(not UTF-8, or a file with no name)"
     :cut => "(cut off)"

@@ -4,10 +4,10 @@ import ./multipart { Multipart, Part }
 
 pub type Value =
   | text(Text)  // Each line break is a line feed.
-  | file(name: Text, size: Size)
+  | file(name: Text, size: Size, media_type: Text)  // The type is empty if none was given.
   | no_file  // an upload control with no file chosen
   | garbled  // text that isn't UTF-8, or a file with content but no name
-  | cut      // The body stops inside the value, so it could be anything.
+  | cut  // The body stops inside the value, so it could be anything.
 
 // One field of a submission. The name is as it was sent, so a quotation mark in it is %22.
 pub data Entry { name: Text, value: Value }
@@ -185,8 +185,12 @@ fn entry_of(part: Part) -> Entry? {
 fn value_of(part: Part) -> Value {
   if not part.is_whole { return :cut }
   if part.file_name is some(file_name) {
-    if not file_name.is_empty() { return :file(file_name.utf8_lossy(), part.size) }
-    return if part.size == 0 { :no_file } else { :garbled }
+    if file_name.is_empty() {
+      return if part.size == 0 { :no_file } else { :garbled }
+    }
+
+    media_type = part.content_type.cut(';').0.trim().lower_ascii()
+    return :file(file_name.utf8_lossy(), part.size, media_type.utf8_lossy())
   }
 
   text = part.content.utf8() else return :garbled

@@ -10,8 +10,8 @@ table Sample | entry: Entry {
   bob        | Entry { name: "driver", value: :text("Bob") }
   blank      | Entry { name: "notes", value: :text("") }
   dashes     | Entry { name: "notes", value: :text("é\n--front\n--\n") }
-  photo      | Entry { name: "photo", value: :file("car.jpg", 9) }
-  empty_file | Entry { name: "photo", value: :file("empty.txt", 0) }
+  photo      | Entry { name: "photo", value: :file("car.jpg", 9, "image/jpeg") }
+  empty_file | Entry { name: "photo", value: :file("empty.txt", 0, "text/plain") }
   no_photo   | Entry { name: "photo", value: :no_file }
 }
 
@@ -60,7 +60,7 @@ test "a lone closing boundary could be the first line of a longer body" {
 
 test "a backslash in a name is an ordinary character" {
   expect parse(body_with(`form-data; name="a\\b"; filename="c\"`, "x")).entries
-    == [Entry { name: `a\\b`, value: :file(`c\`, 1) }]
+    == [Entry { name: `a\\b`, value: :file(`c\`, 1, "") }]
 }
 
 test "values that no control gives are garbled" {
@@ -154,4 +154,10 @@ test "other kinds of request aren't read as multipart" {
   expect parse("Content-Type: application/x-www-form-urlencoded\n\na=1").ending
     == :malformed(:not_multipart)
   expect parse("POST / HTTP/1.1\nTransfer-Encoding: chunked\n\n0\n\n") fails Encoded {}
+}
+
+test "a file's type is read in lower case, without its parameters" {
+  header = each("image/png", "Image/PNG ; name=a/b", "image/png;;")
+  expect parse(body_of([Entry { name: "a", value: :file("f", 1, header) }])).entries
+    == [Entry { name: "a", value: :file("f", 1, "image/png") }]
 }
