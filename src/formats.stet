@@ -43,8 +43,9 @@ pub fn Format.sanitize(self, text: Str) -> Text {
   }
 }
 
-// Returns a number that puts this format's values in order. It's none if the format has no order,
-// or the text isn't one of its values.
+// Returns a number itself, or how many months, weeks, days or milliseconds a value is from the
+// start of 1970, or from midnight. It's none if the format has no order, or the text isn't one of
+// its values.
 pub fn Format.rank(self, text: Str) -> F64? {
   claim never panics
   claim terminates
@@ -52,12 +53,12 @@ pub fn Format.rank(self, text: Str) -> F64? {
   match self {
     :number | :range => number_of(text)
     :date => rank_of_date(text)
-    :month => rank_of_day(text, 1)
+    :month => rank_of_month(text)
     :week => rank_of_week(text)
-    :time => seconds_of(text)
+    :time => milliseconds_of(text)
     :date_time => {
       (date, clock) = text.cut('T')
-      (try rank_of_date(date)) * 86_400.0 + (try seconds_of(try clock))
+      (try rank_of_date(date)) * 86_400_000.0 + (try milliseconds_of(try clock))
     }
     :line | :lines | :email | :emails | :url | :color => none
   }
@@ -88,17 +89,30 @@ fn year_of(text: Str) -> Int? {
 // The calendar repeats every 400 years, so this is in Date's range and has the same days and weeks.
 fn like_year(year: Int) -> Int { 2000 + year % 400 }
 
-fn rank_of_date(text: Str) -> F64? {
-  (month, day) = text.cut_last('-')
-  rank_of_day(month, try two_digits(try day))
+// Counts from 1970-01-01.
+fn day_number(year: Int, month: Int, day: Int) -> F64? {
+  date = try Date.of(like_year(year), month, day)
+  F64(year / 400 - like_year(year) / 400) * days_in_400_years + F64(date.day_number())
 }
 
-// The month is written as in 2027-01.
-fn rank_of_day(month: Str, day: Int) -> F64? {
-  (year_text, month_text) = month.cut('-')
-  year = try year_of(year_text)
-  date = try Date.of(like_year(year), try two_digits(try month_text), day)
-  F64(year) * 366.0 + F64(date.day_of_year())
+const days_in_400_years = 146_097.0
+
+// Reads a month, such as 2027-01.
+fn year_and_month(text: Str) -> (Int, Int)? {
+  (year_text, month_text) = text.cut('-')
+  month = try two_digits(try month_text)
+  if 1 <= month <= 12 { (try year_of(year_text), month) } else { none }
+}
+
+fn rank_of_date(text: Str) -> F64? {
+  (month_text, day_text) = text.cut_last('-')
+  (year, month) = try year_and_month(month_text)
+  day_number(year, month, try two_digits(try day_text))
+}
+
+fn rank_of_month(text: Str) -> F64? {
+  (year, month) = try year_and_month(text)
+  (F64(year) - 1970.0) * 12.0 + F64(month - 1)
 }
 
 fn rank_of_week(text: Str) -> F64? {
@@ -106,13 +120,17 @@ fn rank_of_week(text: Str) -> F64? {
   year = try year_of(year_text)
   week = try two_digits(try week_text)
 
-  // December 28 is always in the year's last week.
+  // December 28 is always in the year's last week, and January 4 in its first.
   (_, last_week) = (try Date.of(like_year(year), 12, 28)).iso_week()
-  if 1 <= week <= last_week { F64(year) * 53.0 + F64(week) } else { none }
+  if not (1 <= week <= last_week) { return none }
+  (((try day_number(year, 1, 4)) - first_monday) / 7.0).floor() + F64(week - 1)
 }
 
+// 1970-W01 began on 1969-12-29.
+const first_monday = -3.0
+
 // Reads HH:MM or HH:MM:SS, which may have up to three decimals.
-fn seconds_of(text: Str) -> F64? {
+fn milliseconds_of(text: Str) -> F64? {
   (clock, decimals) = text.cut('.')
   (hour_text, rest) = clock.cut(':')
   (minute_text, second_text) = (try rest).cut(':')
@@ -122,10 +140,10 @@ fn seconds_of(text: Str) -> F64? {
   second = try two_digits(second_text else "00")
   if hour > 23 or minute > 59 or second > 59 { return none }
 
-  whole = F64(hour * 3600 + minute * 60 + second)
+  whole = F64(hour * 3600 + minute * 60 + second) * 1000.0
   fraction = decimals else return whole
   if fraction.size > 3 { return none }
-  whole + F64(try fraction.parse_digits(10)) / F64(10.pow(fraction.size))
+  whole + F64(try fraction.parse_digits(10)) * 1000.0 / F64(10.pow(fraction.size))
 }
 
 // Drops the zeros that end a time's decimals, and then its seconds if they're zero.

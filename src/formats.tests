@@ -35,7 +35,23 @@ test "ranks are in the order of the values" {
   expect (Format.number.rank("9") else 0.0) < (Format.number.rank("1e1") else 0.0)
   expect (Format.date.rank("2024-12-31") else 0.0) < (Format.date.rank("2025-01-01") else 0.0)
   expect (Format.week.rank("2026-W53") else 0.0) < (Format.week.rank("2027-W01") else 0.0)
-  expect Format.time.rank("00:01:01.5") == 61.5
+  expect Format.time.rank("00:01:01.5") == 61_500.0
+}
+
+test "ranks count from the HTML standard's bases" {
+  expect Format.week.rank("1970-W01") == 0.0
+  expect Format.month.rank("1969-12") == -1.0
+  expect Format.date_time.rank("1969-12-31T23:59:59.9") == -100.0
+  expect Format.date.rank("275760-09-13") == 1e8  // This is JavaScript's last day.
+}
+
+type Day = Int where -700_000 <= it <= 2_900_000
+
+test "ranks agree with the calendar" (day: Day) {
+  date = Date.from_day_number(day)
+  (year, week) = date.iso_week()
+  expect Format.date.rank("{date}") == F64(day)
+  expect Format.week.rank("{year.zero_pad(4)}-W{week.zero_pad(2)}") == F64((day + 3).floor_div(7))
 }
 
 expect Format.line.sanitize(" a\nb") == " ab"
