@@ -9,7 +9,7 @@ pub data Input {
   format: Format,
   low: F64? = none,
   high: F64? = none,
-  stops: Stops? = none,
+  stops: Stops? = none,  // Only a slider has these.
   min_length: Int? = none,
   max_length: Int? = none,
   initial: Text = "",        // the text that the page puts in it
@@ -18,8 +18,14 @@ pub data Input {
   is_varying: Bool = false,  // The page fills it in anew for each visit, and it isn't validated.
 }
 
-// A slider only stops at whole steps from its base.
+// The ranks that are a whole number of steps from the base.
 pub data Stops { base: F64, step: F64 }
+
+// Returns the fraction of a step that lies between the rank and its nearest stop.
+pub fn Stops.offset_of(self, rank: F64) -> F64 {
+  steps = (rank - @base) / @step
+  (steps - steps.round()).abs()
+}
 
 pub data Menu {
   options: List<Text>,  // the values of those that are enabled
@@ -39,7 +45,9 @@ pub type Kind =
   | image(y_name: Text)  // It sends where it was clicked, with x under the control's name.
 
 // What a control asks of a value that isn't blank. It has no bearing on what the control can send.
-pub type Constraint = | accept(List<FileKind>)
+pub type Constraint =
+  | accept(List<FileKind>)
+  | steps(List<Stops>)  // There's one for each way that a browser may read the attributes.
 
 // An enabled control that has a name, which is spelled as a browser sends it.
 pub data Control {
@@ -127,12 +135,14 @@ fn Input.can_hold(self, text: Str) -> Bool {
 fn Input.is_at_stop(self, text: Str) -> Bool {
   stops = @stops else return true
   rank = @format.rank(text) else return true
-  steps = (rank - stops.base) / stops.step
-  (steps - steps.round()).abs() <= rounding * (1.0 + (rank.abs() + stops.base.abs()) / stops.step)
+  stops.offset_of(rank) <= rounding * (1.0 + (rank.abs() + stops.base.abs()) / stops.step)
 }
 
-// A float can't hold a step of 0.1 exactly, so this much of a number may be rounding.
+// A float can't hold a step of 0.1 exactly, so this much of a slider's value may be rounding.
 pub const rounding = 1e-12
+
+// A typed value is exact, but reading it and counting its steps in floats may lose this much of it.
+pub const float_error = 4.0 * F64.epsilon()
 
 // Whether the input could send this if the customer left it alone.
 pub fn Input.is_untouched(self, text: Str) -> Bool {

@@ -171,3 +171,37 @@ test "a program sent as a photo is a customer mistake" with scenarios {
     """
   expect_audit(fields, bodies, CommandResult { exit_code: 1, stdout })
 }
+
+test "an age of 17.5 is a customer mistake" with scenarios {
+  fields = [
+    "<input type='number' name='age' min='17'/>",
+    "<input type='number' name='price' step='0.01'/>",
+    "<input type='number' name='excess' value='50' step='100'/>",
+    "<input type='time' name='call'/>",
+    "<input type='date' name='start' min='2027-01-04' step='7'/>",
+  ]
+  bodies = [
+    entries_of("age=17.5 price=19.99 excess=200 call=09:30:15 start=2027-03-02"),
+    entries_of("age=18 price=0.07 excess=250 call=09:30 start=2028-01-03"),
+    entries_of("age=16.5 price= excess= call= start="),
+  ]
+  stdout = """
+    s1: customer mistake
+      f: fits, with customer mistakes
+        "age" (line 2) is between its steps: "17.5"
+        "excess" (line 4) is between its steps: "200"
+        "call" (line 5) is between its steps: "09:30:15"
+        "start" (line 6) is between its steps: "2027-03-02"
+
+    s2: complete
+      f: fits
+
+    s3: customer mistake
+      f: fits, with customer mistakes
+        "age" (line 2) is out of range: "16.5"
+
+    3 submissions: 1 complete, 2 with customer mistakes
+
+    """
+  expect_audit(fields, bodies, CommandResult { exit_code: 1, stdout })
+}

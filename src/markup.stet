@@ -1,7 +1,7 @@
 // Works out from a form's markup what a browser could send, following the HTML standard's steps
 // for "constructing the entry list".
 import ./file_kinds
-import ./form { Constraint, Control, Form, Group, Input, Kind, Menu, Stops, rounding }
+import ./form { Constraint, Control, Form, Group, Input, Kind, Menu, Stops, float_error, rounding }
 import ./formats { Format }
 import ./page { Field, PageForm }
 import ./submission { with_line_feeds }
@@ -110,9 +110,17 @@ fn is_required(element: Element) -> Bool {
 }
 
 fn constraint_of(element: Element) -> Constraint? {
-  if type_of(element) != "file" { return none }
-  kinds = file_kinds.parse(element.attribute("accept"))
-  if kinds.is_empty() { none } else { :accept(kinds) }
+  if is_read_only(element) { return none }
+  if type_of(element) == "file" {
+    kinds = file_kinds.parse(element.attribute("accept"))
+    return if kinds.is_empty() { none } else { :accept(kinds) }
+  }
+
+  format = format_of(element)
+  match format {
+    :number | :date | :month | :week | :time | :date_time => :steps(try stops_of(element, format))
+    :line | :lines | :email | :emails | :url | :range | :color => none
+  }
 }
 
 fn is_read_only(element: Element) -> Bool {
@@ -203,7 +211,7 @@ fn slider_of(element: Element, min_given: F64?, max_given: F64?) -> Input {
   low = min_given else 0.0
   high = max(max_given else 100.0, low)
   slider = Input { format: :range, low, high }
-  step = step_of(element) else return slider
+  step = step_of(element, 1.0) else return slider
   base = min_given else rank_in(element, "value", :range) else 0.0
 
   // With no stop between its limits, a slider isn't held to its steps.
@@ -212,12 +220,39 @@ fn slider_of(element: Element, min_given: F64?, max_given: F64?) -> Input {
   Input { ..slider, stops: Stops { base, step } }
 }
 
+// Where browsers depart from the standard, this gives their stops as well as its own.
+fn stops_of(element: Element, format: Format) -> List<Stops>? {
+  // A time's step is in seconds, and its rank in milliseconds.
+  (default, unit) = if format is :time | :date_time { (60.0, 1000.0) } else { (1.0, 1.0) }
+  step = (try step_of(element, default)) * unit
+  base = rank_in(element, "min", format) else rank_in(element, "value", format) else 0.0
+  if format == :number {
+    loose_base = leading_number(element, "min") else leading_number(element, "value") else 0.0
+    return [Stops { base, step }, Stops { base: loose_base, step }]
+  }
+
+  // Browsers round a step to whole months, weeks, days or milliseconds, with a half going up.
+  [Stops { base, step }, Stops { base, step: max((step * (1.0 + float_error)).round(), 1.0) }]
+}
+
+// The standard reads " +5px" as 5, where some browsers ignore it.
+fn leading_number(element: Element, attribute: Str) -> F64? {
+  text = element.attribute(attribute).trim_start()
+  for end in reverse 0..text.skip(0, in_numbers) {
+    if text.first_bytes(end + 1).to_float() is some(number) { return number }
+  }
+
+  none
+}
+
+const in_numbers = ascii_set("0123456789+-.eE")
+
 // Returns none for "any", and for other words too, since browsers differ on such as "5px".
-fn step_of(element: Element) -> F64? {
+fn step_of(element: Element, default: F64) -> F64? {
   text = element.attribute("step")
-  if text.is_empty() { return 1.0 }
+  if text.is_empty() { return default }
   step = try Format.range.rank(text)
-  if step > 0.0 { step } else { 1.0 }
+  if step > 0.0 { step } else { default }
 }
 
 // A browser ignores whatever follows the digits.

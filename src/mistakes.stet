@@ -1,6 +1,7 @@
 // What a customer got wrong in a body that the form could have sent. These are the things that a
 // browser only stops by validation, which can be turned off.
-import ./form { Control, Form, Input }
+import ./form { Control, Form, Input, Stops, float_error }
+import ./formats { Format }
 import ./readings { is_answered_before, splits }
 import ./submission { Entry, Value }
 
@@ -14,6 +15,7 @@ pub type Problem =
   | out_of_limits(Text)
   | not_email(Text)
   | not_url(Text)
+  | between_steps(Text)
   | not_accepted(file_name: Text)
 
 // For a radio group, the control is its first radio.
@@ -125,7 +127,8 @@ pub fn problem_in(control: Control, run: [Entry]) -> Problem? {
     :upload(_) => return problem_in_files(control, run)
     :menu(menu) if menu.has_blank_answer and not run.is_empty() => none
     :menu(_) | :typed(_) if is_blank => :blank
-    :typed(input) if run[0].value is :text(text) => return problem_in_text(input, text)
+    :typed(input) if run[0].value is :text(text) =>
+      return problem_in_text(input, text) else problem_in_constraint(control, input.format, text)
     else => none
   }
 
@@ -156,6 +159,23 @@ fn problem_in_text(input: Input, text: Str) -> Problem? {
     :url if not has_scheme(text) => :not_url(text)
     else => none
   }
+}
+
+fn problem_in_constraint(control: Control, format: Format, text: Str) -> Problem? {
+  match try control.constraint {
+    :steps(ways) if ways.all(stops => is_between(stops, format, text)) => :between_steps(text)
+    else => none
+  }
+}
+
+// Chrome and Safari let a number miss its stop by this much of a step.
+const number_slack = 1.0 / F64(1 << 24)
+
+// If there are too many steps to count, the offset is NaN and this is false, as in a browser.
+fn is_between(stops: Stops, format: Format, text: Str) -> Bool {
+  rank = format.rank(text) else return false
+  slack = if format == :number { number_slack } else { 0.0 }
+  stops.offset_of(rank) > slack + float_error * (rank.abs() + stops.base.abs()) / stops.step
 }
 
 // A browser only checks the length of what the customer has edited, and before it's wrapped.

@@ -177,3 +177,78 @@ test "the first file that matches no item of `accept` is a mistake" {
   expect input_problems("{upload} required=''", "a@") == [:no_file]
   expect input_problems("type='file' accept='{each("", "pdf, image")}'", "a@b.exe") == []
 }
+
+fn steps_only(attributes: Str, good: [Str], bad: [Str]) {
+  for text in good {
+    expect (text, input_problems(attributes, "a={text}")) == (text, [])
+  }
+
+  for text in bad {
+    expect input_problems(attributes, "a={text}") == [:between_steps(text)]
+  }
+}
+
+test "each type has the standard's unit, default step and base" {
+  steps_only("type='number'", ["", "-3", "17.0", "1e2"], ["17.5", "1e-1"])
+  steps_only("type='date' step='2'", ["1970-01-03", "1969-12-30"], ["1970-01-02"])
+  steps_only("type='month' step='5'", ["1970-06", "1971-04"], ["1971-01"])
+  steps_only("type='week' step='2'", ["1970-W53", "1971-W02"], ["1971-W01"])
+  steps_only("type='time'", ["09:30", "09:30:00.000"], ["09:30:15", "09:30:00.001"])
+  steps_only("type='time' step='0.1'", ["23:59:59.9"], ["23:59:59.95"])
+  steps_only("type='datetime-local'", ["2027-01-08T09:30"], ["2027-01-08T09:30:00.001"])
+  steps_only(
+    "type='datetime-local' step='86400'",
+    ["2027-01-08T00:00"],
+    ["2027-01-08T00:00:00.001"],
+  )
+}
+
+test "steps count from a valid min, or else from a valid value" {
+  steps_only("type='number' step='10' min='1' value='2'", ["11"], ["2", "10"])
+  steps_only("type='number' step='10' min='x' value='2'", ["-8"], ["10"])
+  steps_only("type='week' step='2' min='2027-W52'", ["2028-W02"], ["2028-W01"])
+  steps_only("type='time' step='420' min='22:00' max='06:00'", ["00:04"], ["00:06"])
+  steps_only(
+    "type='datetime-local' value='2027-01-08 09:00:30'",
+    ["2027-01-09T10:00:30"],
+    ["2027-01-09T10:00"],
+  )
+}
+
+test "a step that's empty, zero or negative is the default, and a word checks nothing" {
+  steps_only("type='time' step='{each("", "0", "-1")}'", ["09:31"], ["09:30:01"])
+  steps_only("type='number' step='{each("any", "ANY", "5px")}'", ["0.3"], [])
+}
+
+test "nobody is blamed for a step that some browser lets through" {
+  steps_only("type='number' step='0.01'", ["19.99", "0.07", "999999999999.97"], ["19.995"])
+  steps_only("type='number'", ["17.00000001"], ["17.0000001", "1000000000000.5"])
+  steps_only("type='number' step='3'", ["1e17"], [])
+  steps_only("type='number' step='3e-300' value='-1e308'", ["1e308", "1"], [])
+  steps_only("type='number' step='10' min='{each(" 5", "+5", "5.", "5px")}'", ["15", "20"], ["17"])
+  steps_only("type='date' step='1.5'", ["1970-01-03", "1970-01-04"], ["1970-01-02"])
+  steps_only("type='month' step='0.3'", ["1970-02"], [])
+  steps_only("type='time' step='0.5005'", ["00:00:00.501", "00:00:01.001"], ["00:00:00.5"])
+}
+
+test "a range comes before a step, and a read-only field has neither" {
+  expect input_problems("type='number' max='9'", "a=9.5") == [:out_of_limits("9.5")]
+  expect input_problems("type='number' readonly='' min='0' value='0.5'", "a=0.5") == []
+}
+
+type Places = Int where 0 <= it <= 9
+
+test "a number is between its steps just if exact arithmetic says so" (
+  base: i32,
+  step: u16,
+  count: i32,
+  extra: u16,
+  places: Places,
+) {
+  stride = Int(step) + 1
+  offset = each(0, Int(extra))
+  text = "{Int(base) + Int(count) * stride + offset}e-{places}"
+  attributes = "type='number' value='{base}e-{places}' step='{stride}e-{places}'"
+  expect input_problems(attributes, "a={text}")
+    == if offset % stride == 0 { [] } else { [:between_steps(text)] }
+}

@@ -161,6 +161,7 @@ fn problem_text(problem: Problem) -> Text {
     :out_of_limits(text) => "is out of range: {excerpt(text)}"
     :not_email(text) => "isn't an email address: {excerpt(text)}"
     :not_url(text) => "isn't a full URL: {excerpt(text)}"
+    :between_steps(text) => "is between its steps: {excerpt(text)}"
     :not_accepted(name) => "isn't an accepted kind of file: {excerpt(name)}"
   }
 }
