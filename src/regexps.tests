@@ -18,6 +18,34 @@ pub type Regexp =
   | either(Regexp, Regexp)
   | repeat(Regexp, least: Count, extra: Count?)
 
+pub fn Regexp.source(self) -> Text {
+  match self {
+    :letter(letter) => "{letter.char}"
+    :other_than(letter) => "[^{letter.char}]"
+    :nothing => ""
+    :start => "^"
+    :end => "$"
+    :then(first, second) => first.as_term() + second.as_term()
+    :either(first, second) => "{first.source()}|{second.source()}"
+    :repeat(body, least, extra) => body.as_atom() + match (least, extra) {
+      (0, none) => "*"
+      (1, none) => "+"
+      (0, some(1)) => "?"
+      (_, none) => "\{{least},}"
+      (_, some(0)) => "\{{least}}"
+      (_, some(more)) => "\{{least},{least + more}}"
+    }
+  }
+}
+
+fn Regexp.as_term(self) -> Text {
+  if self is :either(_, _) { "(?:{@source()})" } else { @source() }
+}
+
+fn Regexp.as_atom(self) -> Text {
+  if self is :letter(_) | :other_than(_) { @source() } else { "({@source()})" }
+}
+
 // Every text of up to four Letters.
 pub fn short_texts() -> List<Text> {
   var texts: List<Text> = [""]
