@@ -17,7 +17,7 @@ None.
 ## Other rules
 - What a browser only checks by validation, such as a required blank, is a customer mistake, and the version still fits. That's so even with `novalidate`, or from a `formnovalidate` button.
 - A control has one mistake at most, and any other comes before one about `pattern`, `step` or `accept`.
-- A `pattern` applies to a text, search, tel, url, email or password input: to its whole value, or to each address with `multiple`, and never to a blank.
+- A `pattern` applies to a text, search, tel, url, email or password input: to its whole value, or to each address with `multiple`, and never to a blank. One that can't be checked is only warned about where it would apply, so not on a disabled, hidden or read-only field.
 - Steps count from `min`, or else from `value`, or else from the HTML standard's base. A step that's empty, zero or negative is the default, and "any" or other words check nothing. Rounding is never a mistake.
 - Where browsers and the standard differ on a step, a value that either passes is no mistake. So a number may miss by 2^-24 of a step, a fractional step of a date or a time also counts rounded, and a number's steps from a `min` such as "5px" count both with it and without.
 - `accept` ignores letter case, and any item that's neither an extension nor a type, such as `pdf`, `.*` or `.jpg;.png`. `*/*` matches every file. With no item left, every file passes. Of several files, the first that fails is named.

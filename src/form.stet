@@ -2,6 +2,7 @@
 // entries, which may be empty.
 import ./file_kinds { FileKind }
 import ./formats { Format }
+import ./patterns { Pattern }
 import ./submission { Entry, Value }
 
 // The limits are ranks in the format, and the lengths count UTF-16 units, as a browser does.
@@ -48,6 +49,8 @@ pub type Kind =
 pub type Constraint =
   | accept(List<FileKind>)
   | steps(List<Stops>)  // There's one for each way that a browser may read the attributes.
+  | pattern(Pattern)
+  | unchecked_pattern  // Browsers ignore it, or the audit can't be sure what it means.
 
 // An enabled control that has a name, which is spelled as a browser sends it.
 pub data Control {

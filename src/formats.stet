@@ -21,13 +21,17 @@ pub fn Format.can_hold(self, text: Str) -> Bool {
   match self {
     :lines => true
     :line => not text.has('\n')
-    :email | :url => not text.has('\n') and text == text.trim()
-    :emails => not text.has('\n') and text.split(',').all(address => address == address.trim())
+    :email | :emails | :url =>
+      not text.has('\n') and @values_in(text).all(value => value == value.trim())
     :color => is_color(text)
     :range => @rank(text) is not none
     :number | :date | :month | :week | :time | :date_time =>
       text.is_empty() or @rank(text) is not none
   }
+}
+
+pub fn Format.values_in(self, text: Str) -> List<Str> {
+  if self == :emails { text.split(',').list() } else { [text] }
 }
 
 // Returns what an input holds when the page gives it this value.

@@ -66,6 +66,14 @@ fn complain(exit_code: u8, message: Str) -> u8 {
   io.report(exit_code, "quote-audit: {system.unquoted_line(message)}")
 }
 
+// A form that's given twice is only warned about once.
+fn warn_about(versions: [Version]) {
+  for at, version in versions {
+    if versions[..at].any(earlier => earlier.label == version.label) { continue }
+    for warning in version.warnings() { Log.line("quote-audit: {system.unquoted_line(warning)}") }
+  }
+}
+
 // The exit code for the submissions that have been audited so far.
 spec fn earned_code() -> Int {
   if audit_file failed {
@@ -135,6 +143,7 @@ fn main() -> u8 {
     return complain(2, e.message)
   }
 
+  warn_about(versions)
   audit_files(options.submissions, versions) catch e {
     complain(3, "the output is incomplete: {e}")
   }

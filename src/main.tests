@@ -205,3 +205,71 @@ test "an age of 17.5 is a customer mistake" with scenarios {
     """
   expect_audit(fields, bodies, CommandResult { exit_code: 1, stdout })
 }
+
+test "a bad postcode is a customer mistake" with scenarios {
+  fields = [
+    `<input name="postcode" maxlength="8" pattern="\d{5}|[A-Z]\d\s\d[A-Z]{2}"/>`,
+    `<input name="ref" readonly="readonly" value="none" pattern="[0-9]+"/>`,
+  ]
+  bodies =
+    ["123456", "N1\u{a0}9GU", "", "123456789"].map(code => entries_of("postcode={code} ref=none"))
+  stdout = """
+    s1: customer mistake
+      f: fits, with customer mistakes
+        "postcode" (line 2) doesn't match its pattern: "123456"
+
+    s2: complete
+      f: fits
+
+    s3: complete
+      f: fits
+
+    s4: customer mistake
+      f: fits, with customer mistakes
+        "postcode" (line 2) is longer than 8 characters
+
+    4 submissions: 2 complete, 2 with customer mistakes
+
+    """
+  expect_audit(fields, bodies, CommandResult { exit_code: 1, stdout })
+}
+
+test "an invalid pattern blames nobody, and is warned about once for each control" with scenarios {
+  with_tool(() => {
+    write_file("f", page_with("\n<input name='surname' pattern='[a-z-]+'/>"))
+    write_file("g", page_with("<input name='surname' pattern='[a-z-]+'/>\n".repeat(2)))
+    write_file("s", body_of(entries_of("surname=O'Neill")))
+    warnings = [("f", 2), ("g", 1), ("g", 2)].map(((form, line)) => {
+      "quote-audit: {form}: \"surname\" (line {line}): "
+        + "its pattern isn't checked, since it's invalid or unsupported\n"
+    })
+
+    expect run_command("-f f s") == CommandResult {
+      stdout: "s: complete\n  f: fits\n\n1 submission: 1 complete\n",
+      stderr: warnings[0],
+    }
+
+    expect run_command("-f f -f g -f f s s").stderr == warnings.join("")
+  })
+}
+
+test "a pattern counts when the kindest reading and version are chosen" with scenarios {
+  with_tool(() => {
+    fields =
+      "\n<input type='checkbox' name='ref' value='none'/>\n<input name='ref' pattern='[a-z]+'/>"
+    write_file("f", page_with(fields + "\n<input type='checkbox' name='ref' value='7'/>"))
+    write_file("g", page_with(fields))
+    write_file("s", body_of(entries_of("ref=none ref=7")))
+    expect run_command("-f f -f g s") == CommandResult {
+      stdout: """
+        s: complete
+          f: fits
+          g: fits, with customer mistakes
+            "ref" (line 3) doesn't match its pattern: "7"
+
+        1 submission: 1 complete
+
+        """,
+    }
+  })
+}

@@ -4,6 +4,7 @@ import ./file_kinds
 import ./form { Constraint, Control, Form, Group, Input, Kind, Menu, Stops, float_error, rounding }
 import ./formats { Format }
 import ./page { Field, PageForm }
+import ./pattern_syntax
 import ./submission { with_line_feeds }
 import ./xhtml { Element }
 
@@ -87,7 +88,7 @@ fn controls_of(field: Field, varying: [Text]) -> List<Control> {
 
   if name.is_empty() { return [] }
   kind = kind_of(field, varying.has(name)) else return []
-  constraint = constraint_of(element)
+  constraint = constraint_of(element, kind)
   control = Control { name, kind, is_required: is_required(element), constraint, line }
   direction = direction_of(element) else return [control]
   [control, direction]
@@ -109,17 +110,25 @@ fn is_required(element: Element) -> Bool {
   element.has("required") and not is_submit(element) and not is_read_only(element)
 }
 
-fn constraint_of(element: Element) -> Constraint? {
-  if is_read_only(element) { return none }
-  if type_of(element) == "file" {
+fn constraint_of(element: Element, kind: Kind) -> Constraint? {
+  if kind is :upload(_) {
     kinds = file_kinds.parse(element.attribute("accept"))
     return if kinds.is_empty() { none } else { :accept(kinds) }
   }
 
+  if kind is not :typed(_) or is_read_only(element) { return none }
   format = format_of(element)
   match format {
     :number | :date | :month | :week | :time | :date_time => :steps(try stops_of(element, format))
-    :line | :lines | :email | :emails | :url | :range | :color => none
+    :line | :email | :emails | :url => {
+      source = try element.attributes.get("pattern")
+      if pattern_syntax.parse(source) is some(pattern) {
+        :pattern(pattern)
+      } else {
+        :unchecked_pattern
+      }
+    }
+    :lines | :range | :color => none
   }
 }
 

@@ -15,6 +15,7 @@ pub type Problem =
   | out_of_limits(Text)
   | not_email(Text)
   | not_url(Text)
+  | not_matching(Text)
   | between_steps(Text)
   | not_accepted(file_name: Text)
 
@@ -164,6 +165,8 @@ fn problem_in_text(input: Input, text: Str) -> Problem? {
 fn problem_in_constraint(control: Control, format: Format, text: Str) -> Problem? {
   match try control.constraint {
     :steps(ways) if ways.all(stops => is_between(stops, format, text)) => :between_steps(text)
+    :pattern(pattern) if not format.values_in(text).all(value => pattern.matches(value)) =>
+      :not_matching(text)
     else => none
   }
 }

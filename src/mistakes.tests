@@ -252,3 +252,38 @@ test "a number is between its steps just if exact arithmetic says so" (
   expect input_problems(attributes, "a={text}")
     == if offset % stride == 0 { [] } else { [:between_steps(text)] }
 }
+
+test "a pattern applies to a text input's whole value, even the page's own, but not to a blank" {
+  keyword = each("text", "search", "tel", "password", "new")
+  attributes = "type='{keyword}' multiple='' pattern='a|b' value='ab'"
+  expect input_problems(attributes, each("a=", "a=b")) == []
+  text = each("ab", "a,b")
+  expect input_problems(attributes, "a={text}") == [:not_matching(text)]
+}
+
+test "a pattern applies to a URL, and to each address" {
+  expect input_problems("type='url' pattern='https:.*'", "a=ftp:a") == [:not_matching("ftp:a")]
+  expect input_problems("type='email' pattern=''", "a=a@b") == [:not_matching("a@b")]
+  expect input_problems("type='email' multiple='' pattern='.@b'", "a=a@b,c@b") == []
+  expect input_problems("type='email' multiple='' pattern='.*b'", "a=a@d,c@b")
+    == [:not_matching("a@d,c@b")]
+}
+
+test "a pattern applies to nothing else" {
+  field = each(
+    "textarea",
+    "input type='number'",
+    "input type='range'",
+    "input type='checkbox'",
+    "input type='hidden'",
+    "input readonly=''",
+  )
+  form = form_with("<{field} name='a' value='1' pattern='x'/>", ["a"])
+  expect problem_in(form.controls[0], entries_of("a=1")) is none
+}
+
+test "any other mistake comes before a pattern" {
+  expect input_problems("pattern='x' required=''", "a=") == [:blank]
+  expect input_problems("pattern='x' minlength='2'", "a=y") == [:too_short(2)]
+  expect input_problems("pattern='x' type='email'", "a=y") == [:not_email("y")]
+}

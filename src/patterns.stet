@@ -26,7 +26,7 @@ pub fn Pattern.matches(self, text: Str) -> Bool {
 
 // Returns every position where a match can end, if it begins at one of `starts`. Following them all
 // at once avoids backtracking, which would take exponential time on such as (a+)+b.
-fn Pattern.ends_in(self, chars: [Char], take starts: Set<Int>) -> Set<Int> {
+fn Pattern.ends_in(self, chars: [Char], starts: Set<Int>) -> Set<Int> {
   var ends = Set<Int>()
   match self {
     :one_of(set) => for at in starts {

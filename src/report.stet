@@ -3,7 +3,7 @@ import json
 import printf
 import ./audit { Verdict }
 import ./conflicts { Conflict }
-import ./form { Form }
+import ./form { Control, Form }
 import ./mistakes { Mistake, Problem }
 import ./readings
 import ./submission { Entry, Flaw, Submission }
@@ -71,6 +71,13 @@ fn outcome_of(submission: Submission, verdicts: [Verdict]) -> Outcome {
     :complete if verdicts.any(verdict => verdict is :fits(_)) => :mistaken
     :complete => :impossible
   }
+}
+
+pub fn Version.warnings(self) -> List<Text> {
+  warning = "its pattern isn't checked, since it's invalid or unsupported"
+  @form.controls
+    .filter(control => control.constraint is some(:unchecked_pattern))
+    .map(control => "{@label}: {control_text(control)}: {warning}")
 }
 
 pub fn summary(outcomes: [Outcome]) -> Text {
@@ -147,8 +154,10 @@ fn conflict_text(conflict: Conflict) -> Text {
 }
 
 fn mistake_text(mistake: Mistake) -> Text {
-  "{quoted(mistake.control.name)} (line {mistake.control.line}) {problem_text(mistake.problem)}"
+  "{control_text(mistake.control)} {problem_text(mistake.problem)}"
 }
+
+fn control_text(control: Control) -> Text { "{quoted(control.name)} (line {control.line})" }
 
 fn problem_text(problem: Problem) -> Text {
   match problem {
@@ -161,6 +170,7 @@ fn problem_text(problem: Problem) -> Text {
     :out_of_limits(text) => "is out of range: {excerpt(text)}"
     :not_email(text) => "isn't an email address: {excerpt(text)}"
     :not_url(text) => "isn't a full URL: {excerpt(text)}"
+    :not_matching(text) => "doesn't match its pattern: {excerpt(text)}"
     :between_steps(text) => "is between its steps: {excerpt(text)}"
     :not_accepted(name) => "isn't an accepted kind of file: {excerpt(name)}"
   }

@@ -86,3 +86,22 @@ test "a submission can't add a line to the report" (name: Text, value: Text) {
 
 expect excerpt("é".repeat(41)) == "\"{"é".repeat(40)}\"…"
 expect summary([:cut_off, :sound, :cut_off]) == "3 submissions: 1 complete, 2 cut off\n"
+
+test "an unchecked pattern is only warned about where it would apply" {
+  field = each(
+    "textarea",
+    "select",
+    "button",
+    "input type='submit'",
+    "input type='checkbox'",
+    "input type='radio'",
+    "input type='file'",
+    "input type='date'",
+    "input type='hidden'",
+    "input readonly=''",
+    "input disabled=''",
+  )
+  form = form_with("<{field} name='a' pattern='('/>\n<input name='b' pattern='(' dirname='c'/>")
+  expect Version { label: "v", form }.warnings()
+    == [`v: "b" (line 2): its pattern isn't checked, since it's invalid or unsupported`]
+}
