@@ -35,27 +35,37 @@ fn Pattern.ends_in(self, chars: [Char], starts: Set<Int>) -> Set<Int> {
     :start => if starts.has(0) { ends.add(0) }
     :end => if starts.has(chars.size) { ends.add(chars.size) }
     :sequence(terms) => {
-      ends = starts
+      ends = copy starts
       for term in terms { ends = term.ends_in(chars, ends) }
     }
     :either(choices) => for choice in choices { ends.add_all(choice.ends_in(chars, starts)) }
-    :repeat(body, least, most) => {
-      // The ends stop changing once there have been more rounds than characters.
-      ends = starts
-      for _ in 0..least {
-        next = body.ends_in(chars, ends)
-        if next == ends { break }
-        ends = next
-      }
+    :repeat(body, least, most) => return body.ends_of_repeats(chars, starts, least, most)
+  }
 
-      // From here on, nothing is gained by reaching a position again in a later round.
-      var fresh = copy ends
-      for _ in least..(most else Int.max_value()) {
-        if fresh.is_empty() { break }
-        fresh = body.ends_in(chars, fresh).difference(ends)
-        ends.add_all(fresh)
-      }
-    }
+  ends
+}
+
+fn Pattern.ends_of_repeats(
+  self,
+  chars: [Char],
+  starts: Set<Int>,
+  least: Int,
+  most: Int?,
+) -> Set<Int> {
+  var ends = copy starts, fresh = copy starts
+  for _ in 0..least {
+    // The ends stop changing once there have been more rounds than characters.
+    next = @ends_in(chars, ends)
+    if next == ends { return ends }
+    fresh = next.difference(ends)
+    ends = next
+  }
+
+  // From here on, nothing is gained by going on from a position again in a later round.
+  for _ in least..(most else Int.max_value()) {
+    if fresh.is_empty() { break }
+    fresh = @ends_in(chars, fresh).difference(ends)
+    ends.add_all(fresh)
   }
 
   ends

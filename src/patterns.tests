@@ -23,8 +23,10 @@ test "a pattern matches just what a backtracking model does" (regexp: Regexp) {
 }
 
 test "nested repeats and huge counts take no time" {
-  nested = Pattern.repeat(:repeat(literal('a'), 1, none), 1, none)
+  var nested = Pattern.repeat(:repeat(literal('a'), 1, none), 1, none)
   expect not nested.matches("a".repeat(10_000) + "b")
+  for _ in 0..40 { nested = :repeat(nested, 1, none) }
+  expect not nested.matches("a".repeat(40) + "b")
 
   optional = Pattern.repeat(literal('a'), 0, 1)
   expect Pattern.repeat(optional, Int.max_value(), none).matches("aaa")

@@ -58,3 +58,22 @@ expect_report 1 '"u20000" isn'"'"'t a field' -f radios strangers
 # 2,000 submissions in one run.
 printf -- "$disposition"'"f"; filename=""\r\n\r\n\r\n--b--\r\n' > none
 expect_report 0 '2,000 submissions: 2,000 complete' -f uploads $(seq 2000 | repeat 'none\n')
+
+# A value of a million characters, against a pattern that would make a browser backtrack.
+echo "$start"'<input name="t" pattern="(\w+\s?)*!"/></form>' > patterned
+{
+  printf -- "$disposition"'"t"\r\n\r\n'
+  head -c 1000000 /dev/zero | tr '\0' a
+  printf '\r\n'
+  close_body
+} > essay
+expect_report 1 'match its pattern' -f patterned essay
+
+# 20,000 uploads, of which only the last isn't accepted.
+echo "$start"'<input type="file" name="f" multiple="" accept=".png,.jpg"/></form>' > picky
+{
+  { seq 19999 | repeat '%s.jpg\n'; echo setup.exe; } |
+    repeat "$disposition"'"f"; filename="%s"\r\n\r\nx\r\n'
+  close_body
+} > mixed
+expect_report 1 'kind of file: "setup.exe"' -f picky mixed
