@@ -1,6 +1,6 @@
 // Judges one submission against one version of the form.
 import ./conflicts { Conflict }
-import ./form { Form }
+import ./form { Control, Form }
 import ./mistakes { Mistake }
 import ./placement
 import ./readings
@@ -90,5 +90,19 @@ pub fn judge(form: Form, submission: Submission) -> Verdict {
     :stuck_at_entry(at) => :ruled_out([:out_of_order(unbroken[at], unbroken.get(at - 1))])
     :stuck_at_control(at) => :ruled_out([conflicts.unsent(form, form.controls[at])])
     :stuck_in_control(at) => :ruled_out([conflicts.unfinished(form.controls[at])])
+  }
+}
+
+// `pattern`, `accept` and a typed value's `step` never change which versions fit.
+pub proof fn constraints_keep_fits(form: Form, other: Form, submission: Submission) {
+  require identical(other, Form { ..form, controls: other.controls })
+  require other.controls.size == form.controls.size
+  require every at, control in other.controls {
+    identical(control, Control { ..form.controls[at], constraint: control.constraint })
+  }
+
+  claim if judge(form, submission) returns verdict
+      and judge(other, submission) returns its_verdict {
+    (verdict is :fits(_)) == (its_verdict is :fits(_))
   }
 }

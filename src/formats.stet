@@ -21,8 +21,8 @@ pub fn Format.can_hold(self, text: Str) -> Bool {
   match self {
     :lines => true
     :line => not text.has('\n')
-    :email | :emails | :url =>
-      not text.has('\n') and @values_in(text).all(value => value == value.trim())
+    :email | :url => not text.has('\n') and text == text.trim()
+    :emails => not text.has('\n') and text.split(',').all(address => address == address.trim())
     :color => is_color(text)
     :range => @rank(text) is not none
     :number | :date | :month | :week | :time | :date_time =>

@@ -107,3 +107,16 @@ test "a button can change whether the form sends multipart" {
   button = "<button formmethod='post' formenctype='multipart/form-data'/>"
   expect form_of(page.find_form("<form>{button}</form>", none)).sends_multipart
 }
+
+test "a pattern, an accept and a typed value's step change nothing but a control's constraint" {
+  keywords = "text email url number date month week time datetime-local color file hidden radio"
+  attributes =
+    "name='a' type='{each(keywords.words().list())}' {each("", "multiple=''", "readonly=''")}"
+  var form =
+    form_with("<input {attributes} pattern='{each("x", "(")}' accept='.pdf' step='7'/>", ["a"])
+  form.controls[0].constraint = none
+
+  var plain = form_with("<input {attributes}/>", ["a"])
+  plain.controls[0].constraint = none
+  expect form == plain
+}

@@ -1,5 +1,6 @@
 // What a customer got wrong in a body that the form could have sent. These are the things that a
 // browser only stops by validation, which can be turned off.
+import ./file_kinds { FileKind }
 import ./form { Control, Form, Input, Stops, float_error }
 import ./formats { Format }
 import ./readings { is_answered_before, splits }
@@ -104,6 +105,10 @@ pub fn is_required_radio(control: Control, name: Str) -> Bool {
   control.is_required and control.kind is :radio(_) and control.name == name
 }
 
+spec fn is_refused(kinds: [FileKind], value: Value) -> Bool {
+  value is :file(name, _, media_type) and every kind in kinds { not kind.matches(name, media_type) }
+}
+
 // A radio has no problem by itself, since another in its group may have been chosen.
 pub fn problem_in(control: Control, run: [Entry]) -> Problem? {
   // Leaving an optional control empty is never a mistake, and leaving a required one always is.
@@ -121,6 +126,14 @@ pub fn problem_in(control: Control, run: [Entry]) -> Problem? {
     }
   }
 
+  // Of the files that match no item of `accept`, the first is named.
+  claim if control.kind is :upload(_) and control.constraint is some(:accept(kinds)) {
+    match run.first_where(entry => is_refused(kinds, entry.value)) {
+      some(entry) => entry.value is :file(name, _, _) and result == :not_accepted(name)
+      none => result is not some(:not_accepted(_))
+    }
+  }
+
   is_blank = run.all(entry => is_blank_value(entry.value))
   problem: Problem = try match control.kind {
     :checkbox(_) if run.is_empty() => Problem.unchecked
@@ -134,6 +147,16 @@ pub fn problem_in(control: Control, run: [Entry]) -> Problem? {
   }
 
   if control.is_required { problem } else { none }
+}
+
+// A constraint never displaces another mistake, and an unchecked pattern adds none.
+pub proof fn constraints_come_last(control: Control, run: [Entry]) {
+  claim {
+    without = problem_in(Control { ..control, constraint: none }, run)
+    if without is not none or control.constraint is some(:unchecked_pattern) {
+      problem_in(control, run) == without
+    }
+  }
 }
 
 fn is_blank_value(value: Value) -> Bool {
