@@ -26,13 +26,20 @@ It exits with 0 if every submission is complete and fits a version with no mista
 
 ## What counts as what
 - **A version is ruled out** by a field that's unknown, disabled, missing, out of order or sent too often, by two answers from a radio group, by two submit buttons or a missing one, or by a value that its control can't hold, such as an option that isn't offered, a date that doesn't exist or a slider between its steps.
-- **A customer mistake** breaks `required`, `minlength`, `maxlength`, `min` or `max`, or is a bad email address or a URL with no scheme. The version still fits. `pattern`, `accept` and the `step` of a typed number or time aren't checked.
+- **A customer mistake** breaks `required`, `minlength`, `maxlength`, `min`, `max`, `pattern`, `accept` or the `step` of a typed number, date or time, or is a bad email address or a URL with no scheme. The version still fits.
 - **A cut-off or malformed body** fits no version. The fields that could be read may still rule some out.
+
+## Limits
+- **A `pattern`** means what it does with JavaScript's `v` flag. The audit checks literals, escaped punctuation, `.`, `^`, `$`, `\d`, `\w`, `\s` and their capitals, `\t`, `\n`, `\v`, `\f`, `\r`, `\x` and `\u`, plain and negated classes with ranges, groups, alternatives and repeats. It doesn't check a pattern with anything else, such as a lookahead, a backreference, `\b`, `\p`, a nested class or groups 1,000 deep, or one that browsers ignore as invalid, such as `[a-z-]+`. Those blame nobody. Each such control is named once on standard error, which doesn't change the exit code.
+- **`accept`** goes by a file's name and its part's Content-Type, and never by its content. A part with no type, or with application/octet-stream, matches every item that's a type, since the audit can't tell. So an .exe that's sent that way passes `image/*`.
+- **The search has no limit.** It's slow on a form that gives many radio groups a box with the same name and value, and also interleaves those groups. The time doubles with each, and 22 take 6 to 8 seconds.
+- **Nor has matching a pattern.** Most take about a second for a million characters. Some repeats inside repeats take far longer on a long value: `(a|a*b)*` takes 7 seconds for 10,000.
 
 ## What's proved
 These hold for the controls and fields that were read from the files. A *reading* shares all of a body's fields out among the form's controls, in order, so that each control gets what it could send. In it, no two radios of a group both send something, nor do two buttons, and a group that can't be left unanswered isn't.
 - **Fitting.** A complete body fits a version exactly if the form is posted as multipart and the body has a reading. Otherwise the version is ruled out. So repeated fields keep their order and count.
 - **Mistakes.** A fit has as many mistakes as its reading does, and no other reading has fewer. Leaving an optional control empty is never one.
+- **`pattern`, `accept` and a typed value's `step`.** Two forms that differ only in these fit the same bodies. They never displace another mistake of the same control, and an unchecked pattern adds none. Of the files that match no item of `accept`, the first is named. What matches, and what's on a step, is only tested.
 - **Boxes.** A name that only checkboxes have is never called missing, and a box is only a customer mistake if it's required.
 - **Radios.** A version is ruled out for two answers if a name has two values that only its radios offer. It also is, whatever the values, if two fields of that name are left over once a hidden default, and any other controls that share the name, have sent all that they can. Both hold for a cut-off body too. Where they don't apply, a complete body that needs two answers is still ruled out, but for another reason.
 - **Reasons.** A version is never ruled out without a reason, and each reason's names, values and counts are true of the form and the body. Less is proved of a reason that depends on the order: fields that "can't come" first or one after the other did come that way, with no unreadable part before or between them, and what's missing at the end is something that the form can't leave out.
@@ -47,6 +54,6 @@ These hold for the controls and fields that were read from the files. A *reading
 - deriving the controls, which values each can send, and which values are mistakes. The proofs use the program's own definitions of those
 - that a whole body is recognized as complete, and that a cut-off one never rules out a version that could have sent it
 - that a reason which depends on the order names the first place where the body goes wrong
-- the report's words, and that the audit doesn't panic
+- the report's words, the warnings about patterns, and that the audit doesn't panic
 
-The verdicts, the reasons and the mistakes about `required` are compared with a model browser, written from the HTML standard. That's done on generated forms, and on about 2,000 in which three controls compete for one name. Lengths and a slider's steps have small models of their own. They haven't been compared with a real browser.
+The verdicts, the reasons and the mistakes about `required` are compared with a model browser, written from the HTML standard. That's done on generated forms, and on about 2,000 in which three controls compete for one name. Lengths, steps and patterns have small models of their own. None of them has been compared with a real browser or JavaScript engine.
