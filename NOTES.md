@@ -23,6 +23,7 @@ None.
 - `accept` ignores letter case, and any item that's neither an extension nor a type, such as `pdf`, `.*` or `.jpg;.png`. `*/*` matches every file. With no item left, every file passes. Of several files, the first that fails is named.
 - Scripts aren't run, and one inside an option is no part of its text. If a script enables a group or adds rows, save each state as a version of its own.
 - An email field can't send ASCII white space around any of its addresses.
+- Both bare bodies and whole HTTP requests are read.
 - A request that has lost the CRs that its Content-Length counts is cut off. So is a bare body with no fields, though with its request's headers it's complete.
 - The search has no limit, so every body gets a verdict.
 - Fields have to come in the form's order, across names as well as within one.
