@@ -6,13 +6,16 @@ None.
 ## Rules that must always hold
 1. An unchecked optional box is never reported as lost data.
 2. Repeated fields keep their order and count.
-3. Two answers from one radio group are always flagged. Where a text field could have sent the second, ruling the version out for order is enough.
+3. Two answers from one radio group are always flagged. Where a text field could have sent the second, ruling the version out for order is enough. `--causes` only speaks for the nearest version, so there they're flagged if that one finds them.
 4. A cut-off body is never treated as a complete submission.
 5. A version that could have sent a body is never ruled out, and one that couldn't never fits.
 6. A version is never ruled out without a reason that names the field at fault, unless the form can't send multipart at all.
 7. If versions that fit disagree, or repeated names can be read in several ways, the reading with the fewest customer mistakes is preferred.
 8. `pattern`, `accept` and a typed value's `step` never change which versions fit.
 9. A customer is never blamed for a pattern or a step that today's browsers would let through.
+10. Under `--causes`, a submission that isn't complete is counted under at least one cause, and a complete one under none. Each count is the number of submissions that have that cause.
+11. A customer is only blamed under `--causes` for a submission whose outcome is "customer mistake".
+12. `--causes` never shows a field's value, or an upload's name or content.
 
 ## Other rules
 - What a browser only checks by validation, such as a required blank, is a customer mistake, and the version still fits. That's so even with `novalidate`, or from a `formnovalidate` button.
@@ -46,3 +49,8 @@ None.
 - Anything before the first boundary, or other than white space after the last, makes a body malformed. So does a line of a value that starts with the boundary, or a control character other than a tab in a name or a file's name.
 - Past a part that can't be read, or a damaged start, the order of the fields isn't judged.
 - The report shows at most the first 80 bytes of a value.
+- A cause is worded as in a submission's block, without line numbers, values, uploads' names or the explanation after "can't be read". Counts, lengths, a part's number and fields' names stay, even a name that no version has. A value that can't be sent is `"cover" has a value that this version can't send`.
+- Causes with the same words are one cause, and a submission counts once for each. So tied versions give the same causes even if they give them in another order.
+- Causes under a heading, and versions under a cause, go by most submissions first, and then by the bytes of their words as printed. A heading with no causes is left out, and so is a version with no submission that has the cause.
+- Under `--causes`, a form that's given twice is named twice, and a submission that's given twice counts twice. One that can't be read is counted nowhere.
+- `--examples` is a wrong option without `--causes`, or unless it's given a whole number from 1 up, in digits. There's no upper limit.
