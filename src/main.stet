@@ -51,7 +51,7 @@ fn audit_file(file: cli.File, versions: [Version]) -> report.Report {
   claim before submission.parse(saved) { last read_file returned bytes and saved == bytes }
   claim if succeeds {
     last submission.parse returned found
-      and result == report.on_submission(label_of(file), found, versions)
+      and identical(result, report.on_submission(label_of(file), found, versions))
   }
 
   label = label_of(file)
@@ -103,7 +103,7 @@ fn audit_files(files: [cli.File], versions: [Version]) -> u8 {
       continue
     }
 
-    io.write_stdout(found.text + "\n")
+    io.write_stdout(found.block(versions) + "\n")
     outcomes.push(found.outcome)
     if found.outcome != :sound { exit_code = max(exit_code, 1) }
   }

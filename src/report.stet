@@ -18,9 +18,10 @@ pub table Outcome | summary: Str {
   malformed       | "malformed"
 }
 
-pub data Report { outcome: Outcome, text: Text }
+// There's a verdict for each version, in the order given.
+pub data Report { label: Text, submission: Submission, verdicts: List<Verdict>, outcome: Outcome }
 
-pub fn on_submission(label: Str, submission: Submission, versions: [Version]) -> Report {
+pub fn on_submission(label: Str, take submission: Submission, versions: [Version]) -> Report {
   // A cut-off body is always reported as one.
   claim (result.outcome is :cut_off) == (submission.ending is :cut_off)
   claim (result.outcome is :malformed) == (submission.ending is :malformed(_))
@@ -52,13 +53,17 @@ pub fn on_submission(label: Str, submission: Submission, versions: [Version]) ->
 
   verdicts = versions.map(version => audit.judge(version.form, submission))
   outcome = outcome_of(submission, verdicts)
-  var text = "{label}: {headline(outcome, submission)}\n"
-  for index, verdict in verdicts {
+  Report { label, submission, verdicts, outcome }
+}
+
+pub fn Report.block(self, versions: [Version]) -> Text {
+  var text = "{@label}: {headline(@outcome, @submission)}\n"
+  for index, verdict in @verdicts {
     text.add("  {versions[index].label}: {verdict_text(verdict)}\n")
     for detail in details_of(verdict) { text.add("    {detail}\n") }
   }
 
-  Report { outcome, text }
+  text
 }
 
 // The customer is only blamed if every version that fits finds a mistake.

@@ -1,12 +1,17 @@
 import ./bodies { entries_of }
 import ./pages { form_with }
 
-fn report_on(short: Str, versions: [Str]) -> Report {
-  on_submission(
-    "s",
-    Submission { entries: entries_of(short), ending: :complete },
-    versions.map(fields => Version { label: "v", form: form_with(fields) }),
-  )
+fn versions_with(forms: [Str]) -> List<Version> {
+  forms.map(fields => Version { label: "v", form: form_with(fields) })
+}
+
+fn report_on(short: Str, forms: [Str]) -> Report {
+  sent = Submission { entries: entries_of(short), ending: :complete }
+  on_submission("s", sent, versions_with(forms))
+}
+
+fn block_on(short: Str, forms: [Str]) -> Text {
+  report_on(short, forms).block(versions_with(forms))
 }
 
 test "the outcome is the best that any version gives" {
@@ -19,7 +24,7 @@ test "the outcome is the best that any version gives" {
 test "counts and order are put into words" {
   drivers = "<input name='d'/>"
   boxes = "<input type='checkbox' name='d' value='2'/><input type='checkbox' name='d' value='1'/>"
-  expect report_on("d=1 d=2", [drivers, drivers.repeat(3), boxes, drivers.repeat(2)]).text == """
+  expect block_on("d=1 d=2", [drivers, drivers.repeat(3), boxes, drivers.repeat(2)]) == """
     s: complete
       v: ruled out
         "d" came twice, but is sent at most once
@@ -33,7 +38,7 @@ test "counts and order are put into words" {
 }
 
 fn details_on(short: Str, fields: [Str]) -> Text {
-  report_on(short, [fields.join("\n")]).text.lines()[2..].map(line => line.trim()).join("\n")
+  block_on(short, [fields.join("\n")]).lines()[2..].map(line => line.trim()).join("\n")
 }
 
 test "each reason's words name its field" {
