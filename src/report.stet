@@ -6,7 +6,7 @@ import ./conflicts { Conflict }
 import ./form { Control, Form }
 import ./mistakes { Mistake, Problem }
 import ./readings
-import ./submission { Entry, Flaw, Submission }
+import ./submission { Ending, Entry, Flaw, Submission }
 
 pub data Version { label: Text, form: Form }
 
@@ -57,7 +57,7 @@ pub fn on_submission(label: Str, take submission: Submission, versions: [Version
 }
 
 pub fn Report.block(self, versions: [Version]) -> Text {
-  var text = "{@label}: {headline(@outcome, @submission)}\n"
+  var text = "{@label}: {headline(@outcome, @submission)}{reader_text(@submission.ending)}\n"
   for index, verdict in @verdicts {
     text.add("  {versions[index].label}: {verdict_text(verdict)}\n")
     for detail in details_of(verdict) { text.add("    {detail}\n") }
@@ -92,7 +92,8 @@ pub fn summary(outcomes: [Outcome]) -> Text {
   "{outcomes.size.with_noun("submission", "submissions")}: {counts.join(", ")}\n"
 }
 
-fn headline(outcome: Outcome, submission: Submission) -> Text {
+// For a cut-off or malformed body this is also a cause, so it mustn't show what was sent.
+pub fn headline(outcome: Outcome, submission: Submission) -> Text {
   if submission.ending is :malformed(flaw) { return "malformed: {flaw_text(flaw)}" }
   match outcome {
     :sound => "complete"
@@ -109,13 +110,21 @@ fn headline(outcome: Outcome, submission: Submission) -> Text {
 fn flaw_text(flaw: Flaw) -> Text {
   match flaw {
     :not_multipart => "it isn't multipart/form-data with a boundary"
-    :unreadable_headers(reason) => "its headers can't be read: {printable(reason)}"
+    :unreadable_headers(_) => "its headers can't be read"
     :data_before_start => "the body doesn't start with its boundary"
     :data_after_end => "there's more after the closing boundary"
     :longer_than_declared => "the body is longer than its Content-Length"
     :mixed_line_breaks => "its boundaries have both CR LF and LF around them"
     :unnamed_part(number) => "part {number} has no form-data name"
-    :unreadable_part(reason) => "a part can't be read: {printable(reason)}"
+    :unreadable_part(_) => "a part can't be read"
+  }
+}
+
+// Go's message may quote the line that it couldn't read.
+fn reader_text(ending: Ending) -> Text {
+  match ending {
+    :malformed(:unreadable_headers(reason) | :unreadable_part(reason)) => ": {printable(reason)}"
+    else => ""
   }
 }
 
@@ -135,31 +144,46 @@ fn details_of(verdict: Verdict) -> List<Text> {
   }
 }
 
+// A block adds the values and the line that a cause leaves out.
 fn conflict_text(conflict: Conflict) -> Text {
+  match conflict {
+    :not_offered(entry) => "{entry_text(entry)} isn't a value that this version can send"
+    :lost(name, line) => "{quoted(name)} (line {line}) is missing, but is always sent"
+    :out_of_order(entry, some(previous)) =>
+      "{entry_text(entry)} can't come straight after {entry_text(previous)}"
+    :out_of_order(entry, none) => "{entry_text(entry)} can't come first"
+    else => conflict_cause(conflict)
+  }
+}
+
+pub fn conflict_cause(conflict: Conflict) -> Text {
   match conflict {
     :not_multipart => "the form isn't posted as multipart/form-data"
     :unknown(name) => "{quoted(name)} isn't a field that this version sends"
     :disabled(name) => "{quoted(name)} was sent, but is disabled"
     :two_answers(name) => "{quoted(name)} has more than one answer from its radio group"
-    :not_offered(entry) => "{entry_text(entry)} isn't a value that this version can send"
+    :not_offered(entry) => "{quoted(entry.name)} has a value that this version can't send"
     :too_many(name, count, most) =>
       "{quoted(name)} came {times(count)}, but is sent at most {times(most)}"
-    :too_few(name, 0, _) => "{quoted(name)} is missing, but is always sent"
+    :too_few(name, 0, _) | :lost(name, _) => "{quoted(name)} is missing, but is always sent"
     :too_few(name, count, least) =>
       "{quoted(name)} came {times(count)}, but is sent at least {times(least)}"
-    :lost(name, line) => "{quoted(name)} (line {line}) is missing, but is always sent"
     :two_buttons(names) => "{names.map(name => quoted(name)).join(" and ")} are submit buttons, "
       + "and only one is sent"
     :no_button(names) =>
       "the submit button is missing: {names.map(name => quoted(name)).join(" or ")}"
     :out_of_order(entry, some(previous)) =>
-      "{entry_text(entry)} can't come straight after {entry_text(previous)}"
-    :out_of_order(entry, none) => "{entry_text(entry)} can't come first"
+      "{quoted(entry.name)} can't come straight after {quoted(previous.name)}"
+    :out_of_order(entry, none) => "{quoted(entry.name)} can't come first"
   }
 }
 
 fn mistake_text(mistake: Mistake) -> Text {
-  "{control_text(mistake.control)} {problem_text(mistake.problem)}"
+  "{control_text(mistake.control)} {problem_text(mistake.problem)}{culprit_text(mistake.problem)}"
+}
+
+pub fn mistake_cause(mistake: Mistake) -> Text {
+  "{quoted(mistake.control.name)} {problem_text(mistake.problem)}"
 }
 
 fn control_text(control: Control) -> Text { "{quoted(control.name)} (line {control.line})" }
@@ -172,12 +196,25 @@ fn problem_text(problem: Problem) -> Text {
     :no_file => "is required, and no file was chosen"
     :too_short(least) => "is shorter than {least.with_noun("character", "characters")}"
     :too_long(most) => "is longer than {most.with_noun("character", "characters")}"
-    :out_of_limits(text) => "is out of range: {excerpt(text)}"
-    :not_email(text) => "isn't an email address: {excerpt(text)}"
-    :not_url(text) => "isn't a full URL: {excerpt(text)}"
-    :not_matching(text) => "doesn't match its pattern: {excerpt(text)}"
-    :between_steps(text) => "is between its steps: {excerpt(text)}"
-    :not_accepted(name) => "isn't an accepted kind of file: {excerpt(name)}"
+    :out_of_limits(_) => "is out of range"
+    :not_email(_) => "isn't an email address"
+    :not_url(_) => "isn't a full URL"
+    :not_matching(_) => "doesn't match its pattern"
+    :between_steps(_) => "is between its steps"
+    :not_accepted(_) => "isn't an accepted kind of file"
+  }
+}
+
+// The value or the file's name that's at fault, which a block adds to the problem.
+fn culprit_text(problem: Problem) -> Text {
+  match problem {
+    :blank | :unchecked | :unanswered | :no_file | :too_short(_) | :too_long(_) => ""
+    :out_of_limits(text)
+      | :not_email(text)
+      | :not_url(text)
+      | :not_matching(text)
+      | :between_steps(text)
+      | :not_accepted(text) => ": {excerpt(text)}"
   }
 }
 

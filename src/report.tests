@@ -84,6 +84,64 @@ test "each mistake's words name its field and its line" {
     """
 }
 
+test "a reason's cause has no value, upload's name or line, but keeps its counts" {
+  [typed, upload] = entries_of("a=secret b@secret.pdf") else panic("there are two")
+  found: List<Conflict> = [
+    :not_offered(typed),
+    :not_offered(upload),
+    :out_of_order(upload, typed),
+    :out_of_order(typed, none),
+    :lost("a", 7),
+    :too_few("a", 0, 2),
+    :too_few("a", 1, 3),
+    :too_many("a", 1200, 2),
+  ]
+  expect found.map(conflict_cause).join("\n") == """
+    "a" has a value that this version can't send
+    "b" has a value that this version can't send
+    "b" can't come straight after "a"
+    "a" can't come first
+    "a" is missing, but is always sent
+    "a" is missing, but is always sent
+    "a" came once, but is sent at least 3 times
+    "a" came 1200 times, but is sent at most twice
+    """
+}
+
+test "nor has a mistake's, which keeps its lengths" {
+  control = Control { name: "a", kind: :fixed(""), line: 7 }
+  problems: List<Problem> = [
+    :too_short(2),
+    :too_long(8),
+    :out_of_limits("secret"),
+    :not_email("secret"),
+    :not_url("secret"),
+    :not_matching("secret"),
+    :between_steps("secret"),
+    :not_accepted("secret"),
+  ]
+  expect problems.map(problem => mistake_cause(Mistake { control, problem })).join("\n") == """
+    "a" is shorter than 2 characters
+    "a" is longer than 8 characters
+    "a" is out of range
+    "a" isn't an email address
+    "a" isn't a full URL
+    "a" doesn't match its pattern
+    "a" is between its steps
+    "a" isn't an accepted kind of file
+    """
+}
+
+test "only a block says why something can't be read" {
+  (flaw, words) = each(
+    (Flaw.unreadable_part("Ann Lee"), "malformed: a part can't be read"),
+    (Flaw.unreadable_headers("Ann Lee"), "malformed: its headers can't be read"),
+  )
+  sent = Submission { entries: [], ending: :malformed(flaw) }
+  expect headline(:malformed, sent) == words
+  expect on_submission("s", sent, []).block([]) == "s: {words}: Ann Lee\n"
+}
+
 test "a submission can't add a line to the report" (name: Text, value: Text) {
   line = entry_text(Entry { name, value: :text(value) })
   expect not line.char_list().any(char => char == '\n' or char.is_unsafe_to_print())
