@@ -1,23 +1,26 @@
 // quote-audit --form FORM... SUBMISSION...
 //
 // Prints which versions of a form could have sent each saved submission, and what rules out the
-// rest.
+// rest. With --causes, it prints what went wrong across the whole batch instead.
 import cli
 import io
 import system
+import ./causes
 import ./markup
 import ./page
 import ./report { Outcome, Version }
 import ./submission
+import ./tally { Tally }
 
 type Files = List<cli.File> where it.size > 0, "is required"
 
 // Checks saved multipart submissions against each version of the form that may have sent them.
 // Exits with 0 if all are complete, 1 if any isn't, and 2 if a file can't be read.
 data Options {
-  forms: Files,         // a version of the form, as XHTML
-  form_id: Text?,       // the id of the form, if a page has several
+  forms: Files,  // a version of the form, as XHTML
+  form_id: Text?,  // the id of the form, if a page has several
   varying: List<Text>,  // a hidden or read-only field that may have any value
+  causes: Bool,  // count what went wrong across the batch, in place of each submission's block
   submissions: Files,
 }
 
@@ -27,6 +30,8 @@ Options is cli.Cli {
   varying as "--varies NAME",
   submissions as "SUBMISSION"
 }
+
+const default_examples = 3
 
 type Unreadable { message: Text }
 
@@ -85,8 +90,9 @@ spec fn earned_code() -> Int {
   }
 }
 
-// A submission that can't be read doesn't stop the others from being audited.
-fn audit_files(files: [cli.File], versions: [Version]) -> u8 {
+// A submission that can't be read doesn't stop the others from being audited. A tally, if there
+// is one, takes the place of the submissions' blocks.
+fn audit_files(files: [cli.File], versions: [Version], take tally: Tally?) -> u8 {
   // Each file is audited once, in order, against every version.
   claim before audit_file(file, used) {
     identical(files.get(audit_file.calls.size), some(file)) and identical(used, versions)
@@ -103,12 +109,18 @@ fn audit_files(files: [cli.File], versions: [Version]) -> u8 {
       continue
     }
 
-    io.write_stdout(found.block(versions) + "\n")
+    if edit tally is some(counts) {
+      counts.add(found.label, causes.explain(found))
+    } else {
+      io.write_stdout(found.block(versions) + "\n")
+    }
+
     outcomes.push(found.outcome)
     if found.outcome != :sound { exit_code = max(exit_code, 1) }
   }
 
-  if not outcomes.is_empty() { io.write_stdout(report.summary(outcomes)) }
+  sections = if tally is some(counts) { counts.text(versions) } else { "" }
+  if not outcomes.is_empty() { io.write_stdout(sections + report.summary(outcomes)) }
   exit_code
 }
 
@@ -132,7 +144,7 @@ fn main() -> u8 {
       and identical(options.forms.get(read_version.calls.size), some(file))
   }
 
-  claim before audit_files(files, used) {
+  claim before audit_files(files, used, _) {
     last cli.read<Options> returned options
       and identical(files, options.submissions[..])
       and used.size == options.forms.size
@@ -144,7 +156,8 @@ fn main() -> u8 {
   }
 
   warn_about(versions)
-  audit_files(options.submissions, versions) catch e {
+  tally: Tally? = if options.causes { Tally(default_examples) } else { none }
+  audit_files(options.submissions, versions, tally) catch e {
     complain(3, "the output is incomplete: {e}")
   }
 }

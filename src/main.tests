@@ -273,3 +273,207 @@ test "a pattern counts when the kindest reading and version are chosen" with sce
     }
   })
 }
+
+// Runs --causes on forms named v1.xhtml, v2.xhtml and so on, and bodies named from a.txt on.
+fn expect_causes(forms: [Text], bodies: [Text], expected: CommandResult) {
+  with_tool(() => {
+    var command = "--causes"
+    for at, fields in forms {
+      write_file("v{at + 1}.xhtml", page_with(fields))
+      command.add(" --form v{at + 1}.xhtml")
+    }
+
+    for at, body in bodies {
+      name = "{Char('a' + u8(at))}.txt"
+      write_file(name, body)
+      command.add(" {name}")
+    }
+
+    expect run_command(command) == expected
+  })
+}
+
+fn whole(short: Str) -> Text { body_of(entries_of(short)) }
+
+// The body stops inside its last value.
+fn cut_off(short: Str) -> Text { whole(short).trim_suffix("\r\n--frontier--\r\n") }
+
+const cover =
+  "<input name='cover' type='radio' value='basic'/><input name='cover' type='radio' value='full'/>"
+
+test "--causes counts each submission against its nearest version only" with scenarios {
+  start = "<input name='postcode' pattern='[0-9]\{5}'/><input name='dob'/>"
+  forms = [start + "<input name='reg'/>", start + "<input name='registration'/>"]
+  bodies = [
+    whole("postcode=12345 registration=AB1"),
+    whole("postcode=12345 reg=AB1"),
+    whole("postcode=12345 dob=1980-01-02 reg=AB1"),
+    whole("postcode=12345 registration=AB1"),
+    whole("postcode=12345 registration=AB1"),
+    whole("postcode=123 dob=1980-01-02 registration=AB1"),
+    whole("postcode=12345 dob=1980-01-02 registration=AB1"),
+  ]
+  stdout = """
+    Couldn't have been sent:
+      "dob" is missing, but is always sent: 4 submissions
+        v2.xhtml: 3 of 5
+        v1.xhtml: 1 of 2
+        in a.txt, b.txt, d.txt, and 1 more
+
+    Customer mistakes:
+      "postcode" doesn't match its pattern: 1 submission
+        v2.xhtml: 1 of 5
+        in f.txt
+
+    7 submissions: 2 complete, 1 with customer mistakes, 4 that no version could have sent
+
+    """
+  expect_causes(forms, bodies, CommandResult { exit_code: 1, stdout })
+}
+
+test "--causes names tied versions together, and counts a repeated cause once" with scenarios {
+  drivers = "<input name='driver' required=''/>\n".repeat(2)
+  forms = [
+    drivers + "<input name='age' type='number' min='17'/>",
+    "<p/>\n{drivers}<input name='age' type='number' min='21'/>",
+    "<input name='driver'/><input name='age' type='number' min='17'/>",
+  ]
+  bodies = [
+    whole("driver= driver= age=30"),
+    whole("driver=Ann driver= age=18"),
+    whole("driver=Ann driver=Bo age=16"),
+    whole("driver=Ann driver=Bo age=18"),
+    whole("driver=Ann driver=Bo age=40"),
+    whole("driver= driver=Bo age=9"),
+  ]
+  stdout = """
+    Customer mistakes:
+      "driver" is required, and was left blank: 3 submissions
+        v1.xhtml or v2.xhtml: 2 of 4
+        v1.xhtml: 1 of 2
+        in a.txt, b.txt, f.txt
+      "age" is out of range: 2 submissions
+        v1.xhtml or v2.xhtml: 2 of 4
+        in c.txt, f.txt
+
+    6 submissions: 2 complete, 4 with customer mistakes
+
+    """
+  expect_causes(forms, bodies, CommandResult { exit_code: 1, stdout })
+}
+
+test "--causes gives a tie to the version that finds two answers" with scenarios {
+  forms = [
+    cover + "<input name='reg'/>",
+    cover.replace("radio", "checkbox") + "<input name='reg'/><input name='dob'/>",
+  ]
+  bodies = [
+    whole("cover=basic cover=full reg=AB1"),
+    whole("cover=basic cover=full reg=AB1 dob=1980-01-02"),
+    whole("cover=basic cover=full dob=1980-01-02"),
+    whole("cover=basic reg=AB1 reg=AB1"),
+  ]
+  stdout = """
+    Couldn't have been sent:
+      "cover" has more than one answer from its radio group: 1 submission
+        v1.xhtml: 1 of 2
+        in a.txt
+      "reg" came twice, but is sent at most once: 1 submission
+        v1.xhtml: 1 of 2
+        in d.txt
+      "reg" is missing, but is always sent: 1 submission
+        v2.xhtml: 1 of 2
+        in c.txt
+
+    4 submissions: 1 complete, 3 that no version could have sent
+
+    """
+  expect_causes(forms, bodies, CommandResult { exit_code: 1, stdout })
+}
+
+test "--causes gives a cut-off body's headline and reasons, and blames nobody" with scenarios {
+  first =
+    cover + "<input name='extra' type='checkbox' value='legal'/><input name='name' required=''/>"
+  forms = [first, first + "<input name='licence' type='file'/><input name='notes'/>"]
+  bodies = [
+    cut_off("cover=basic name= licence@ann.pdf"),
+    cut_off("cover=basic cover=full name=Ann licence@ann.pdf"),
+    cut_off("cover=basic name=Anna"),
+    whole("cover=full name=Bo licence@ann.pdf notes="),
+  ]
+  stdout = """
+    Couldn't have been sent:
+      "cover" has more than one answer from its radio group: 1 submission
+        v2.xhtml: 1 of 3
+        in b.txt
+
+    Cut off or malformed:
+      cut off inside "licence": 2 submissions
+        v2.xhtml: 2 of 3
+        in a.txt, b.txt
+      cut off inside "name": 1 submission
+        v1.xhtml or v2.xhtml: 1 of 1
+        in c.txt
+
+    4 submissions: 1 complete, 3 cut off
+
+    """
+  expect_causes(forms, bodies, CommandResult { exit_code: 1, stdout })
+}
+
+test "--causes shows no value and no upload's name" with scenarios {
+  forms = [cover + "<input name='name'/><input name='licence' type='file' accept='.pdf'/>"]
+  bodies = [
+    whole("cover=gold name=Ann licence@ann.pdf"),
+    whole("cover@lee.pdf name=Ann licence@ann.pdf"),
+    whole("cover=basic name=Ann licence@lee.exe"),
+    whole("name=Ann cover=basic licence@ann.pdf"),
+    "--XbX\r\nAnn Lee, 1 High St\r\n\r\nx\r\n--XbX--\r\n",
+    "--XbX\r\nBo Day, 2 Low Rd\r\n\r\nx\r\n--XbX--\r\n",
+  ]
+  stdout = """
+    Couldn't have been sent:
+      "cover" has a value that this version can't send: 2 submissions
+        v1.xhtml: 2 of 6
+        in a.txt, b.txt
+      "cover" can't come straight after "name": 1 submission
+        v1.xhtml: 1 of 6
+        in d.txt
+
+    Cut off or malformed:
+      malformed: a part can't be read: 2 submissions
+        v1.xhtml: 2 of 6
+        in e.txt, f.txt
+
+    Customer mistakes:
+      "licence" isn't an accepted kind of file: 1 submission
+        v1.xhtml: 1 of 6
+        in c.txt
+
+    6 submissions: 1 with customer mistakes, 3 that no version could have sent, 2 malformed
+
+    """
+  expect_causes(forms, bodies, CommandResult { exit_code: 1, stdout })
+}
+
+test "--causes prints just the summary if all are complete" with scenarios {
+  first = "<input name='name'/><input name='extra' type='checkbox' value='legal'/>"
+  expect_causes(
+    [first, first + "<input name='dob'/>"],
+    [whole("name=Ann"), whole("name=Ann extra=legal dob=1980-01-02")],
+    CommandResult { stdout: "2 submissions: 2 complete\n" },
+  )
+}
+
+test "--causes changes neither standard error nor the exit code" with scenarios {
+  saved = "{each("absent", "zipped", "good", "blank")} {each("absent", "good")}"
+  with_tool(() => {
+    write_file("f", page_with("<input name='name' required='' pattern='('/>"))
+    write_file("zipped", "Content-Encoding: gzip\n\n")
+    write_file("blank", whole("name="))
+    plain = run_command("-f f {saved}")
+    counted = run_command("--causes -f f {saved}")
+    expect (counted.exit_code, counted.stderr) == (plain.exit_code, plain.stderr)
+    expect counted.stdout.lines().last() == plain.stdout.lines().last()
+  })
+}

@@ -37,4 +37,6 @@ expect_text out usage
 if [ -w /dev/full ]; then
   expect_exit 3 sh -c '"$PROGRAM" --form form whole > /dev/full'
   expect_text err 'the output is incomplete'
+  expect_exit 3 sh -c '"$PROGRAM" --causes --form form short > /dev/full'
+  expect_text err 'the output is incomplete'
 fi
