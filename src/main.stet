@@ -14,24 +14,34 @@ import ./tally { Tally }
 
 type Files = List<cli.File> where it.size > 0, "is required"
 
+// This is kept as its digits, since it may be too large for an Int.
+type Positive = Text
+  where it.bytes.all(c => c.is_digit()) and it.bytes.any(c => c != '0'),
+    "must be a whole number from 1 up"
+
 // Checks saved multipart submissions against each version of the form that may have sent them.
 // Exits with 0 if all are complete, 1 if any isn't, and 2 if a file can't be read.
 data Options {
-  forms: Files,  // a version of the form, as XHTML
-  form_id: Text?,  // the id of the form, if a page has several
+  forms: Files,         // a version of the form, as XHTML
+  form_id: Text?,       // the id of the form, if a page has several
   varying: List<Text>,  // a hidden or read-only field that may have any value
-  causes: Bool,  // count what went wrong across the batch, in place of each submission's block
+  causes: Bool,         // count what went wrong across the whole batch instead
+  examples: Positive?,  // name N submissions under each cause, in place of 3
   submissions: Files,
-}
+} where causes or examples is none, "--examples needs --causes"
 
 Options is cli.Cli {
   forms as "-f --form FORM",
   form_id as "--form-id ID",
   varying as "--varies NAME",
+  examples as "--examples N",
   submissions as "SUBMISSION"
 }
 
-const default_examples = 3
+fn Options.most_examples(self) -> Int {
+  digits = @examples else return 3
+  digits.to_int() else Int.max_value()  // No batch is that large, so every submission is named.
+}
 
 type Unreadable { message: Text }
 
@@ -156,7 +166,7 @@ fn main() -> u8 {
   }
 
   warn_about(versions)
-  tally: Tally? = if options.causes { Tally(default_examples) } else { none }
+  tally: Tally? = if options.causes { Tally(options.most_examples()) } else { none }
   audit_files(options.submissions, versions, tally) catch e {
     complain(3, "the output is incomplete: {e}")
   }

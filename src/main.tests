@@ -477,3 +477,48 @@ test "--causes changes neither standard error nor the exit code" with scenarios 
     expect counted.stdout.lines().last() == plain.stdout.lines().last()
   })
 }
+
+test "--examples names the first submissions, and none that can't be read" with scenarios {
+  (number, named) = each(
+    ("1", "c.txt, and 3 more"),
+    ("03", "c.txt, a.txt, b.txt, and 1 more"),
+    ("4", "c.txt, a.txt, b.txt, d.txt"),
+    ("99999999999999999999", "c.txt, a.txt, b.txt, d.txt"),
+  )
+  with_tool(() => {
+    write_file("v2.xhtml", page_with("<input name='name'/><input name='registration'/>"))
+    write_file("v1.xhtml", page_with("<input name='name'/><input name='reg'/>"))
+    for name in ["a.txt", "b.txt", "c.txt", "d.txt"] { write_file(name, whole("name=Ann")) }
+    files = "--form v2.xhtml --form v1.xhtml c.txt a.txt b.txt gone.txt d.txt"
+    expect run_command("--causes --examples {number} {files}") == CommandResult {
+      exit_code: 2,
+      stdout: """
+        Couldn't have been sent:
+          "reg" is missing, but is always sent: 4 submissions
+            v1.xhtml: 4 of 4
+            in {named}
+
+        4 submissions: 4 that no version could have sent
+
+        """,
+      stderr: "quote-audit: gone.txt: no such file or folder\n",
+    }
+  })
+}
+
+test "--examples needs --causes, and a whole number from 1 up" with scenarios {
+  options = each(
+    "--examples 3",
+    "--causes --examples 0",
+    "--causes --examples 00",
+    "--causes --examples -1",
+    "--causes --examples 1.5",
+    "--causes --examples 1e3",
+    "--causes --examples all",
+    "--causes --examples=",
+  )
+  with_tool(() => {
+    run = run_command("{options} -f v1 good")
+    expect run.exit_code == 2 and run.stdout == "" and run.stderr.contains("--examples")
+  })
+}

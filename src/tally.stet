@@ -10,12 +10,12 @@ type Count {
 }
 
 pub type Tally {
-  most_examples: Size,
+  most_examples: Int,
   by_cause: Map<Cause, Count> = Map(),
   by_nearest: Map<Nearest, Int> = Map(),  // Complete submissions count here too.
 }
 
-pub fn Tally.new(most_examples: Size) -> Tally { Tally { most_examples } }
+pub fn Tally.new(most_examples: Int) -> Tally { Tally { most_examples } }
 
 pub fn Tally.add(edit self, label: Str, explanation: Explanation) {
   @by_nearest.increment(explanation.nearest)
