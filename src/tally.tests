@@ -1,4 +1,9 @@
+import ./batches
+import ./bodies { body_of, entries_of }
+import ./browser { Item }
 import ./form { Form }
+import ./pages { form_with }
+import ./submission
 
 fn versions_named(labels: [Str]) -> List<Version> {
   labels.map(label => Version { label, form: Form { controls: [] } })
@@ -67,4 +72,70 @@ test "a version that's named like a list of two is counted apart from them" {
   tally.add_many(1, [2], [reason("lost")])
   expect tally.text(versions_named(["a", "b", "a or b"])).lines()[2..5]
     == ["    a or b: 2 of 2", "    a or b: 1 of 1", "    in s1, s2, s1"]
+}
+
+type Items = List<Item> where it.size <= 3
+
+// The versions share their first items, as real ones do, so that ties are common.
+type Edits = List<Items> where 1 <= it.size <= 4
+
+type Harm = nothing | cut(at: u16) | swap_ends | add_two_answers | spoil_header
+
+// A customer's visit to one of the versions, and what became of the body.
+type Sent { version: u8, visit: u16, harm: Harm }
+
+type Batch = List<Sent> where it.size <= 12
+
+fn Sent.saved(self, forms: [List<Item>]) -> List<u8> {
+  choices = browser.bodies_of(forms[Int(@version) % forms.size], 1).keys()
+  var entries = entries_of(choices[Int(@visit) % choices.size])
+  if @harm is :swap_ends and entries.size > 1 { entries.swap(0, entries.size - 1) }
+  if @harm is :add_two_answers { entries.append(entries_of("a=1 a=2")) }
+  body = body_of(entries)
+  match @harm {
+    :cut(at) => copy body.bytes[..Int(at) % body.size]
+    :spoil_header => body.replace(`Content-Disposition: form-data; name="b"`, "b").into_bytes()
+    :nothing | :swap_ends | :add_two_answers => body.into_bytes()
+  }
+}
+
+test "the causes are what a model makes of the blocks" (start: Items, edits: Edits, batch: Batch) {
+  forms = edits.map(items => start + items)
+  versions = List.filled_by(forms.size, at => Version {
+    label: "v{9 - at}",
+    form: form_with(browser.markup_of(forms[at])),
+  })
+
+  var tally = Tally(2), blocks = List<Text>()
+  for at, sent in batch {
+    found = report.on_submission("s{at}", submission.parse(sent.saved(forms)), versions)
+    tally.add(found.label, causes.explain(found))
+    blocks.push(found.block(versions))
+  }
+
+  expect tally.text(versions) == batches.sections_from(blocks, 2)
+}
+
+test "nothing that a customer sent is shown, wherever a request is cut or loses a byte" {
+  versions = [
+    "<input name='a' type='email'/><input name='b' type='file' accept='.pdf'/>",
+    "<input name='b' type='file'/><input name='a'/>",
+    "<input name='a' type='hidden'/><input name='b'/>",
+  ].map(fields => Version { label: "v", form: form_with(fields) })
+  body = body_of(entries_of("a=QQ b@QQ.exe")).replace("xxxx", "QQQQ")
+  request = "Content-Type: multipart/form-data; boundary=frontier\r\nCookie: QQ\r\n\r\n{body}"
+  var tally = Tally(1)
+  for at in 0..request.size {
+    for saved in [request[..at] + "", request[..at] + request[at + 1..]] {
+      for version in versions {
+        tally.add("s", causes.explain(report.on_submission("s", submission.parse(saved), [
+          version,
+        ])))
+      }
+    }
+  }
+
+  text = tally.text(versions)
+  expect Heading.all.all(heading => text.contains(heading.title))
+  expect not text.contains("Q")
 }

@@ -77,3 +77,14 @@ echo "$start"'<input type="file" name="f" multiple="" accept=".png,.jpg"/></form
   close_body
 } > mixed
 expect_report 1 'kind of file: "setup.exe"' -f picky mixed
+
+# 20,000 submissions that each have a cause of their own, and one that they share.
+echo "$start"'<input name="t"/></form>' > plain
+mkdir batch
+seq 20000 | awk -v format="$disposition"'"u%s"\r\n\r\n\r\n--b--\r\n' \
+  '{ file = "batch/" $0; printf format, $0 > file; close(file) }'
+expect_report 1 'plain or patterned: 20,000 of 20,000' --causes -f plain -f patterned batch/*
+[ "$(grep -c "isn't a field that this version sends: 1 submission" out)" = 20000 ]
+
+# One submission with 20,000 causes, for which two versions tie.
+expect_report 1 'plain or patterned: 1 of 1' --causes -f plain -f patterned strangers

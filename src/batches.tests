@@ -1,0 +1,93 @@
+// A slow model of --causes, which works from the printed blocks as a person would. It's written
+// from the ticket, and calls none of the program's code.
+
+// What a block says under one version.
+type Finding { version: Text, is_ruled_out: Bool, causes: List<Text> }
+
+// Each cause has its heading in front of its words.
+type Row { label: Text, nearest: Text, causes: List<Text> }
+
+const headings = ["Couldn't have been sent:", "Cut off or malformed:", "Customer mistakes:"]
+
+pub fn sections_from(blocks: [Text], most_examples: Int) -> Text {
+  rows = blocks.map(block => row_of(block.lines()))
+  var text = ""
+  for heading in headings {
+    found = rows.flat_map(row => row.causes.filter(cause => cause.starts_with(heading)))
+    if found.is_empty() { continue }
+    text.add("{heading}\n")
+    for cause in commonest_first(found) {
+      having = rows.filter(row => row.causes.has(cause))
+      noun = if having.size == 1 { "submission" } else { "submissions" }
+      text.add("  {cause.trim_prefix(heading)}: {having.size} {noun}\n")
+      for names in commonest_first(having.map(row => row.nearest)) {
+        part = having.count(row => row.nearest == names)
+        text.add("    {names}: {part} of {rows.count(row => row.nearest == names)}\n")
+      }
+
+      var named = having.first_items(most_examples).map(row => row.label)
+      if having.size > most_examples { named.push("and {having.size - most_examples} more") }
+      text.add("    in {named.join(", ")}\n")
+    }
+
+    text.add("\n")
+  }
+
+  text
+}
+
+fn distinct(items: [Text]) -> List<Text> { Set.of(items).keys().sorted() }
+
+fn commonest_first(items: [Text]) -> List<Text> {
+  distinct(items).sorted_by(item => -items.count(other => other == item))
+}
+
+fn row_of(lines: [Str]) -> Row {
+  (label, some(headline)) = lines[0].cut_text(": ") else panic("a block starts with its headline")
+  var tied = findings_in(lines[1..])
+  if tied.any(finding => not finding.is_ruled_out) {
+    tied.retain(finding => not finding.is_ruled_out)
+  }
+
+  fewest = tied.map(finding => finding.causes.size).min()
+  tied.retain(finding => finding.causes.size == fewest)
+  winner = tied.last_where(finding => finding.causes.any(cause => cause.contains("more than one")))
+    else tied[tied.size - 1]
+
+  var causes = distinct(winner.causes)
+  named = tied.filter(finding => distinct(finding.causes) == causes)
+  if headline.starts_with("cut off") or headline.starts_with("malformed") {
+    causes.push(headings[1] + without(headline, "can't be read:", "\n", "can't be read"))
+  }
+
+  Row { label, nearest: named.map(finding => finding.version).join(" or "), causes }
+}
+
+fn findings_in(lines: [Str]) -> List<Finding> {
+  var findings = List<Finding>()
+  for line in lines {
+    if line.strip_prefix("    ") is some(detail) {
+      edit finding = findings[findings.size - 1]
+      finding.causes.push(headings[if finding.is_ruled_out { 0 } else { 2 }] + shareable(detail))
+    } else {
+      version = line.trim().cut(':').0
+      findings.push(Finding { version, is_ruled_out: line.ends_with("ruled out"), causes: [] })
+    }
+  }
+
+  findings
+}
+
+// This only knows values that have no quotation mark, and mistakes that show none.
+fn shareable(detail: Str) -> Text {
+  var words = without(detail, " (line ", ")")
+  words = without(without(words, " = (the file ", "bytes)"), " = (", ")")
+  without(words, ` = "`, `"`)
+    .replace("isn't a value that this version can send", "has a value that this version can't send")
+}
+
+// Replaces each stretch from `start` to the next `end`, or else to the end of the text.
+fn without(text: Str, start: Str, end: Str, replacement: Str = "") -> Text {
+  (before, some(rest)) = text.cut_text(start) else return text
+  before + replacement + without(rest.cut_text(end).1 else "", start, end, replacement)
+}
