@@ -19,9 +19,33 @@ pub data Explanation { nearest: Nearest, causes: Set<Cause> }
 pub fn explain(found: Report) -> Explanation {
   require not found.verdicts.is_empty()
 
+  // Only a complete submission has no cause, and only a "customer mistake" blames the customer.
+  claim result.causes.is_empty() == (found.outcome is :sound)
+  claim (any cause in result.causes { cause.heading is :mistaken }) == (found.outcome is :mistaken)
+
+  // The causes are the nearest version's, and the headline of a body that's cut off or malformed.
+  claim every cause: Cause {
+    result.causes.has(cause)
+      == (causes_in(found.verdicts[find_nearest(found.verdicts)]).has(cause)
+        or (found.outcome is :cut_off | :malformed
+          and cause.heading is :damaged
+          and cause.words == report.headline(found.outcome, found.submission)))
+  }
+
+  // The versions that are named are those that tie with it and give the same causes.
+  claim every at: Int {
+    result.nearest.has(at)
+      == (found.verdicts.get(at) is some(verdict)
+        and is_named_with(verdict, found.verdicts[find_nearest(found.verdicts)]))
+  }
+
   winner = found.verdicts[find_nearest(found.verdicts)]
   var causes = causes_in(winner), nearest = List<Int>()
   for at, verdict in found.verdicts {
+    invariant every done: Int {
+      nearest.has(done) == (0 <= done < at and is_named_with(found.verdicts[done], winner))
+    }
+
     if distance_of(verdict) == distance_of(winner) and causes_in(verdict) == causes {
       nearest.push(at)
     }
@@ -37,6 +61,8 @@ pub fn explain(found: Report) -> Explanation {
 // A tie goes to a version that finds two answers, and then to the one given last.
 fn find_nearest(verdicts: [Verdict]) -> Int {
   require not verdicts.is_empty()
+  claim 0 <= result < verdicts.size
+  claim every at, other in verdicts { at == result or beats(verdicts[result], other, result > at) }
 
   var nearest = 0
   for at, verdict in verdicts {
@@ -44,6 +70,27 @@ fn find_nearest(verdicts: [Verdict]) -> Int {
   }
 
   nearest
+}
+
+spec fn beats(verdict: Verdict, other: Verdict, is_later: Bool) -> Bool {
+  if (verdict is :ruled_out(_)) != (other is :ruled_out(_)) { return other is :ruled_out(_) }
+  if lines_under(verdict) != lines_under(other) { return lines_under(verdict) < lines_under(other) }
+  if finds_two_answers(verdict) != finds_two_answers(other) { return finds_two_answers(verdict) }
+  is_later
+}
+
+spec fn is_named_with(verdict: Verdict, winner: Verdict) -> Bool {
+  (verdict is :ruled_out(_)) == (winner is :ruled_out(_))
+    and lines_under(verdict) == lines_under(winner)
+    and causes_in(verdict) == causes_in(winner)
+}
+
+spec fn lines_under(verdict: Verdict) -> Int {
+  match verdict {
+    :fits(fit) => fit.mistakes.size
+    :possible => 0
+    :ruled_out(found) => found.size
+  }
 }
 
 fn rank_of(verdict: Verdict) -> ((Bool, Size), Bool) {
@@ -64,6 +111,11 @@ fn finds_two_answers(verdict: Verdict) -> Bool {
 }
 
 fn causes_in(verdict: Verdict) -> Set<Cause> {
+  claim result.is_empty() == (lines_under(verdict) == 0)
+  claim every cause in result {
+    cause.heading == if verdict is :fits(_) { Heading.mistaken } else { :impossible }
+  }
+
   Set.of(match verdict {
     :fits(fit) => fit.mistakes.map(mistake => Cause {
       heading: :mistaken,

@@ -112,6 +112,12 @@ fn audit_files(files: [cli.File], versions: [Version], take tally: Tally?) -> u8
     audit_file.calls.size == files.size and result == earned_code()
   }
 
+  // With a tally no block is printed, and what's counted is the submission's own explanation.
+  claim if old tally is not none { report.Report.block never called }
+  claim before Tally.add(_, _, explanation) {
+    last audit_file returned found and identical(explanation, causes.explain(found))
+  }
+
   var outcomes = List<Outcome>(), exit_code: u8 = 0
   for file in files {
     found = audit_file(file, versions) catch e {
@@ -154,10 +160,11 @@ fn main() -> u8 {
       and identical(options.forms.get(read_version.calls.size), some(file))
   }
 
-  claim before audit_files(files, used, _) {
+  claim before audit_files(files, used, tally) {
     last cli.read<Options> returned options
       and identical(files, options.submissions[..])
       and used.size == options.forms.size
+      and (tally is not none) == options.causes
   }
 
   options = cli.read<Options>("quote-audit") catch e { return cli.report(e) }

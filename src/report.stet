@@ -6,7 +6,7 @@ import ./conflicts { Conflict }
 import ./form { Control, Form }
 import ./mistakes { Mistake, Problem }
 import ./readings
-import ./submission { Ending, Entry, Flaw, Submission }
+import ./submission { Ending, Entry, Flaw, Submission, Value }
 
 pub data Version { label: Text, form: Form }
 
@@ -19,9 +19,29 @@ pub table Outcome | summary: Str {
 }
 
 // There's a verdict for each version, in the order given.
-pub data Report { label: Text, submission: Submission, verdicts: List<Verdict>, outcome: Outcome }
+pub type Report {
+  pub readonly label: Text,
+  pub readonly submission: Submission,
+  pub readonly verdicts: List<Verdict>,
+  pub readonly outcome: Outcome,
+}
+  claim (@outcome is :sound)
+    == any verdict in @verdicts { verdict is :fits(fit) and fit.mistakes.is_empty() }
+
+  claim (@outcome is :sound | :mistaken) == any verdict in @verdicts { verdict is :fits(_) }
+  claim every verdict in @verdicts {
+    match verdict {
+      :fits(_) => true
+      :possible => @outcome is :cut_off | :malformed
+      :ruled_out(found) => not found.is_empty()
+    }
+  }
 
 pub fn on_submission(label: Str, take submission: Submission, versions: [Version]) -> Report {
+  claim result.verdicts.size == versions.size and every at, version in versions {
+    identical(result.verdicts[at], audit.judge(version.form, submission))
+  }
+
   // A cut-off body is always reported as one.
   claim (result.outcome is :cut_off) == (submission.ending is :cut_off)
   claim (result.outcome is :malformed) == (submission.ending is :malformed(_))
@@ -216,6 +236,48 @@ fn culprit_text(problem: Problem) -> Text {
       | :between_steps(text)
       | :not_accepted(text) => ": {excerpt(text)}"
   }
+}
+
+// A cause's words don't depend on a value, an upload or a line number.
+pub proof fn reasons_keep_secrets(entry: Entry, previous: Entry, value: Value, line: Size) {
+  claim conflict_cause(:not_offered(entry))
+    == conflict_cause(:not_offered(Entry { ..entry, value }))
+  claim conflict_cause(:out_of_order(entry, none))
+    == conflict_cause(:out_of_order(Entry { ..entry, value }, none))
+  claim conflict_cause(:out_of_order(entry, previous))
+    == conflict_cause(:out_of_order(Entry { ..entry, value }, Entry { ..previous, value }))
+  claim conflict_cause(:lost(entry.name, line)) == conflict_cause(:lost(entry.name, 1))
+}
+
+pub proof fn mistakes_keep_secrets(mistake: Mistake, other: Mistake) {
+  require mistake.control.name == other.control.name
+  require match (mistake.problem, other.problem) {
+    (:out_of_limits(_), :out_of_limits(_))
+      | (:not_email(_), :not_email(_))
+      | (:not_url(_), :not_url(_))
+      | (:not_matching(_), :not_matching(_))
+      | (:between_steps(_), :between_steps(_))
+      | (:not_accepted(_), :not_accepted(_)) => true
+    else => mistake.problem == other.problem
+  }
+
+  claim mistake_cause(mistake) == mistake_cause(other)
+}
+
+// Nor do a headline's, or on Go's message.
+pub proof fn headlines_keep_secrets(outcome: Outcome, sent: Submission, other: Submission) {
+  require sent.entries.size == other.entries.size and every at, entry in sent.entries {
+    entry.name == other.entries[at].name
+      and (entry.value is :cut) == (other.entries[at].value is :cut)
+  }
+
+  require match (sent.ending, other.ending) {
+    (:malformed(:unreadable_headers(_)), :malformed(:unreadable_headers(_)))
+      | (:malformed(:unreadable_part(_)), :malformed(:unreadable_part(_))) => true
+    else => sent.ending == other.ending
+  }
+
+  claim headline(outcome, sent) == headline(outcome, other)
 }
 
 fn entry_text(entry: Entry) -> Text {

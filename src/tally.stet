@@ -13,18 +13,60 @@ pub type Tally {
   most_examples: Int,
   by_cause: Map<Cause, Count> = Map(),
   by_nearest: Map<Nearest, Int> = Map(),  // Complete submissions count here too.
+  added: ProofOnly<List<Explanation>> = proof_only([]),
+}
+  // Each count is the number of submissions that have the cause, those versions as their nearest,
+  // or both.
+  claim every cause: Cause {
+    (@by_cause.get(cause)?.submissions else 0) == @added.count(each => each.causes.has(cause))
+  }
+
+  claim every nearest: Nearest {
+    (@by_nearest.get(nearest) else 0) == @added.count(each => each.nearest == nearest)
+  }
+
+  claim every cause, count in @by_cause {
+    every nearest: Nearest {
+      (count.by_nearest.get(nearest) else 0)
+        == @added.count(each => each.causes.has(cause) and each.nearest == nearest)
+    }
+  }
+
+pub fn Tally.new(most_examples: Int) -> Tally {
+  claim result.added.is_empty()
+
+  Tally { most_examples }
 }
 
-pub fn Tally.new(most_examples: Int) -> Tally { Tally { most_examples } }
-
 pub fn Tally.add(edit self, label: Str, explanation: Explanation) {
-  @by_nearest.increment(explanation.nearest)
+  claim identical(@added, old @added + [explanation])
+
   for cause in explanation.causes {
+    invariant every other: Cause {
+      (@by_cause.get(other)?.submissions else 0)
+        == @added.count(each => each.causes.has(other))
+          + Int(explanation.causes.has(other) and not _rest.has(other))
+    }
+
+    invariant every other, count in @by_cause {
+      every nearest: Nearest {
+        (count.by_nearest.get(nearest) else 0)
+          == @added.count(each => each.causes.has(other) and each.nearest == nearest) + Int(
+            explanation.causes.has(other)
+              and not _rest.has(other)
+              and explanation.nearest == nearest
+          )
+      }
+    }
+
     edit count = @by_cause.get_or_insert(cause, Count {})
     count.submissions += 1
-    count.by_nearest.increment(explanation.nearest)
+    count.by_nearest.get_or_insert(explanation.nearest, 0) += 1
     if count.examples.size < @most_examples { count.examples.push(label) }
   }
+
+  @by_nearest.get_or_insert(explanation.nearest, 0) += 1
+  @added = proof_only(@added + [explanation])
 }
 
 // A blank line follows each section.
@@ -42,6 +84,10 @@ pub fn Tally.text(self, versions: [Version]) -> Text {
 }
 
 fn Tally.causes_under(self, heading: Heading) -> List<Cause> {
+  claim every cause: Cause {
+    result.has(cause) == (cause.heading == heading and @by_cause.has(cause))
+  }
+
   @by_cause.keys()
     .filter(cause => cause.heading == heading)
     .sorted_by(cause => (-@by_cause[cause].submissions, cause.words[..]))
