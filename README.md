@@ -21,8 +21,39 @@ Pass `demo/*.txt` to see the other outcomes. A submission is a file with either 
 
 - `--varies NAME` lets a hidden or read-only field, such as a CSRF token, have any value that its type can hold. Otherwise it has to match the page.
 - `--form-id ID` chooses the form, if a page has several multipart ones.
+- `--causes` counts what went wrong across the whole batch, in place of each submission's block.
+- `--examples N`, with `--causes`, names N submissions under each cause in place of three.
 
 It exits with 0 if every submission is complete and fits a version with no mistakes, 1 if any doesn't, 2 for a file that can't be read or a wrong option, and 3 if the report can't be written.
+
+## Causes across a batch
+
+    tmp/main --causes --form demo/v1.xhtml --form demo/v2.xhtml demo/*.txt
+
+```
+Couldn't have been sent:
+  "cover" has more than one answer from its radio group: 1 submission
+    demo/v1.xhtml: 1 of 2
+    in demo/two-covers.txt
+
+Cut off or malformed:
+  cut off inside "licence": 1 submission
+    demo/v2.xhtml: 1 of 2
+    in demo/cut-off.txt
+
+Customer mistakes:
+  "cover" is required, and wasn't answered: 1 submission
+    demo/v1.xhtml: 1 of 2
+    in demo/no-cover.txt
+
+4 submissions: 1 complete, 1 with customer mistakes, 1 that no version could have sent, 1 cut off
+```
+
+Each submission is explained by its *nearest version*. **That's a best guess,** since a body doesn't say which version the customer saw. A version that isn't ruled out beats any that is, and then the one with the fewest mistakes or reasons wins, counting the lines of its block. A tie goes to a version that finds two answers from a radio group, and then to the one given last, so give the newest last. Tied versions that give exactly the winner's causes are named with it, as in `v1.xhtml or v2.xhtml`.
+
+The causes are that version's reasons or mistakes, and the headline of a body that's cut off or malformed. `demo/v1.xhtml: 1 of 2` says that two submissions, complete ones included, have just that version as their nearest, and that one of them has this cause.
+
+The list shows no value, and no upload's name or content. It does show fields' names as they were sent, and the names of the saved files, so check those before you share it. Standard error and the exit code are as without `--causes`.
 
 ## What counts as what
 - **A version is ruled out** by a field that's unknown, disabled, missing, out of order or sent too often, by two answers from a radio group, by two submit buttons or a missing one, or by a value that its control can't hold, such as an option that isn't offered, a date that doesn't exist or a slider between its steps.
@@ -45,6 +76,9 @@ These hold for the controls and fields that were read from the files. A *reading
 - **Reasons.** A version is never ruled out without a reason, and each reason's names, values and counts are true of the form and the body. Less is proved of a reason that depends on the order: fields that "can't come" first or one after the other did come that way, with no unreadable part before or between them, and what's missing at the end is something that the form can't leave out.
 - **Cut-off bodies.** A saved submission only counts as complete if its last line is its closing boundary, and its body is at least as long as its Content-Length. Any other never fits, has nothing called missing, and has the outcome "cut off" or "malformed".
 - **Outcomes.** The outcome is "complete" exactly if a version fits with no mistakes, and "customer mistake" exactly if one fits and all that fit have mistakes.
+- **Causes.** A submission has no cause exactly if it's complete, and has one under "Customer mistakes" exactly if that's its outcome. Its causes are its nearest version's, and its headline if it's cut off or malformed. That version, and those named with it, are chosen as described above.
+- **Counts.** Each count that's kept for a cause, for a nearest version or for both is the number of such submissions among those added to the tally. That each readable submission is added once, and how the counts are printed, is only tested.
+- **Sharing.** Two reasons, mistakes or headlines that differ only in a value, an upload, a line number or Go's message give a cause with the same words. With `--causes`, no submission's block is printed. That a damaged body's values aren't read as fields' names is only tested.
 - **Exit codes.** Once the options are accepted, the code is 2 if a form can't be read, and 3 if the report can't be written. Otherwise no form or submission is skipped, and it's 2 if a submission can't be read, or else 1 if any outcome isn't "complete", or else 0.
 
 **Checked on every call:** that the reading which the search returns is one, and has the number of mistakes that the search counted. If it weren't, the audit would panic, and the rules on fitting and mistakes rely on that. That the search misses no reading, and no kinder one, is proved.
@@ -54,6 +88,6 @@ These hold for the controls and fields that were read from the files. A *reading
 - deriving the controls, which values each can send, and which values are mistakes. The proofs use the program's own definitions of those
 - that a whole body is recognized as complete, and that a cut-off one never rules out a version that could have sent it
 - that a reason which depends on the order names the first place where the body goes wrong
-- the report's words, the warnings about patterns, and that the audit doesn't panic
+- the report's words, the order of causes and which submissions they name, the warnings about patterns, and that the audit doesn't panic
 
-The verdicts, the reasons and the mistakes about `required` are compared with a model browser, written from the HTML standard. That's done on generated forms, and on about 2,000 in which three controls compete for one name. Lengths, steps and patterns have small models of their own. None of them has been compared with a real browser or JavaScript engine.
+The verdicts, the reasons and the mistakes about `required` are compared with a model browser, written from the HTML standard. That's done on generated forms, and on about 2,000 in which three controls compete for one name. Lengths, steps and patterns have small models of their own, and `--causes` has one that works from the printed blocks. None of them has been compared with a real browser or JavaScript engine.
