@@ -107,13 +107,22 @@ fn distance_of(verdict: Verdict) -> (Bool, Size) {
 }
 
 fn finds_two_answers(verdict: Verdict) -> Bool {
+  claim result
+    == (verdict is :ruled_out(found) and any conflict in found { conflict is :two_answers(_) })
+
   verdict is :ruled_out(found) and found.any(conflict => conflict is :two_answers(_))
 }
 
 fn causes_in(verdict: Verdict) -> Set<Cause> {
   claim result.is_empty() == (lines_under(verdict) == 0)
-  claim every cause in result {
-    cause.heading == if verdict is :fits(_) { Heading.mistaken } else { :impossible }
+  claim every cause: Cause {
+    result.has(cause) == match verdict {
+      :fits(fit) => cause.heading is :mistaken
+        and any mistake in fit.mistakes { cause.words == report.mistake_cause(mistake) }
+      :possible => false
+      :ruled_out(found) => cause.heading is :impossible
+        and any conflict in found { cause.words == report.conflict_cause(conflict) }
+    }
   }
 
   Set.of(match verdict {
