@@ -1,14 +1,14 @@
 # Notes
 
 ## Open questions
-None.
+- Should `--ignore` hide two answers from a radio group of that name? Its ticket passes over a name's fields "whatever they hold" and doesn't mention radios, while SPEC.md says that two answers are *always* flagged. For now they're still flagged (rule 3).
 
 ## Rules that must always hold
 1. An unchecked optional box is never reported as lost data.
-2. Repeated fields keep their order and count.
-3. Two answers from one radio group are always flagged. Where a text field could have sent the second, ruling the version out for order is enough. `--causes` only speaks for the nearest version, so there they're flagged if that one finds them.
+2. Repeated fields keep their order and count, unless their name is ignored.
+3. Two answers from one radio group are always flagged, even if its name is ignored. Where a text field could have sent the second, ruling the version out for order is enough, and under an ignored name it's taken for that field's. `--causes` only speaks for the nearest version, so there they're flagged if that one finds them.
 4. A cut-off body is never treated as a complete submission.
-5. A version that could have sent a body is never ruled out, and one that couldn't never fits.
+5. A version that could have sent a body is never ruled out, and one that couldn't never fits, unless all that's wrong is in ignored fields.
 6. A version is never ruled out without a reason that names the field at fault, unless the form can't send multipart at all.
 7. If versions that fit disagree, or repeated names can be read in several ways, the reading with the fewest customer mistakes is preferred.
 8. `pattern`, `accept` and a typed value's `step` never change which versions fit.
@@ -16,6 +16,8 @@ None.
 10. Under `--causes`, a submission that isn't complete is counted under at least one cause, and a complete one under none. Each count is the number of submissions that have that cause.
 11. A customer is only blamed under `--causes` for a submission whose outcome is "customer mistake".
 12. `--causes` never shows a field's value, or an upload's name or content.
+13. Adding an ignored field that no version has to a whole, well-formed body never changes what's reported about it.
+14. An ignored name is in no reason, mistake or warning, apart from rule 3. A cut-off or malformed body's headline still goes by all of its parts.
 
 ## Other rules
 - What a browser only checks by validation, such as a required blank, is a customer mistake, and the version still fits. That's so even with `novalidate`, or from a `formnovalidate` button.
@@ -33,7 +35,7 @@ None.
 - A required radio group that isn't answered is one mistake, and a hidden default of the same name doesn't answer it.
 - A hidden or read-only field is never a customer mistake.
 - A text that's as the page gave it is never too short or too long. With `wrap="hard"`, line breaks don't count toward `maxlength`.
-- A submit button has to be sent if all of the form's enabled ones have names.
+- A submit button has to be sent if all of the form's enabled ones have names, and none of those is ignored.
 - A required menu is left blank if it sends nothing, or its placeholder. Any other option with an empty value is an answer.
 - A list box, which is a menu with a `size` above 1, may send nothing even if it starts with an option selected.
 - An email address follows the HTML standard, so a domain that isn't ASCII is a mistake.
@@ -54,3 +56,5 @@ None.
 - Causes under a heading, and versions under a cause, go by most submissions first, and then by the bytes of their words as printed. A heading with no causes is left out, and so is a version with no submission that has the cause.
 - Under `--causes`, a form that's given twice is named twice, and a submission that's given twice counts twice. One that can't be read is counted nowhere.
 - `--examples` is a wrong option without `--causes`, or unless it's given a whole number from 1 up, in digits. There's no upper limit.
+- An ignored name rules a version out just where it would otherwise be said to have "more than one answer from its radio group", and gets that one line, in the same place.
+- `--ignore` goes by the name that's sent, so a quotation mark in it is `%22`, and a `dirname` field is only ignored by its own name. An image button `go` is ignored as `go.x` and `go.y`. If only one of those is, the other is still a click, and still has to be a whole number.
