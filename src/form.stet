@@ -44,6 +44,7 @@ pub type Kind =
   | upload(is_multiple: Bool)
   | button(Text?)        // With no value, a button sends a label of the browser's choice.
   | image(y_name: Text)  // It sends where it was clicked, with x under the control's name.
+  | coordinate           // an image button whose other coordinate is ignored
 
 // What a control asks of a value that isn't blank. It has no bearing on what the control can send.
 pub type Constraint =
@@ -75,7 +76,7 @@ pub data Form {
 pub fn Control.group(self) -> Group? {
   match @kind {
     :radio(_) => :radios(@name)
-    :button(_) | :image(_) => :buttons
+    :button(_) | :image(_) | :coordinate => :buttons
     :fixed(_) | :typed(_) | :checkbox(_) | :menu(_) | :upload(_) => none
   }
 }
@@ -93,7 +94,7 @@ pub fn Control.always_sends(self) -> Bool {
   match @kind {
     :fixed(_) | :typed(_) | :upload(_) => true
     :menu(menu) => not menu.may_be_empty
-    :checkbox(_) | :radio(_) | :button(_) | :image(_) => false
+    :checkbox(_) | :radio(_) | :button(_) | :image(_) | :coordinate => false
   }
 }
 
@@ -123,7 +124,7 @@ fn Kind.offers_text(self, text: Str) -> Bool {
     :typed(input) => input.can_hold(text)
     :menu(menu) => menu.options.any(option => option == text)
     :button(value) => if value is some(label) { text == label } else { true }
-    :image(_) => text.to_int() is not none
+    :image(_) | :coordinate => text.to_int() is not none
     :upload(_) => false
   }
 }

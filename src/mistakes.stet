@@ -122,7 +122,7 @@ pub fn problem_in(control: Control, run: [Entry]) -> Problem? {
       :upload(_) => if run is [entry] and entry.value is :no_file { result == :no_file }
       :typed(_) => if run is [entry] and entry.value is :text("") { result == :blank }
       :menu(_) => if run.is_empty() { result == :blank }
-      :fixed(_) | :radio(_) | :button(_) | :image(_) => result is none
+      :fixed(_) | :radio(_) | :button(_) | :image(_) | :coordinate => result is none
     }
   }
 

@@ -42,7 +42,7 @@ pub spec fn are_rivals(a: Control, b: Control) -> Bool {
 pub spec fn is_in(control: Control, group: Group) -> Bool {
   match group {
     :radios(name) => control.kind is :radio(_) and control.name == name
-    :buttons => control.kind is :button(_) | :image(_)
+    :buttons => control.kind is :button(_) | :image(_) | :coordinate
   }
 }
 
