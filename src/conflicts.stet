@@ -91,6 +91,7 @@ fn excess_in(form: Form, name: Str, sent: [Entry], entries: ProofOnly<List<Entry
 
   controls = form.controls.filter(control => control.has_name(name))
   if controls.is_empty() {
+    if has_two_ignored_answers(form, name, sent) { return :two_answers(name) }
     return if form.disabled_names.has(name) { :disabled(name) } else { :unknown(name) }
   }
 
@@ -134,6 +135,12 @@ fn has_two_answers(controls: [Control], sent: [Entry]) -> Bool {
   )
   sent.count(entry => is_offered(controls, entry) and not is_offered(others, entry)) >= 2
     or (most_entries(others) is some(most) and sent.size >= most + 2)
+}
+
+// `sent` is the entries that have this name.
+pub fn has_two_ignored_answers(form: Form, name: Str, sent: [Entry]) -> Bool {
+  controls = form.ignored.get(name) else return false
+  not controls.is_empty() and has_two_answers(controls, sent)
 }
 
 // Returns none if there's no limit. The radios of one name send one entry between them.

@@ -1,11 +1,9 @@
-import ./audit { Verdict }
-import ./bodies { entries_of }
+import ./bodies { body_of, entries_of }
 import ./pages { form_with }
-import ./submission { Entry, Submission }
+import ./submission { Ending, Entry }
 
-fn verdict_on(fields: Str, names: [Text], short: Str) -> Verdict {
-  sent = Submission { entries: entries_of(short), ending: :complete }
-  audit.judge(form_without(form_with(fields), names), sent)
+fn verdict_on(fields: Str, names: [Text], short: Str, take ending: Ending = :complete) -> Verdict {
+  judge(form_without(form_with(fields), names), Submission { entries: entries_of(short), ending })
 }
 
 fn is_sound(verdict: Verdict) -> Bool { verdict is :fits(fit) and fit.mistakes.is_empty() }
@@ -55,4 +53,34 @@ test "a field and its dirname field are ignored separately" {
   fields = "<input name='a' dirname='dir'/>"
   expect verdict_on(fields, ["a"], "") == :ruled_out([:too_few("dir", 0, 1)])
   expect verdict_on(fields, ["dir"], "") == :ruled_out([:too_few("a", 0, 1)])
+}
+
+test "an ignored field may come anywhere, any number of times, with anything in it" {
+  own = each("", "<input name='g' type='hidden'/>", "<input name='g' disabled=''/>")
+  form = form_without(form_with("<input name='a'/>{own}<input name='b'/>"), ["g"])
+  entries = entries_of("g=1 a= g@f g@ b= g=1") + [Entry { name: "g", value: :garbled }]
+  expect is_sound(judge(form, Submission { entries, ending: :complete }))
+}
+
+test "a part that can't be read keeps its place among the fields that remain" {
+  form = form_without(form_with("<input name='a'/><input name='b'/><input name='c'/>"), ["g"])
+  expect judge(form, submission.parse(body_of(entries_of(`g= g= a= b"= c=`)))) == :possible
+  expect judge(form, submission.parse(body_of(entries_of(`g= a= c= b"= g=`))))
+    == :ruled_out([:out_of_order(entry("c="), entry("a="))])
+}
+
+const radios = "<input type='radio' name='r' value='1'/><input type='radio' name='r' value='2'/>"
+
+test "two answers from an ignored radio group are flagged, and nothing else about it is" {
+  fields = "<input type='hidden' name='r'/>" + radios
+  short = each("r=1 r=2", "r= r=1 r=1", "r=7 r=8 r@f")
+  expect verdict_on(each(fields, copy radios), ["r"], short, each(Ending.complete, :cut_off))
+    == :ruled_out([:two_answers("r")])
+  expect is_sound(verdict_on(fields, ["r"], each("", "r=9", "r=1 r=", "r=9 r=1")))
+  expect is_sound(verdict_on(radios.replace("radio", "checkbox"), ["r"], short))
+}
+
+test "they keep their place among the reasons" {
+  expect verdict_on(radios + "<input name='t'/>", ["r"], "a= r=1 b= r=2")
+    == :ruled_out([:unknown("a"), :two_answers("r"), :unknown("b"), :too_few("t", 0, 1)])
 }

@@ -33,6 +33,14 @@ pub data Submission {
   gap_at: Size? = none,
 } where gap_at is none or ending is not :complete
 
+pub fn Submission.without(self, names: Set<Text>) -> Submission {
+  Submission {
+    entries: @entries.filter(entry => not names.has(entry.name)),
+    ending: @ending,
+    gap_at: @gap_at.map(gap => @entries.first_items(gap).count(entry => not names.has(entry.name))),
+  }
+}
+
 // The body was saved chunked or compressed, so nothing can be said about it.
 pub data Encoded {}
 
