@@ -6,6 +6,7 @@ import cli
 import io
 import system
 import ./causes
+import ./ignoring
 import ./markup
 import ./page
 import ./report { Outcome, Version }
@@ -25,6 +26,7 @@ data Options {
   forms: Files,         // a version of the form, as XHTML
   form_id: Text?,       // the id of the form, if a page has several
   varying: List<Text>,  // a hidden or read-only field that may have any value
+  ignored: List<Text>,  // a field to pass over, in the submissions and the forms
   causes: Bool,         // count what went wrong across the whole batch instead
   examples: Positive?,  // name N submissions under each cause, in place of 3
   submissions: Files,
@@ -34,6 +36,7 @@ Options is cli.Cli {
   forms as "-f --form FORM",
   form_id as "--form-id ID",
   varying as "--varies NAME",
+  ignored as "--ignore NAME",
   examples as "--examples N",
   submissions as "SUBMISSION"
 }
@@ -57,7 +60,8 @@ fn read_version(file: cli.File, options: Options) -> Version {
     fail Unreadable { message: "{label}: {e.message()}" }
   }
 
-  Version { label, form: markup.form_of(source, options.varying) }
+  form = markup.form_of(source, options.varying)
+  Version { label, form: ignoring.form_without(form, options.ignored) }
 }
 
 fn audit_file(file: cli.File, versions: [Version]) -> report.Report {

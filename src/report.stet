@@ -4,6 +4,7 @@ import printf
 import ./audit { Verdict }
 import ./conflicts { Conflict }
 import ./form { Control, Form }
+import ./ignoring
 import ./mistakes { Mistake, Problem }
 import ./readings
 import ./submission { Ending, Entry, Flaw, Submission, Value }
@@ -39,7 +40,7 @@ pub type Report {
 
 pub fn on_submission(label: Str, take submission: Submission, versions: [Version]) -> Report {
   claim result.verdicts.size == versions.size and every at, version in versions {
-    identical(result.verdicts[at], audit.judge(version.form, submission))
+    identical(result.verdicts[at], ignoring.judge(version.form, submission))
   }
 
   // A cut-off body is always reported as one.
@@ -50,28 +51,29 @@ pub fn on_submission(label: Str, take submission: Submission, versions: [Version
   // It's "complete" just if a version fits with no mistakes, and a "customer mistake" just if one
   // fits and all that fit have mistakes.
   claim (result.outcome is :sound) == any version in versions {
-    audit.judge(version.form, submission) is :fits(fit) and fit.mistakes.is_empty()
+    ignoring.judge(version.form, submission) is :fits(fit) and fit.mistakes.is_empty()
   }
 
   claim (result.outcome is :mistaken)
-    == ((any version in versions { audit.judge(version.form, submission) is :fits(_) })
+    == ((any version in versions { ignoring.judge(version.form, submission) is :fits(_) })
       and every version in versions {
-        if audit.judge(version.form, submission) is :fits(fit) { not fit.mistakes.is_empty() }
+        if ignoring.judge(version.form, submission) is :fits(fit) { not fit.mistakes.is_empty() }
       })
 
   // Nobody is blamed for a whole body that some version could have sent with no mistakes.
   claim every version in versions {
+    entries = ignoring.remainder(version.form, submission).entries
     every bounds: List<Int> {
       if submission.ending is :complete
           and version.form.sends_multipart
-          and readings.is_reading(version.form, submission.entries, bounds)
-          and mistakes.count_in(version.form, submission.entries, bounds) == 0 {
+          and readings.is_reading(version.form, entries, bounds)
+          and mistakes.count_in(version.form, entries, bounds) == 0 {
         result.outcome is :sound
       }
     }
   }
 
-  verdicts = versions.map(version => audit.judge(version.form, submission))
+  verdicts = versions.map(version => ignoring.judge(version.form, submission))
   outcome = outcome_of(submission, verdicts)
   Report { label, submission, verdicts, outcome }
 }

@@ -32,6 +32,7 @@ expect_exit 2 "$PROGRAM" --form form absent
 expect_text err 'no such file or folder'
 expect_exit 0 "$PROGRAM" --help
 expect_text out usage
+expect_text out '--ignore NAME'
 
 # A report that can't be written is never a success.
 if [ -w /dev/full ]; then
