@@ -1,5 +1,7 @@
 import ./bodies { body_of, entries_of }
+import ./browser { Item }
 import ./pages { form_with }
+import ./report { Version }
 import ./submission { Ending, Entry }
 
 fn verdict_on(fields: Str, names: [Text], short: Str, take ending: Ending = :complete) -> Verdict {
@@ -83,4 +85,90 @@ test "two answers from an ignored radio group are flagged, and nothing else abou
 test "they keep their place among the reasons" {
   expect verdict_on(radios + "<input name='t'/>", ["r"], "a= r=1 b= r=2")
     == :ruled_out([:unknown("a"), :two_answers("r"), :unknown("b"), :too_few("t", 0, 1)])
+}
+
+type Items = List<Item> where it.size <= 4
+
+// Each is where to add a field to a body, and which of the words it is.
+type Additions = List<(u8, u8)> where it.size <= 3
+
+const words = ["a=", "a=1", "a=2", "b=", "b=1", "b=2", "a@", "a@f", "b@", "b@f", "a.x=1", "a.y=1"]
+
+fn with_added(take entries: List<Entry>, additions: Additions, choices: [Str]) -> List<Entry> {
+  for (at, pick) in additions {
+    entries.insert(Int(at) % (entries.size + 1), entry(choices[Int(pick) % choices.size]))
+  }
+
+  entries
+}
+
+fn pick_body(items: [Item], pick: u16) -> List<Entry> {
+  choices = browser.bodies_of(items, 1).keys()
+  entries_of(choices[Int(pick) % choices.size])
+}
+
+fn stripped(entries: [Entry], names: [Text]) -> List<Entry> {
+  entries.filter(sent => not names.has(sent.name))
+}
+
+const name_lists: List<List<Text>> = [["a"], ["a.x"], ["a.y", "b"], ["a.x", "a.y"]]
+
+test "a body fits if the model browser sends one that's the same but for ignored fields" (
+  items: Items,
+  pick: u16,
+  additions: Additions,
+  lost_at: u8?,
+) {
+  var entries = with_added(pick_body(items, pick), additions, words)
+  if lost_at is some(at) and not entries.is_empty() { _ = entries.remove(Int(at) % entries.size) }
+
+  form = form_with(browser.markup_of(items))
+  most_files = entries.count(sent => sent.value is :file(_, _, _))
+  sendable = browser.bodies_of(items, most_files).map(body => entries_of(body))
+  whole = Submission { entries, ending: :complete }
+  for names in name_lists {
+    is_flagged = audit.judge(form, whole) is :ruled_out(found)
+      and names.any(name => found.has(:two_answers(name)))
+    rest = stripped(entries, names)
+    rests = sendable.map(body => stripped(body, names))
+    reduced = form_without(form, names)
+    expect (judge(reduced, whole) is :fits(_)) == (rests.has(rest) and not is_flagged)
+    expect (judge(reduced, Submission { entries, ending: :cut_off }) is :possible)
+      == (rests.any(other => other.first_items(rest.size) == rest) and not is_flagged)
+  }
+}
+
+test "ignoring a name rules out no body that fitted, and takes away just that name's mistakes" (
+  items: Items,
+  pick: u16,
+) {
+  form = form_with(browser.markup_of(items))
+  sent = Submission { entries: pick_body(items, pick), ending: :complete }
+  :fits(before) = audit.judge(form, sent) else panic("the browser sent it")
+  for names in name_lists {
+    :fits(after) = judge(form_without(form, names), sent) else panic("{names} ruled it out")
+    expect after.mistakes == before.mistakes.filter(mistake => not names.has(mistake.control.name))
+  }
+}
+
+test "adding an ignored field that no version has never changes a block" (
+  items: Items,
+  other: Items,
+  pick: u16,
+  additions: Additions,
+  tags: Additions,
+) {
+  versions =
+    [items, other].map(fields => Version { label: "v", form: form_with(browser.markup_of(fields)) })
+  ignoring = versions.map(version => Version { ..version, form: form_without(version.form, ["g"]) })
+  entries = with_added(pick_body(items, pick), additions, words)
+  tagged = with_added(entries, tags, ["g=", "g=1", "g@", "g@f"])
+  expect block_on(tagged, ignoring) == block_on(entries, versions)
+  expect block_on(entries, ignoring) == block_on(entries, versions)
+}
+
+// Without its headers, a body that has no fields is cut off.
+fn block_on(entries: [Entry], versions: [Version]) -> Text {
+  saved = "Content-Type: multipart/form-data; boundary=frontier\r\n\r\n{body_of(entries)}"
+  report.on_submission("s", submission.parse(saved), versions).block(versions)
 }

@@ -88,3 +88,7 @@ expect_report 1 'plain or patterned: 20,000 of 20,000' --causes -f plain -f patt
 
 # One submission with 20,000 causes, for which two versions tie.
 expect_report 1 'plain or patterned: 1 of 1' --causes -f plain -f patterned strangers
+
+# 20,000 ignored uploads, an ignored one of 100 MB, and 20,000 ignored names.
+expect_report 0 'boxes: fits' --ignore f -f boxes photos video
+expect_report 0 'radios: fits' $(seq 20000 | repeat '--ignore u%s\n') -f radios strangers
