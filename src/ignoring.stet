@@ -38,9 +38,10 @@ pub fn judge(form: Form, submission: Submission) -> Verdict {
 // Two answers from a radio group are always flagged, so those remain even if their name is ignored.
 pub fn remainder(form: Form, submission: Submission) -> Submission {
   var passed_over = Set<Text>()
-  for name, _ in form.ignored {
-    sent = submission.entries.filter(entry => entry.name == name)
-    if not conflicts.has_two_ignored_answers(form, name, sent) { passed_over.add(name) }
+  for name, sent in submission.entries.group_by(entry => entry.name) {
+    if form.ignored.has(name) and not conflicts.has_two_ignored_answers(form, name, sent) {
+      passed_over.add(name)
+    }
   }
 
   submission.without(passed_over)
