@@ -105,4 +105,12 @@ pub proof fn constraints_keep_fits(form: Form, other: Form, submission: Submissi
       and judge(other, submission) returns its_verdict {
     (verdict is :fits(_)) == (its_verdict is :fits(_))
   }
+
+  prove if judge(form, submission) returns verdict and verdict is :fits(fit) {
+    readings.is_reading(other, submission.entries, fit.bounds)
+  }
+
+  prove if judge(other, submission) returns verdict and verdict is :fits(fit) {
+    readings.is_reading(form, submission.entries, fit.bounds)
+  }
 }

@@ -116,20 +116,38 @@ spec fn has_more_than_boxes(form: Form, name: Str) -> Bool {
   any control in form.controls { control.has_name(name) and control.kind is not :checkbox(_) }
 }
 
+pub spec fn is_answered_twice(form: Form, entries: [Entry], name: Str) -> Bool {
+  is_group_answered_twice(form, entries, name)
+    or (is_stray(form, entries, name) and is_ignored_group_answered_twice(form, entries, name))
+}
+
 // The name has two entries that only its radios offer. Or, whatever the values, it has two more
 // than could come from the controls that share it with the radios, such as a hidden default.
-pub spec fn is_answered_twice(form: Form, entries: [Entry], name: Str) -> Bool {
+spec fn is_group_answered_twice(form: Form, entries: [Entry], name: Str) -> Bool {
   has_radios(form, name)
     and (named(entries, name).count(entry => is_answer(form.controls, entry)) >= 2
       or (has_limit(form, name)
         and named(entries, name).size >= room_beside_radios(form, name) + 2))
 }
 
+// The same goes for the controls that had a name which is ignored.
+pub spec fn is_ignored_group_answered_twice(form: Form, entries: [Entry], name: Str) -> Bool {
+  form.ignored.get(name) is some(controls) and are_two_answers(controls, named(entries, name))
+}
+
+// The controls and the entries all have one name.
+spec fn are_two_answers(controls: [Control], sent: [Entry]) -> Bool {
+  controls.any(control => control.kind is :radio(_))
+    and (sent.count(entry => is_answer(controls, entry)) >= 2
+      or (not controls.any(control => control.kind is :upload(true))
+        and sent.size >= controls.sum(room_in) + 2))
+}
+
 spec fn named(entries: [Entry], name: Str) -> [Entry] {
   entries.filter(entry => entry.name == name)
 }
 
-spec fn is_answer(controls: [Control], entry: Entry) -> Bool {
+pub spec fn is_answer(controls: [Control], entry: Entry) -> Bool {
   (any control in controls { control.offers(entry) }) and every control in controls {
     if control.offers(entry) { control.kind is :radio(_) }
   }

@@ -117,11 +117,7 @@ fn is_offered(controls: [Control], entry: Entry) -> Bool {
 // answers.
 fn has_two_answers(controls: [Control], sent: [Entry]) -> Bool {
   proved require not controls.is_empty()
-  claim result
-    == (controls.any(control => control.kind is :radio(_))
-      and (sent.count(entry => is_answer(controls, entry)) >= 2
-        or (not controls.any(control => control.kind is :upload(true))
-          and sent.size >= controls.sum(room_in) + 2)))
+  claim result == are_two_answers(controls, sent)
 
   if controls.all(control => control.kind is :radio(_)) { return sent.size >= 2 }
   if not controls.any(control => control.kind is :radio(_)) { return false }
@@ -139,6 +135,8 @@ fn has_two_answers(controls: [Control], sent: [Entry]) -> Bool {
 
 // `sent` is the entries that have this name.
 pub fn has_two_ignored_answers(form: Form, name: Str, sent: [Entry]) -> Bool {
+  claim result == (form.ignored.get(name) is some(own) and are_two_answers(own, sent))
+
   controls = form.ignored.get(name) else return false
   not controls.is_empty() and has_two_answers(controls, sent)
 }

@@ -62,12 +62,12 @@ pub fn on_submission(label: Str, take submission: Submission, versions: [Version
 
   // Nobody is blamed for a whole body that some version could have sent with no mistakes.
   claim every version in versions {
-    entries = ignoring.remainder(version.form, submission).entries
     every bounds: List<Int> {
       if submission.ending is :complete
           and version.form.sends_multipart
-          and readings.is_reading(version.form, entries, bounds)
-          and mistakes.count_in(version.form, entries, bounds) == 0 {
+          and ignoring.remainder(version.form, submission) returns rest
+          and readings.is_reading(version.form, rest.entries, bounds)
+          and mistakes.count_in(version.form, rest.entries, bounds) == 0 {
         result.outcome is :sound
       }
     }

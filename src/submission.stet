@@ -34,10 +34,22 @@ pub data Submission {
 } where gap_at is none or ending is not :complete
 
 pub fn Submission.without(self, names: Set<Text>) -> Submission {
+  // A part that can't be read keeps its place among the entries that remain.
+  claim match @gap_at {
+    some(gap) => result.gap_at is some(moved)
+      and identical(
+        result.entries.first_items(moved),
+        @entries.first_items(gap).filter(entry => not names.has(entry.name))[..],
+      )
+    none => result.gap_at is none
+  }
+
   Submission {
     entries: @entries.filter(entry => not names.has(entry.name)),
     ending: @ending,
-    gap_at: @gap_at.map(gap => @entries.first_items(gap).count(entry => not names.has(entry.name))),
+    gap_at: @gap_at.map(
+      gap => gap - @entries.first_items(gap).count(entry => names.has(entry.name))
+    ),
   }
 }
 
