@@ -123,7 +123,6 @@ fn has_two_answers(controls: [Control], sent: [Entry]) -> Bool {
   if not controls.any(control => control.kind is :radio(_)) { return false }
 
   others = controls.filter(control => control.kind is not :radio(_))
-  prove others.sum(room_in) == controls.sum(room_in)
   proof count_same(
     sent,
     entry => is_answer(controls, entry),

@@ -118,14 +118,6 @@ pub proof fn strangers_change_nothing(
     identical(verdict, before)
   }
 
-  prove every name: Text {
-    is_passed_over(form, tagged.entries, name) == is_passed_over(form, plain.entries, name)
-  } by {
-    if name != tag.name {
-      filter_skips(plain.entries, at, tag, entry => entry.name == name)
-    }
-  }
-
   filter_same(
     tagged.entries,
     entry => not is_passed_over(form, tagged.entries, entry.name),
@@ -140,8 +132,6 @@ proof fn filter_skips(entries: [Entry], at: Int, added: Entry, is_kept: fn(Entry
     (entries[..at] + [added] + entries[at..]).filter(is_kept),
     entries.filter(is_kept),
   )
-
-  filter_join(entries[..at], entries[at..], is_kept)
 }
 
 // Ignoring a radio group doesn't hide two answers from it.
@@ -165,13 +155,8 @@ pub proof fn two_answers_stay_flagged(whole: Form, names: [Text], sent: Submissi
       entry => not is_passed_over(form, sent.entries, entry.name),
       entry => entry.name == name,
     )
-    prove identical(
-      rest.entries.filter(entry => entry.name == name),
-      sent.entries.filter(entry => entry.name == name),
-    )
     prove sent.entries.filter(entry => entry.name == name).size >= 2
     prove any entry in rest.entries { entry.name == name }
-    prove conflicts.is_ignored_group_answered_twice(form, rest.entries, name)
     prove conflicts.is_answered_twice(form, rest.entries, name)
   }
 }

@@ -263,7 +263,6 @@ proof fn trail_keeps_up(
   count = rival[turn.index + 1] - rival[turn.index]
   rival_moves(form, entries, rival, turn, progress)
   rival_pays(form, entries, rival, turn, progress)
-  prove has_tried(advanced, form, entries, turn, progress, trail, count)
   prove every next: Progress {
     if is_next(turn, progress, count, next) { is_progress_of(form, rival, turn.index + 1, next) }
   } by {
