@@ -167,6 +167,21 @@ test "adding an ignored field that no version has never changes a block" (
   expect block_on(entries, ignoring) == block_on(entries, versions)
 }
 
+test "a whole body's block only has an ignored name for two answers" (
+  items: Items,
+  pick: u16,
+  additions: Additions,
+) {
+  form = form_with(browser.markup_of(items))
+  entries = with_added(each(pick_body(items, pick), []), additions, words)
+  for names in name_lists {
+    block = block_on(entries, [Version { label: "v", form: form_without(form, names) }])
+    for name in names {
+      expect block.count("\"{name}\"") == block.count("\"{name}\" has more than one answer")
+    }
+  }
+}
+
 // Without its headers, a body that has no fields is cut off.
 fn block_on(entries: [Entry], versions: [Version]) -> Text {
   saved = "Content-Type: multipart/form-data; boundary=frontier\r\n\r\n{body_of(entries)}"
