@@ -6,7 +6,7 @@
 ## Rules that must always hold
 1. An unchecked optional box is never reported as lost data.
 2. Repeated fields keep their order and count, unless their name is ignored.
-3. Two answers from one radio group are always flagged, even if its name is ignored. Where a text field could have sent the second, ruling the version out for order is enough, and under an ignored name it's taken for that field's. `--causes` only speaks for the nearest version, so there they're flagged if that one finds them.
+3. Two answers from one radio group are always flagged, even if its name is ignored. Where a text field could have sent the second, ruling the version out for order is enough. Under an ignored name, where order doesn't count, a second that another control of that name could have sent is taken for that control's. `--causes` only speaks for the nearest version, so there they're flagged if that one finds them.
 4. A cut-off body is never treated as a complete submission.
 5. A version that could have sent a body is never ruled out, and one that couldn't never fits, unless all that's wrong is in ignored fields.
 6. A version is never ruled out without a reason that names the field at fault, unless the form can't send multipart at all.
@@ -35,7 +35,7 @@
 - A required radio group that isn't answered is one mistake, and a hidden default of the same name doesn't answer it.
 - A hidden or read-only field is never a customer mistake.
 - A text that's as the page gave it is never too short or too long. With `wrap="hard"`, line breaks don't count toward `maxlength`.
-- A submit button has to be sent if all of the form's enabled ones have names, and none of those is ignored.
+- A submit button has to be sent if all of the form's enabled ones have names, and none of those buttons is ignored.
 - A required menu is left blank if it sends nothing, or its placeholder. Any other option with an empty value is an answer.
 - A list box, which is a menu with a `size` above 1, may send nothing even if it starts with an option selected.
 - An email address follows the HTML standard, so a domain that isn't ASCII is a mistake.

@@ -20,11 +20,24 @@ demo/no-cover.txt: customer mistake
 Pass `demo/*.txt` to see the other outcomes. A submission is a file with either a bare body or an HTTP request, headers and all. Forms are XHTML in UTF-8.
 
 - `--varies NAME` lets a hidden or read-only field, such as a CSRF token, have any value that its type can hold. Otherwise it has to match the page.
+- `--ignore NAME` passes over the fields of that name, in the submissions and in the forms. It can be repeated.
 - `--form-id ID` chooses the form, if a page has several multipart ones.
 - `--causes` counts what went wrong across the whole batch, in place of each submission's block.
 - `--examples N`, with `--causes`, names N submissions under each cause in place of three.
 
 It exits with 0 if every submission is complete and fits a version with no mistakes, 1 if any doesn't, 2 for a file that can't be read or a wrong option, and 3 if the report can't be written.
+
+## Ignoring fields
+
+    tmp/main --ignore _ga --ignore promo --form demo/v2.xhtml demo/*.txt
+
+An ignored field may come anywhere, any number of times or not at all, and may hold anything. A version's own controls of that name aren't missing, aren't customer mistakes and bring no warning about a pattern, whether or not the name is also given to `--varies`. The fields that remain are judged as usual, so two that "can't come straight after" each other may have had an ignored one between them. The report doesn't say what was ignored.
+
+NAME is a field's whole name as it's sent, and letter case counts: `_ga` covers neither `_GA` nor `_ga_X1`. An image button `go` is sent as `go.x` and `go.y`. Once a submit button is ignored, a body needn't have any other, since that one may have been clicked.
+
+An ignored name can still show in two places:
+- **Two answers from one radio group are still flagged,** and rule out a version that has the group.
+- A cut-off or malformed body keeps its headline, such as `cut off inside "_ga"`.
 
 ## Causes across a batch
 
@@ -67,7 +80,7 @@ The list shows no value, and no upload's name or content. It does show fields' n
 - **Nor has matching a pattern.** Most take about a second for a million characters. Some repeats inside repeats take far longer on a long value: `(a|a*b)*` takes 7 seconds for 10,000.
 
 ## What's proved
-These hold for the controls and fields that were read from the files. A *reading* shares all of a body's fields out among the form's controls, in order, so that each control gets what it could send. In it, no two radios of a group both send something, nor do two buttons, and a group that can't be left unanswered isn't.
+These hold for the controls and fields that were read from the files, and that remain after `--ignore`. A *reading* shares all of a body's fields out among the form's controls, in order, so that each control gets what it could send. In it, no two radios of a group both send something, nor do two buttons, and a group that can't be left unanswered isn't.
 - **Fitting.** A complete body fits a version exactly if the form is posted as multipart and the body has a reading. Otherwise the version is ruled out. So repeated fields keep their order and count.
 - **Mistakes.** A fit has as many mistakes as its reading does, and no other reading has fewer. Leaving an optional control empty is never one.
 - **`pattern`, `accept` and a typed value's `step`.** Two forms that differ only in these fit the same bodies. They never displace another mistake of the same control, and an unchecked pattern adds none. Of the files that match no item of `accept`, the first is named. What matches, and what's on a step, is only tested.
@@ -75,6 +88,7 @@ These hold for the controls and fields that were read from the files. A *reading
 - **Radios.** A version is ruled out for two answers if a name has two values that only its radios offer. It also is, whatever the values, if two fields of that name are left over once a hidden default, and any other controls that share the name, have sent all that they can. Both hold for a cut-off body too. Where they don't apply, a complete body that needs two answers is still ruled out, but for another reason.
 - **Reasons.** A version is never ruled out without a reason, and each reason's names, values and counts are true of the form and the body. Less is proved of a reason that depends on the order: fields that "can't come" first or one after the other did come that way, with no unreadable part before or between them, and what's missing at the end is something that the form can't leave out.
 - **Cut-off bodies.** A saved submission only counts as complete if its last line is its closing boundary, and its body is at least as long as its Content-Length. Any other never fits, has nothing called missing, and has the outcome "cut off" or "malformed".
+- **Ignoring.** A version is judged on all of the body's fields, in order, but for those with an ignored name. Those only remain if they're two answers, as under Radios, and then the version is still ruled out for that. No control keeps an ignored name, and none is lost that had no such name. Adding an ignored field that a version never had to a complete body doesn't change its verdict. With no names, the form and the body are unchanged. That the remaining controls keep their order, which groups still have to be answered, and that the printed report follows, is only tested.
 - **Outcomes.** The outcome is "complete" exactly if a version fits with no mistakes, and "customer mistake" exactly if one fits and all that fit have mistakes.
 - **Causes.** A submission has no cause exactly if it's complete, and has one under "Customer mistakes" exactly if that's its outcome. Its causes are its nearest version's, and its headline if it's cut off or malformed. That version, and those named with it, are chosen as described above.
 - **Counts.** Each count that's kept for a cause, for a nearest version or for both is the number of such submissions among those added to the tally. That each readable submission is added once, and how the counts are printed, is only tested.
@@ -90,4 +104,4 @@ These hold for the controls and fields that were read from the files. A *reading
 - that a reason which depends on the order names the first place where the body goes wrong
 - the report's words, the order of causes and which submissions they name, the warnings about patterns, and that the audit doesn't panic
 
-The verdicts, the reasons and the mistakes about `required` are compared with a model browser, written from the HTML standard. That's done on generated forms, and on about 2,000 in which three controls compete for one name. Lengths, steps and patterns have small models of their own, and `--causes` has one that works from the printed blocks. None of them has been compared with a real browser or JavaScript engine.
+The verdicts, the reasons and the mistakes about `required` are compared with a model browser, written from the HTML standard. That's done on generated forms, and on about 2,000 in which three controls compete for one name. Which bodies fit under `--ignore` is compared with it too. Lengths, steps and patterns have small models of their own, and `--causes` has one that works from the printed blocks. None of them has been compared with a real browser or JavaScript engine.
