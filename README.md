@@ -80,28 +80,32 @@ The list shows no value, and no upload's name or content. It does show fields' n
 - **Nor has matching a pattern.** Most take about a second for a million characters. Some repeats inside repeats take far longer on a long value: `(a|a*b)*` takes 7 seconds for 10,000.
 
 ## What's proved
-These hold for the controls and fields that were read from the files, and that remain after `--ignore`. A *reading* shares all of a body's fields out among the form's controls, in order, so that each control gets what it could send. In it, no two radios of a group both send something, nor do two buttons, and a group that can't be left unanswered isn't.
+These hold for the controls and fields that were read from the files, and that remain after `--ignore`.
+
+A *reading* is one way that the form could have sent a body. It gives each field to a control, in order, so that each control has what it could send. It has at most one submit button and one answer from each radio group, and lacks none of those that the form always sends.
 - **Fitting.** A complete body fits a version exactly if the form is posted as multipart and the body has a reading. Otherwise the version is ruled out. So repeated fields keep their order and count.
 - **Mistakes.** A fit has as many mistakes as its reading does, and no other reading has fewer. Leaving an optional control empty is never one.
 - **`pattern`, `accept` and a typed value's `step`.** Two forms that differ only in these fit the same bodies. They never displace another mistake of the same control, and an unchecked pattern adds none. Of the files that match no item of `accept`, the first is named. What matches, and what's on a step, is only tested.
 - **Boxes.** A name that only checkboxes have is never called missing, and a box is only a customer mistake if it's required.
-- **Radios.** A version is ruled out for two answers if a name has two values that only its radios offer. It also is, whatever the values, if two fields of that name are left over once a hidden default, and any other controls that share the name, have sent all that they can. Both hold for a cut-off body too. Where they don't apply, a complete body that needs two answers is still ruled out, but for another reason.
+- **Radios.** A version is ruled out for two answers, even by a cut-off body, if a name has two values that only its radios offer. It also is if two fields of that name are left over once any other controls that share it, such as a hidden default, have sent all that they can. Any other complete body that needs two answers is ruled out for another reason, such as its order.
 - **Reasons.** A version is never ruled out without a reason, and each reason's names, values and counts are true of the form and the body. Less is proved of a reason that depends on the order: fields that "can't come" first or one after the other did come that way, with no unreadable part before or between them, and what's missing at the end is something that the form can't leave out.
 - **Cut-off bodies.** A saved submission only counts as complete if its last line is its closing boundary, and its body is at least as long as its Content-Length. Any other never fits, has nothing called missing, and has the outcome "cut off" or "malformed".
-- **Ignoring.** A version is judged on all of the body's fields, in order, but for those with an ignored name. Those only remain if they're two answers, as under Radios, and then the version is still ruled out for that. No control keeps an ignored name, and none is lost that had no such name. Adding an ignored field that a version never had to a complete body doesn't change its verdict. With no names, the form and the body are unchanged. That the remaining controls keep their order, which groups still have to be answered, and that the printed report follows, is only tested.
+- **Ignoring.** Just the fields with an ignored name are passed over, and the rest are judged in the order that they came. The one exception is two answers, as under Radios, which still rule the version out. But two answers that only show in the fields' order are passed over. Adding an ignored field that a version never had to a complete body doesn't change its verdict. With no names, the form and the body are unchanged.
+- **The form after ignoring.** No control keeps an ignored name, and a control without one is still there. That the rest of the form stays the same is only tested: its controls' order, how often one repeats, and which groups have to be answered.
 - **Outcomes.** The outcome is "complete" exactly if a version fits with no mistakes, and "customer mistake" exactly if one fits and all that fit have mistakes.
 - **Causes.** A submission has no cause exactly if it's complete, and has one under "Customer mistakes" exactly if that's its outcome. Its causes are its nearest version's, and its headline if it's cut off or malformed. That version, and those named with it, are chosen as described above.
-- **Counts.** Each count that's kept for a cause, for a nearest version or for both is the number of such submissions among those added to the tally. That each readable submission is added once, and how the counts are printed, is only tested.
-- **Sharing.** Two reasons, mistakes or headlines that differ only in a value, an upload, a line number or Go's message give a cause with the same words. With `--causes`, no submission's block is printed. That a damaged body's values aren't read as fields' names is only tested.
+- **Counts.** The counts behind `--causes` are exact, for each cause, each nearest version and each pair of those. That each readable submission is counted once is only tested.
+- **Sharing.** A cause's words don't depend on a value, an upload, a line number or Go's message, and `--causes` prints no submission's block. **This doesn't cover fields' names,** which are shown as they were read. If bytes were lost from a part's header, an upload's name or some of a value can be read as a field's name, and shown (see REVIEWS.md).
 - **Exit codes.** Once the options are accepted, the code is 2 if a form can't be read, and 3 if the report can't be written. Otherwise no form or submission is skipped, and it's 2 if a submission can't be read, or else 1 if any outcome isn't "complete", or else 0.
 
 **Checked on every call:** that the reading which the search returns is one, and has the number of mistakes that the search counted. If it weren't, the audit would panic, and the rules on fitting and mistakes rely on that. That the search misses no reading, and no kinder one, is proved.
 
 **Only tested:**
-- reading the options, the XHTML and a submission's fields, finding where a request's headers end and which parts can't be read, and reading its boundary and Content-Length
+- reading the options, and applying `--ignore`, `--varies` and `--form-id` to each form
+- reading the XHTML and a submission's fields, finding where a request's headers end and which parts can't be read, and reading its boundary and Content-Length
 - deriving the controls, which values each can send, and which values are mistakes. The proofs use the program's own definitions of those
 - that a whole body is recognized as complete, and that a cut-off one never rules out a version that could have sent it
 - that a reason which depends on the order names the first place where the body goes wrong
-- the report's words, the order of causes and which submissions they name, the warnings about patterns, and that the audit doesn't panic
+- that the printed report follows from the verdicts and counts, its words, the order of causes and which submissions they name, the warnings about patterns, and that the audit doesn't panic
 
 The verdicts, the reasons and the mistakes about `required` are compared with a model browser, written from the HTML standard. That's done on generated forms, and on about 2,000 in which three controls compete for one name. Which bodies fit under `--ignore` is compared with it too. Lengths, steps and patterns have small models of their own, and `--causes` has one that works from the printed blocks. None of them has been compared with a real browser or JavaScript engine.
