@@ -699,3 +699,37 @@ test "--ignore stops the warning about a pattern, but not the flag on two answer
   bodies = [whole("reg=AB1 cover=basic cover=full")]
   expect_batch("--ignore promo --ignore cover", [fields], bodies, expected)
 }
+
+// A request with all of its headers.
+fn posted(body: Str, content_type: Str = "multipart/form-data; boundary=frontier") -> Text {
+  "POST /q HTTP/1.1\r\nContent-Type: {content_type}\r\nContent-Length: {body.size}\r\n\r\n{body}"
+}
+
+test "a bare body is cut off where a retry starts inside a value or an upload" with scenarios {
+  template = whole("claims=TEXT licence@l.pdf")
+  retry = template.replace("TEXT", "Hit a wall in 2020")
+  bodies = [
+    retry.cut_text("wall").0 + retry,
+    retry.cut_text("xx").0 + "SCAN-" + retry,
+    template.replace("TEXT", "Ref --frontier was mine"),
+    posted(template.replace("TEXT", "Ref --frontier\r\nwas mine")),
+  ]
+  stdout = """
+    a.txt: cut off inside "claims"
+      v1.xhtml: no conflict in the fields that could be read
+
+    b.txt: cut off inside "licence"
+      v1.xhtml: no conflict in the fields that could be read
+
+    c.txt: complete
+      v1.xhtml: fits
+
+    d.txt: complete
+      v1.xhtml: fits
+
+    4 submissions: 2 complete, 2 cut off
+
+    """
+  fields = "<textarea name='claims'/><input name='licence' type='file'/>"
+  expect_batch("", [fields], bodies, CommandResult { exit_code: 1, stdout })
+}
