@@ -161,3 +161,52 @@ test "a file's type is read in lower case, without its parameters" {
   expect parse(body_of([Entry { name: "a", value: :file("f", 1, header) }])).entries
     == [Entry { name: "a", value: :file("f", 1, "image/png") }]
 }
+
+type Samples = List<Sample> where it.size <= 3
+
+test "wherever a bare body stops within a line, a retry after it doesn't make it whole" (
+  first: Sample,
+  rest: Samples,
+) {
+  line_break = each("\r\n", "\n")
+  entries = [first.entry] + rest.map(sample => sample.entry)
+  body = body_of(entries).replace("\r\n", line_break).into_bytes()
+  for size in 1..body.trim_end().size {
+    if body[size - 1] == '\n' { continue }
+    alone = parse(body[..size])
+    retried = parse(concat([body[..size], body]))
+    expect retried.ending != :complete
+
+    // In a value or an upload, the retry makes no difference at all.
+    part = body[..size].split_bytes("--frontier{line_break}").last() else panic("there's one")
+    if part.contains(line_break.repeat(2)) { expect retried == alone }
+  }
+}
+
+table Piece  | text: Str {
+  word       | "a"
+  space      | " "
+  dash       | "-"
+  line_break | "\n"
+  boundary   | "a--frontier"
+}
+
+test "only a line that ends with the boundary is taken for a cut, and only in a bare body" (
+  pieces: List<Piece>,
+) {
+  text = pieces.map(piece => piece.text).join("")
+  entries = entries_of("a=1") + [Entry { name: "b", value: :text(text) }] + entries_of("c=3")
+  body = body_of(entries).replace("\r\n", each("\r\n", "\n"))
+  whole = Submission { entries, ending: :complete }
+  cut = Submission { entries: [entries[0], Entry { name: "b", value: :cut }], ending: :cut_off }
+  has_cut = text.lines().any(line => line.ends_with("--frontier"))
+  expect parse(body) == if has_cut { cut } else { whole }
+  expect parse(request_of(body, body.size)) == whole
+}
+
+test "nor is a header's line, a closing boundary of dashes or what follows the body" {
+  body = body_of(entries_of("a=1 b=2"))
+  expect parse(body.replace("\r\n\r\n", "\r\nX-Note: a--frontier\r\n\r\n")).ending == :complete
+  expect parse(body.replace("frontier", "---")).ending == :complete
+  expect parse(body + "\r\na--frontier\r\n").ending == :malformed(:data_after_end)
+}
