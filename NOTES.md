@@ -7,7 +7,7 @@
 1. An unchecked optional box is never reported as lost data.
 2. Repeated fields keep their order and count, unless their name is ignored.
 3. Two answers from one radio group are always flagged, even if its name is ignored. Where a text field could have sent the second, ruling the version out for order is enough. Under an ignored name, where order doesn't count, a second that another control of that name could have sent is taken for that control's. `--causes` only speaks for the nearest version, so there they're flagged if that one finds them.
-4. A cut-off body is never treated as a complete submission.
+4. A cut-off body is never treated as a complete submission. README.md's limits say when a retry in the same file can hide the cut.
 5. A version that could have sent a body is never ruled out, and one that couldn't never fits, unless all that's wrong is in ignored fields.
 6. A version is never ruled out without a reason that names the field at fault, unless the form can't send multipart at all.
 7. If versions that fit disagree, or repeated names can be read in several ways, the reading with the fewest customer mistakes is preferred.
@@ -48,7 +48,7 @@
 - CR LF, LF and CR in a value are all the same line break, and a saved body may have LF alone throughout, unless Content-Length counts its CRs.
 - A body with both CR LF and LF around its boundaries is malformed, and is only read as far as the change.
 - The line break after the closing boundary may be missing, unless Content-Length counts it.
-- Anything before the first boundary, or other than white space after the last, makes a body malformed. So does a line of a value that starts with the boundary, or a control character other than a tab in a name or a file's name.
+- Anything before the first boundary, or other than white space after the last, makes a body malformed. So does a line of a value that starts with the boundary, unless it's taken for a cut, or a control character other than a tab in a name or a file's name.
 - Past a part that can't be read, or a damaged start, the order of the fields isn't judged.
 - The report shows at most the first 80 bytes of a value.
 - A cause is worded as in a submission's block, without line numbers, values, uploads' names or the explanation after "can't be read". Counts, lengths, a part's number and fields' names stay, even a name that no version has. A value that can't be sent is `"cover" has a value that this version can't send`.

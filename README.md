@@ -74,6 +74,7 @@ The list shows no value, and no upload's name or content. It does show fields' n
 - **A cut-off or malformed body** fits no version. The fields that could be read may still rule some out.
 
 ## Limits
+- **A retry in the same file.** In a bare body, if a line of a value or an upload ends with `--` and the boundary, after other text, the body was cut off there, and nothing from there on is read. So a value that really ends that way is taken for a cut. A cut just after a line break can't be seen, and the body and its retry are read as one. They're also read as one after a cut in a part's header, though that usually makes the body malformed. A request with headers isn't searched for a retry.
 - **A `pattern`** means what it does with JavaScript's `v` flag. The audit checks literals, escaped punctuation, `.`, `^`, `$`, `\d`, `\w`, `\s` and their capitals, `\t`, `\n`, `\v`, `\f`, `\r`, `\x` and `\u`, plain and negated classes with ranges, groups, alternatives and repeats. It doesn't check a pattern with anything else, such as a lookahead, a backreference, `\b`, `\p`, a nested class or groups 1,000 deep, or one that browsers ignore as invalid, such as `[a-z-]+`. Those blame nobody. Each such control is named once on standard error, which doesn't change the exit code.
 - **`accept`** goes by a file's name and its part's Content-Type, and never by its content. A part with no type, or with application/octet-stream, matches every item that's a type, since the audit can't tell. So an .exe that's sent that way passes `image/*`.
 - **The search has no limit.** It's slow on a form that gives many radio groups a box with the same name and value, and also interleaves those groups. The time doubles with each, and 22 take 6 to 8 seconds.
@@ -104,7 +105,7 @@ A *reading* is one way that the form could have sent a body. It gives each field
 - reading the options, and applying `--ignore`, `--varies` and `--form-id` to each form
 - reading the XHTML and a submission's fields, finding where a request's headers end and which parts can't be read, and reading its boundary and Content-Length
 - deriving the controls, which values each can send, and which values are mistakes. The proofs use the program's own definitions of those
-- that a whole body is recognized as complete, and that a cut-off one never rules out a version that could have sent it
+- that a whole body is recognized as complete, that a cut with a retry after it is found, and that a cut-off body never rules out a version that could have sent it
 - that a reason which depends on the order names the first place where the body goes wrong
 - that the printed report follows from the verdicts and counts, its words, the order of causes and which submissions they name, the warnings about patterns, and that the audit doesn't panic
 

@@ -73,7 +73,7 @@ pub fn parse(saved: [u8]) -> Submission {
   }
 
   if saved.cut('\n').0.trim_end().strip_prefix("--") is some(boundary) {
-    return parse_body(saved, boundary, none)
+    return parse_bare_body(saved, boundary)
   }
 
   // A method is followed by a space, and a header's name by a colon.
@@ -102,6 +102,32 @@ spec fn is_whole_request(request: [u8]) -> Bool {
 }
 
 fn with_no_fields(take ending: Ending) -> Submission { Submission { entries: [], ending } }
+
+fn parse_bare_body(body: [u8], boundary: [u8]) -> Submission {
+  end = find_retry(body, boundary) else return parse_body(body, boundary, none)
+  Submission { ..parse_body(body[..end], boundary, none), ending: :cut_off }
+}
+
+// If a body stops inside a value or an upload and is sent again, the retry's first boundary ends
+// the line where it stopped. Returns the position of that boundary.
+fn find_retry(body: [u8], boundary: [u8]) -> Int? {
+  opening = concat(["--", boundary])
+  var start = 0, is_in_value = false
+  for ended in body.split('\n') {
+    line = ended.strip_suffix("\r") else ended
+    match line.trim_end().strip_prefix(opening) {
+      some("--") => break
+      some("") => is_in_value = false
+      _ if line.is_empty() => is_in_value = true
+      _ if is_in_value and line.ends_with(opening) => return start + line.size - opening.size
+      else => {}
+    }
+
+    start += ended.size + 1
+  }
+
+  none
+}
 
 // `request` starts at the first header.
 fn parse_request(request: [u8]) -> Submission {
