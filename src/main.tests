@@ -733,3 +733,68 @@ test "a bare body is cut off where a retry starts inside a value or an upload" w
   fields = "<textarea name='claims'/><input name='licence' type='file'/>"
   expect_batch("", [fields], bodies, CommandResult { exit_code: 1, stdout })
 }
+
+test "--causes doesn't show a file's name that has run into its field's" with scenarios {
+  damaged = ["Ann", "Bo"].map(
+    name => posted(whole("name={name} licence@{name}.pdf")).replace(`"; filename="`, "")
+  )
+  stdout = """
+    Couldn't have been sent:
+      (unknown name) isn't a field that this version sends: 2 submissions
+        v1.xhtml: 2 of 3
+        in a.txt, b.txt
+      "_ga" isn't a field that this version sends: 1 submission
+        v1.xhtml: 1 of 3
+        in c.txt
+
+    Cut off or malformed:
+      cut off after (unknown name): 2 submissions
+        v1.xhtml: 2 of 3
+        in a.txt, b.txt
+
+    3 submissions: 1 that no version could have sent, 2 cut off
+
+    """
+  expect_causes(
+    ["<input name='name'/><input name='licence' type='file'/>"],
+    damaged + [whole("name=Cy licence@Cy.pdf _ga=GA1.2")],
+    CommandResult { exit_code: 1, stdout },
+  )
+}
+
+test "--causes keeps a damaged body's names that any version has, or that are ignored"
+    with scenarios {
+  forms: List<Text> = [
+    "<input name='name'/><input name='old' disabled='disabled'/>",
+    "<input name='name'/><input name='reg'/><input name='dob'/>",
+  ]
+  bodies = [
+    cut_off("name=Ann reg=AB1 dob=1980 old=yes"),
+    cut_off("name=Bo _ga=GA1"),
+    cut_off("name=Cy _gcl=1 _gid=GA1"),
+  ]
+  stdout = """
+    Couldn't have been sent:
+      "old" isn't a field that this version sends: 1 submission
+        v2.xhtml: 1 of 1
+        in a.txt
+      (unknown name) isn't a field that this version sends: 1 submission
+        v1.xhtml or v2.xhtml: 1 of 2
+        in c.txt
+
+    Cut off or malformed:
+      cut off inside "_ga": 1 submission
+        v1.xhtml or v2.xhtml: 1 of 2
+        in b.txt
+      cut off inside "old": 1 submission
+        v2.xhtml: 1 of 1
+        in a.txt
+      cut off inside (unknown name): 1 submission
+        v1.xhtml or v2.xhtml: 1 of 2
+        in c.txt
+
+    3 submissions: 3 cut off
+
+    """
+  expect_batch("--causes --ignore _ga", forms, bodies, CommandResult { exit_code: 1, stdout })
+}
