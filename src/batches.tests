@@ -9,8 +9,9 @@ type Row { label: Text, nearest: Text, causes: List<Text> }
 
 const headings = ["Couldn't have been sent:", "Cut off or malformed:", "Customer mistakes:"]
 
-pub fn sections_from(blocks: [Text], most_examples: Int) -> Text {
-  rows = blocks.map(block => row_of(block.lines()))
+// `known` has the names that the versions' controls are sent by.
+pub fn sections_from(blocks: [Text], known: [Text], most_examples: Int) -> Text {
+  rows = blocks.map(block => row_of(block.lines(), known))
   var text = ""
   for heading in headings {
     found = rows.flat_map(row => row.causes.filter(cause => cause.starts_with(heading)))
@@ -42,9 +43,14 @@ fn commonest_first(items: [Text]) -> List<Text> {
   distinct(items).sorted_by(item => -items.count(other => other == item))
 }
 
-fn row_of(lines: [Str]) -> Row {
+fn row_of(lines: [Str], known: [Text]) -> Row {
   (label, some(headline)) = lines[0].cut_text(": ") else panic("a block starts with its headline")
+  is_damaged = headline.starts_with("cut off") or headline.starts_with("malformed")
   var tied = findings_in(lines[1..])
+  if is_damaged {
+    for edit finding in tied { finding.causes = finding.causes.map(cause => masked(cause, known)) }
+  }
+
   if tied.any(finding => not finding.is_ruled_out) {
     tied.retain(finding => not finding.is_ruled_out)
   }
@@ -56,8 +62,9 @@ fn row_of(lines: [Str]) -> Row {
 
   var causes = distinct(winner.causes)
   named = tied.filter(finding => distinct(finding.causes) == causes)
-  if headline.starts_with("cut off") or headline.starts_with("malformed") {
-    causes.push(headings[1] + without(headline, "can't be read:", "\n", "can't be read"))
+  if is_damaged {
+    words = without(headline, "can't be read:", "\n", "can't be read")
+    causes.push(headings[1] + masked(words, known))
   }
 
   Row { label, nearest: named.map(finding => finding.version).join(" or "), causes }
@@ -84,6 +91,14 @@ fn shareable(detail: Str) -> Text {
   words = without(without(words, " = (the file ", "bytes)"), " = (", ")")
   without(words, ` = "`, `"`)
     .replace("isn't a value that this version can send", "has a value that this version can't send")
+}
+
+// Whatever a cause has in quotation marks is a name.
+fn masked(cause: Str, known: [Text]) -> Text {
+  (before, some(opened)) = cause.cut('"') else return cause
+  (name, some(rest)) = opened.cut('"') else panic("quotation marks come in pairs")
+  shown = if known.has(name) { "\"{name}\"" } else { "(unknown name)" }
+  before + shown + masked(rest, known)
 }
 
 // Replaces each stretch from `start` to the next `end`, or else to the end of the text.

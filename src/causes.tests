@@ -60,8 +60,36 @@ test "tied versions are named together if they give the same causes, in any orde
 test "a cut-off body has its headline and its reasons, and never a mistake" {
   headline = under(:damaged, [`cut off after "a"`])
   expect explained("a=", [required, ""], :cut_off) == Explanation { nearest: [0], causes: headline }
+  expect explained("a=", ["<input name='a' disabled=''/>"], :cut_off).causes
+    == headline.union(under(:impossible, [`"a" was sent, but is disabled`]))
   expect explained("a=", [""], :cut_off).causes
-    == headline.union(under(:impossible, [`"a" isn't a field that this version sends`]))
+    == under(:damaged, ["cut off after (unknown name)"])
+      .union(under(:impossible, ["(unknown name) isn't a field that this version sends"]))
+}
+
+test "a damaged body's name is shown just if a control is sent by it, enabled or not" {
+  (field, sent_by) = each(
+    ("input name='a'", "a"),
+    ("input name='a' dirname='b'", "a b"),
+    (`input name='a"'`, "a%22"),
+    ("input name='a' type='image'", "a.x a.y"),
+    ("input name='a' type='reset'", ""),
+    ("button name='a' formmethod='get'", "a"),
+  )
+  fields = "<{field} {each("", "disabled=''")}/><button/>"
+  ending = each(Ending.cut_off, :malformed(:data_after_end))
+  for name in ["a", "A", "b", "a%22", "a.x", "a.y"] {
+    found = explained("{name}= {name}=", [fields, ""], ending).causes
+    is_known = sent_by.words().has(name)
+    expect found.any(cause => cause.words.contains("\"{name}\"")) == is_known
+    expect found.any(cause => cause.words.contains("(unknown name)")) != is_known
+  }
+}
+
+test "unknown names are one cause, but each is a line when the nearest version is chosen" {
+  found = explained("b= c= a=", [optional, ""], :malformed(:data_after_end))
+  expect found.nearest == [0]
+  expect found.causes.count(cause => cause.heading is :impossible) == 1
 }
 
 test "a name that says \"can't be read\" is kept whole" {

@@ -3,7 +3,7 @@ import ./bodies { body_of, entries_of }
 import ./browser { Item }
 import ./form { Form }
 import ./pages { form_with }
-import ./submission
+import ./submission { Entry }
 
 fn versions_named(labels: [Str]) -> List<Version> {
   labels.map(label => Version { label, form: Form { controls: [] } })
@@ -79,7 +79,7 @@ type Items = List<Item> where it.size <= 3
 // The versions share their first items, as real ones do, so that ties are common.
 type Edits = List<Items> where 1 <= it.size <= 4
 
-type Harm = nothing | cut(at: u16) | swap_ends | add_two_answers | spoil_header
+type Harm = nothing | cut(at: u16) | swap_ends | add_two_answers | spoil_header | cut_in_extras
 
 // A customer's visit to one of the versions, and what became of the body.
 type Sent { version: u8, visit: u16, harm: Harm }
@@ -91,9 +91,11 @@ fn Sent.saved(self, forms: [List<Item>]) -> List<u8> {
   var entries = entries_of(choices[Int(@visit) % choices.size])
   if @harm is :swap_ends and entries.size > 1 { entries.swap(0, entries.size - 1) }
   if @harm is :add_two_answers { entries.append(entries_of("a=1 a=2")) }
+  if @harm is :cut_in_extras { entries.append(entries_of("b=1 y=1 z=1")) }
   body = body_of(entries)
   match @harm {
     :cut(at) => copy body.bytes[..Int(at) % body.size]
+    :cut_in_extras => copy body.trim_suffix("\r\n--frontier--\r\n").bytes
     :spoil_header => body.replace(`Content-Disposition: form-data; name="b"`, "b").into_bytes()
     :nothing | :swap_ends | :add_two_answers => body.into_bytes()
   }
@@ -113,7 +115,8 @@ test "the causes are what a model makes of the blocks" (start: Items, edits: Edi
     blocks.push(found.block(versions))
   }
 
-  expect tally.text(versions) == batches.sections_from(blocks, 2)
+  known = forms.flat_map(items => items.flat_map(item => item.names()))
+  expect tally.text(versions) == batches.sections_from(blocks, known, 2)
 }
 
 test "nothing that a customer sent is shown, wherever a request is cut or loses a byte" {
@@ -138,4 +141,22 @@ test "nothing that a customer sent is shown, wherever a request is cut or loses 
   text = tally.text(versions)
   expect Heading.all.all(heading => text.contains(heading.title))
   expect not text.contains("Q")
+}
+
+test "nor whatever stretch a request has lost from its body" (pick: u16) {
+  versions = [
+    Version { label: "v", form: form_with("<input name='a'/><input name='b' type='file'/>") },
+  ]
+
+  // The value looks like a part's header, so it can be read as one.
+  typed = Entry { name: "a", value: :text("Content-Disposition: form-data; name=QQ\n\nQQ") }
+  body = body_of([typed] + entries_of("b@QQ.pdf")).replace("xxxx", "QQQQ")
+  head =
+    "Content-Type: multipart/form-data; boundary=frontier\r\nContent-Length: {body.size}\r\n\r\n"
+  start = Int(pick) % body.size
+  for end in start + 1..=body.size {
+    sent = submission.parse(head + body[..start] + body[end..])
+    found = causes.explain(report.on_submission("s", sent, versions)).causes
+    expect found.keys().filter(cause => cause.words.contains("Q")) == []
+  }
 }
