@@ -15,7 +15,7 @@
 9. A customer is never blamed for a pattern or a step that today's browsers would let through.
 10. Under `--causes`, a submission that isn't complete is counted under at least one cause, and a complete one under none. Each count is the number of submissions that have that cause.
 11. A customer is only blamed under `--causes` for a submission whose outcome is "customer mistake".
-12. `--causes` never shows a field's value, or an upload's name or content.
+12. `--causes` never shows a field's value, or an upload's name or content, unless it was read as a field's name in a body that looks whole. It never shows a name that only a cut-off or malformed submission has.
 13. Adding an ignored field that no version has to a whole, well-formed body never changes what's reported about it.
 14. An ignored name is in no reason, mistake or warning, apart from rule 3. A cut-off or malformed body's headline still goes by all of its parts.
 
@@ -51,7 +51,8 @@
 - Anything before the first boundary, or other than white space after the last, makes a body malformed. So does a line of a value that starts with the boundary, unless it's taken for a cut, or a control character other than a tab in a name or a file's name.
 - Past a part that can't be read, or a damaged start, the order of the fields isn't judged.
 - The report shows at most the first 80 bytes of a value.
-- A cause is worded as in a submission's block, without line numbers, values, uploads' names or the explanation after "can't be read". Counts, lengths, a part's number and fields' names stay, even a name that no version has. A value that can't be sent is `"cover" has a value that this version can't send`.
+- A cause is worded as in a submission's block, without line numbers, values, uploads' names or the explanation after "can't be read". Counts, lengths, a part's number and fields' names stay, but for rule 12. A value that can't be sent is `"cover" has a value that this version can't send`.
+- A damaged body's causes may show the name of a `dirname` field, of an image button's coordinate, or of a submit button that doesn't post multipart. A reset button is never sent, so its name is unknown.
 - Causes with the same words are one cause, and a submission counts once for each. So tied versions give the same causes even if they give them in another order.
 - Causes under a heading, and versions under a cause, go by most submissions first, and then by the bytes of their words as printed. A heading with no causes is left out, and so is a version with no submission that has the cause.
 - Under `--causes`, a form that's given twice is named twice, and a submission that's given twice counts twice. One that can't be read is counted nowhere.

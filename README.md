@@ -66,7 +66,9 @@ Each submission is explained by its *nearest version*. **That's a best guess,** 
 
 The causes are that version's reasons or mistakes, and the headline of a body that's cut off or malformed. `demo/v1.xhtml: 1 of 2` says that two submissions, complete ones included, have just that version as their nearest, and that one of them has this cause.
 
-The list shows no value, and no upload's name or content. It does show fields' names as they were sent, and the names of the saved files, so check those before you share it. Standard error and the exit code are as without `--causes`.
+The list shows no value, and no upload's name or content. For a cut-off or malformed submission, it only shows a field's name if some version has a control that's sent by that name, enabled or not, or if it was given to `--ignore`. Any other is `(unknown name)`.
+
+A body that looks whole keeps its fields' names as they were sent. **Lost bytes in such a body can still show a file's name,** or some of a value, as part of a field's. The names of the saved files are shown too, so check both before you share the list. Standard error and the exit code are as without `--causes`.
 
 ## What counts as what
 - **A version is ruled out** by a field that's unknown, disabled, missing, out of order or sent too often, by two answers from a radio group, by two submit buttons or a missing one, or by a value that its control can't hold, such as an option that isn't offered, a date that doesn't exist or a slider between its steps.
@@ -96,7 +98,7 @@ A *reading* is one way that the form could have sent a body. It gives each field
 - **Outcomes.** The outcome is "complete" exactly if a version fits with no mistakes, and "customer mistake" exactly if one fits and all that fit have mistakes.
 - **Causes.** A submission has no cause exactly if it's complete, and has one under "Customer mistakes" exactly if that's its outcome. Its causes are its nearest version's, and its headline if it's cut off or malformed. That version, and those named with it, are chosen as described above.
 - **Counts.** The counts behind `--causes` are exact, for each cause, each nearest version and each pair of those. That each readable submission is counted once is only tested.
-- **Sharing.** A cause's words don't depend on a value, an upload, a line number or Go's message, and `--causes` prints no submission's block. **This doesn't cover fields' names,** which are shown as they were read. If bytes were lost from a part's header, an upload's name or some of a value can be read as a field's name, and shown (see REVIEWS.md).
+- **Sharing.** A cause's words don't depend on a value, an upload, a line number or Go's message, and `--causes` prints no submission's block. A name is withheld exactly if a cut-off or malformed body has it, and no version has or ignores it. A headline, or a reason that a field isn't sent, is the same whichever withheld name it's about. That no other reason shows one, and which names a version has, are only tested. **This doesn't cover the names in a body that looks whole,** which are shown as they were read.
 - **Exit codes.** Once the options are accepted, the code is 2 if a form can't be read, and 3 if the report can't be written. Otherwise no form or submission is skipped, and it's 2 if a submission can't be read, or else 1 if any outcome isn't "complete", or else 0.
 
 **Checked on every call:** that the reading which the search returns is one, and has the number of mistakes that the search counted. If it weren't, the audit would panic, and the rules on fitting and mistakes rely on that. That the search misses no reading, and no kinder one, is proved.

@@ -48,7 +48,9 @@ fn row_of(lines: [Str], known: [Text]) -> Row {
   is_damaged = headline.starts_with("cut off") or headline.starts_with("malformed")
   var tied = findings_in(lines[1..])
   if is_damaged {
-    for edit finding in tied { finding.causes = finding.causes.map(cause => masked(cause, known)) }
+    for edit finding in tied {
+      finding.causes = finding.causes.map(cause => masked(cause, known))
+    }
   }
 
   if tied.any(finding => not finding.is_ruled_out) {

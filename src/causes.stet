@@ -26,33 +26,36 @@ pub fn explain(found: Report) -> Explanation {
   // The causes are the nearest version's, and the headline of a body that's cut off or malformed.
   claim every cause: Cause {
     result.causes.has(cause)
-      == (causes_in(found.verdicts[find_nearest(found.verdicts)]).has(cause)
+      == (causes_in(found.verdicts[find_nearest(found.verdicts)], found.withheld).has(cause)
         or (found.outcome is :cut_off | :malformed
           and cause.heading is :damaged
-          and cause.words == report.headline(found.outcome, found.submission)))
+          and cause.words == report.headline(found.outcome, found.submission, found.withheld)))
   }
 
   // The versions that are named are those that tie with it and give the same causes.
   claim every at: Int {
     result.nearest.has(at)
       == (found.verdicts.get(at) is some(verdict)
-        and is_named_with(verdict, found.verdicts[find_nearest(found.verdicts)]))
+        and is_named_with(verdict, found.verdicts[find_nearest(found.verdicts)], found.withheld))
   }
 
   winner = found.verdicts[find_nearest(found.verdicts)]
-  var causes = causes_in(winner), nearest = List<Int>()
+  var causes = causes_in(winner, found.withheld), nearest = List<Int>()
   for at, verdict in found.verdicts {
     invariant every done: Int {
-      nearest.has(done) == (0 <= done < at and is_named_with(found.verdicts[done], winner))
+      nearest.has(done)
+        == (0 <= done < at and is_named_with(found.verdicts[done], winner, found.withheld))
     }
 
-    if distance_of(verdict) == distance_of(winner) and causes_in(verdict) == causes {
+    if distance_of(verdict) == distance_of(winner)
+        and causes_in(verdict, found.withheld) == causes {
       nearest.push(at)
     }
   }
 
   if found.outcome is :cut_off | :malformed {
-    causes.add(Cause { heading: :damaged, words: report.headline(found.outcome, found.submission) })
+    words = report.headline(found.outcome, found.submission, found.withheld)
+    causes.add(Cause { heading: :damaged, words })
   }
 
   Explanation { nearest, causes }
@@ -79,10 +82,10 @@ spec fn beats(verdict: Verdict, other: Verdict, is_later: Bool) -> Bool {
   is_later
 }
 
-spec fn is_named_with(verdict: Verdict, winner: Verdict) -> Bool {
+spec fn is_named_with(verdict: Verdict, winner: Verdict, withheld: Set<Text>) -> Bool {
   (verdict is :ruled_out(_)) == (winner is :ruled_out(_))
     and lines_under(verdict) == lines_under(winner)
-    and causes_in(verdict) == causes_in(winner)
+    and causes_in(verdict, withheld) == causes_in(winner, withheld)
 }
 
 spec fn lines_under(verdict: Verdict) -> Int {
@@ -113,7 +116,7 @@ fn finds_two_answers(verdict: Verdict) -> Bool {
   verdict is :ruled_out(found) and found.any(conflict => conflict is :two_answers(_))
 }
 
-fn causes_in(verdict: Verdict) -> Set<Cause> {
+fn causes_in(verdict: Verdict, withheld: Set<Text>) -> Set<Cause> {
   claim result.is_empty() == (lines_under(verdict) == 0)
   claim every cause: Cause {
     result.has(cause) == match verdict {
@@ -121,7 +124,7 @@ fn causes_in(verdict: Verdict) -> Set<Cause> {
         and any mistake in fit.mistakes { cause.words == report.mistake_cause(mistake) }
       :possible => false
       :ruled_out(found) => cause.heading is :impossible
-        and any conflict in found { cause.words == report.conflict_cause(conflict) }
+        and any conflict in found { cause.words == report.conflict_cause(conflict, withheld) }
     }
   }
 
@@ -131,7 +134,9 @@ fn causes_in(verdict: Verdict) -> Set<Cause> {
       words: report.mistake_cause(mistake),
     })
     :possible => []
-    :ruled_out(found) =>
-      found.map(conflict => Cause { heading: :impossible, words: report.conflict_cause(conflict) })
+    :ruled_out(found) => found.map(conflict => Cause {
+      heading: :impossible,
+      words: report.conflict_cause(conflict, withheld),
+    })
   })
 }

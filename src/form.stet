@@ -70,6 +70,8 @@ pub data Form {
   // The groups that can't be left unanswered, such as radios of which one starts out checked.
   always_answered: List<Group> = [],
   disabled_names: Set<Text> = Set(),
+  // The name of every control, even one that's disabled or a button that doesn't post multipart.
+  all_names: Set<Text> = Set(),
   // The names that the audit passes over, each with the controls that had it, if any did.
   ignored: Map<Text, List<Control>> = Map(),
   sends_multipart: Bool = true,

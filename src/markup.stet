@@ -25,8 +25,10 @@ pub fn form_of(source: PageForm, varying: [Text] = []) -> Form {
   for field in source.fields {
     element = field.element
     controls = controls_of(field, varying)
+    names = controls.flat_map(control => control.names())
+    form.all_names.extend(names)
     if field.is_disabled {
-      for control in controls { form.disabled_names.extend(control.names()) }
+      form.disabled_names.extend(names)
     } else if not is_submit(element) or usable.is_empty() or source.sends_multipart_by(element) {
       form.controls.append(controls)
     }

@@ -25,6 +25,7 @@ pub type Report {
   pub readonly submission: Submission,
   pub readonly verdicts: List<Verdict>,
   pub readonly outcome: Outcome,
+  pub readonly withheld: Set<Text>,  // the names that its causes mustn't show
 }
   claim (@outcome is :sound)
     == any verdict in @verdicts { verdict is :fits(fit) and fit.mistakes.is_empty() }
@@ -73,13 +74,33 @@ pub fn on_submission(label: Str, take submission: Submission, versions: [Version
     }
   }
 
+  // A name is withheld just if a damaged body has it, and no version has it or ignores it.
+  claim every name: Text {
+    result.withheld.has(name)
+      == (submission.ending is not :complete
+        and (any entry in submission.entries { entry.name == name })
+        and every version in versions {
+          not version.form.all_names.has(name) and not version.form.ignored.has(name)
+        })
+  }
+
   verdicts = versions.map(version => ignoring.judge(version.form, submission))
   outcome = outcome_of(submission, verdicts)
-  Report { label, submission, verdicts, outcome }
+  withheld = names_to_withhold(submission, versions)
+  Report { label, submission, verdicts, outcome, withheld }
 }
 
+// If bytes were lost, a file's name or some of a value may have been read as a field's name.
+fn names_to_withhold(submission: Submission, versions: [Version]) -> Set<Text> {
+  if submission.ending is :complete { return Set() }
+  names = submission.entries.map(entry => entry.name)
+  Set.of(names.filter(name => not versions.any(version => version.knows(name))))
+}
+
+fn Version.knows(self, name: Str) -> Bool { @form.all_names.has(name) or @form.ignored.has(name) }
+
 pub fn Report.block(self, versions: [Version]) -> Text {
-  var text = "{@label}: {headline(@outcome, @submission)}{reader_text(@submission.ending)}\n"
+  var text = "{@label}: {headline(@outcome, @submission, Set())}{reader_text(@submission.ending)}\n"
   for index, verdict in @verdicts {
     text.add("  {versions[index].label}: {verdict_text(verdict)}\n")
     for detail in details_of(verdict) { text.add("    {detail}\n") }
@@ -115,15 +136,15 @@ pub fn summary(outcomes: [Outcome]) -> Text {
 }
 
 // For a cut-off or malformed body this is also a cause, so it mustn't show what was sent.
-pub fn headline(outcome: Outcome, submission: Submission) -> Text {
+pub fn headline(outcome: Outcome, submission: Submission, withheld: Set<Text>) -> Text {
   if submission.ending is :malformed(flaw) { return "malformed: {flaw_text(flaw)}" }
   match outcome {
     :sound => "complete"
     :mistaken => "customer mistake"
     :impossible => "no version could have sent it"
     :cut_off | :malformed => match submission.entries.last() {
-      some(entry) if entry.value is :cut => "cut off inside {quoted(entry.name)}"
-      some(entry) => "cut off after {quoted(entry.name)}"
+      some(entry) if entry.value is :cut => "cut off inside {name_text(entry.name, withheld)}"
+      some(entry) => "cut off after {name_text(entry.name, withheld)}"
       none => "cut off before its first field"
     }
   }
@@ -174,14 +195,15 @@ fn conflict_text(conflict: Conflict) -> Text {
     :out_of_order(entry, some(previous)) =>
       "{entry_text(entry)} can't come straight after {entry_text(previous)}"
     :out_of_order(entry, none) => "{entry_text(entry)} can't come first"
-    else => conflict_cause(conflict)
+    else => conflict_cause(conflict, Set())
   }
 }
 
-pub fn conflict_cause(conflict: Conflict) -> Text {
+// Only an unknown field's name can be withheld, since every other reason is about a control.
+pub fn conflict_cause(conflict: Conflict, withheld: Set<Text>) -> Text {
   match conflict {
     :not_multipart => "the form isn't posted as multipart/form-data"
-    :unknown(name) => "{quoted(name)} isn't a field that this version sends"
+    :unknown(name) => "{name_text(name, withheld)} isn't a field that this version sends"
     :disabled(name) => "{quoted(name)} was sent, but is disabled"
     :two_answers(name) => "{quoted(name)} has more than one answer from its radio group"
     :not_offered(entry) => "{quoted(entry.name)} has a value that this version can't send"
@@ -198,6 +220,10 @@ pub fn conflict_cause(conflict: Conflict) -> Text {
       "{quoted(entry.name)} can't come straight after {quoted(previous.name)}"
     :out_of_order(entry, none) => "{quoted(entry.name)} can't come first"
   }
+}
+
+fn name_text(name: Str, withheld: Set<Text>) -> Text {
+  if withheld.has(name) { "(unknown name)" } else { quoted(name) }
 }
 
 fn mistake_text(mistake: Mistake) -> Text {
@@ -241,14 +267,29 @@ fn culprit_text(problem: Problem) -> Text {
 }
 
 // A cause's words don't depend on a value, an upload or a line number.
-pub proof fn reasons_keep_secrets(entry: Entry, previous: Entry, value: Value, line: Size) {
-  claim conflict_cause(:not_offered(entry))
-    == conflict_cause(:not_offered(Entry { ..entry, value }))
-  claim conflict_cause(:out_of_order(entry, none))
-    == conflict_cause(:out_of_order(Entry { ..entry, value }, none))
-  claim conflict_cause(:out_of_order(entry, previous))
-    == conflict_cause(:out_of_order(Entry { ..entry, value }, Entry { ..previous, value }))
-  claim conflict_cause(:lost(entry.name, line)) == conflict_cause(:lost(entry.name, 1))
+pub proof fn reasons_keep_secrets(
+  entry: Entry,
+  previous: Entry,
+  value: Value,
+  line: Size,
+  withheld: Set<Text>,
+) {
+  claim conflict_cause(:not_offered(entry), withheld)
+    == conflict_cause(:not_offered(Entry { ..entry, value }), withheld)
+  claim conflict_cause(:out_of_order(entry, none), withheld)
+    == conflict_cause(:out_of_order(Entry { ..entry, value }, none), withheld)
+  claim conflict_cause(:out_of_order(entry, previous), withheld) == conflict_cause(
+    :out_of_order(Entry { ..entry, value }, Entry { ..previous, value }),
+    withheld,
+  )
+  claim conflict_cause(:lost(entry.name, line), withheld)
+    == conflict_cause(:lost(entry.name, 1), withheld)
+}
+
+// Nor does it matter which withheld name a version doesn't send.
+pub proof fn reasons_keep_names_secret(name: Text, other: Text, withheld: Set<Text>) {
+  require withheld.has(name), withheld.has(other)
+  claim conflict_cause(:unknown(name), withheld) == conflict_cause(:unknown(other), withheld)
 }
 
 pub proof fn mistakes_keep_secrets(mistake: Mistake, other: Mistake) {
@@ -266,10 +307,16 @@ pub proof fn mistakes_keep_secrets(mistake: Mistake, other: Mistake) {
   claim mistake_cause(mistake) == mistake_cause(other)
 }
 
-// Nor do a headline's, or on Go's message.
-pub proof fn headlines_keep_secrets(outcome: Outcome, sent: Submission, other: Submission) {
+// A headline's words don't depend on any of those, or on Go's message.
+pub proof fn headlines_keep_secrets(
+  outcome: Outcome,
+  sent: Submission,
+  other: Submission,
+  withheld: Set<Text>,
+) {
   require sent.entries.size == other.entries.size and every at, entry in sent.entries {
-    entry.name == other.entries[at].name
+    (entry.name == other.entries[at].name
+        or (withheld.has(entry.name) and withheld.has(other.entries[at].name)))
       and (entry.value is :cut) == (other.entries[at].value is :cut)
   }
 
@@ -279,7 +326,7 @@ pub proof fn headlines_keep_secrets(outcome: Outcome, sent: Submission, other: S
     else => sent.ending == other.ending
   }
 
-  claim headline(outcome, sent) == headline(outcome, other)
+  claim headline(outcome, sent, withheld) == headline(outcome, other, withheld)
 }
 
 fn entry_text(entry: Entry) -> Text {

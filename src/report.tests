@@ -96,7 +96,7 @@ test "a reason's cause has no value, upload's name or line, but keeps its counts
     :too_few("a", 1, 3),
     :too_many("a", 1200, 2),
   ]
-  expect found.map(conflict_cause).join("\n") == """
+  expect found.map(conflict => conflict_cause(conflict, Set())).join("\n") == """
     "a" has a value that this version can't send
     "b" has a value that this version can't send
     "b" can't come straight after "a"
@@ -138,7 +138,7 @@ test "only a block says why something can't be read" {
     (Flaw.unreadable_headers("Ann Lee"), "malformed: its headers can't be read"),
   )
   sent = Submission { entries: [], ending: :malformed(flaw) }
-  expect headline(:malformed, sent) == words
+  expect headline(:malformed, sent, Set()) == words
   expect on_submission("s", sent, []).block([]) == "s: {words}: Ann Lee\n"
 }
 
