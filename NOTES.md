@@ -9,7 +9,7 @@
 3. Two answers from one radio group are always flagged, even if its name is ignored. Where a text field could have sent the second, ruling the version out for order is enough. Under an ignored name, where order doesn't count, a second that another control of that name could have sent is taken for that control's. `--causes` only speaks for the nearest version, so there they're flagged if that one finds them.
 4. A cut-off body is never treated as a complete submission. README.md's limits say when a retry in the same file can hide the cut.
 5. A version that could have sent a body is never ruled out, and one that couldn't never fits, unless all that's wrong is in ignored fields.
-6. A version is never ruled out without a reason that names the field at fault, unless the form can't send multipart at all.
+6. A version is never ruled out without a reason that names the field at fault, unless the form can't be posted in the submission's encoding.
 7. If versions that fit disagree, or repeated names can be read in several ways, the reading with the fewest customer mistakes is preferred.
 8. `pattern`, `accept` and a typed value's `step` never change which versions fit.
 9. A customer is never blamed for a pattern or a step that today's browsers would let through.
@@ -18,6 +18,7 @@
 12. `--causes` never shows a field's value, or an upload's name or content, unless it was read as a field's name in a body that looks whole. It never shows a name that only a cut-off or malformed submission has.
 13. Adding an ignored field that no version has to a whole, well-formed body never changes what's reported about it.
 14. An ignored name is in no reason, mistake or warning, apart from rule 3. A cut-off or malformed body's headline still goes by all of its parts.
+15. A urlencoded request never rules out a version that could have sent it.
 
 ## Other rules
 - What a browser only checks by validation, such as a required blank, is a customer mistake, and the version still fits. That's so even with `novalidate`, or from a `formnovalidate` button.
@@ -41,7 +42,9 @@
 - An email address follows the HTML standard, so a domain that isn't ASCII is a mistake.
 - A submit button's `dirname` field is optional, whether or not that button was clicked.
 - With no `--form-id`, a page's form is its only one, or else its only multipart one.
-- A form that isn't posted as multipart/form-data is ruled out for every submission.
+- A form that isn't posted as multipart/form-data is ruled out for every submission but a urlencoded request.
+- A request is urlencoded if its first Content-Type says so, even if its headers are cut off after that or can't be read. It then keeps that headline. A body with no headers is never taken for a urlencoded one.
+- An `enctype` or a `formenctype` that's empty or unknown means urlencoded.
 - A page is read as XML, not as text/html. One that isn't well-formed, or whose bytes or XML declaration aren't UTF-8, stops the audit. So does an entity that's neither XML's nor HTML 4's. A fragment with several top-level elements is let through.
 - A form is sent in the first encoding of its `accept-charset`, or else in the one that a `meta` element declares, or else in UTF-8. Any other than UTF-8 stops the audit.
 - A submission that can't be read, or has a Transfer-Encoding or a Content-Encoding, is reported on standard error, and the rest are still audited.

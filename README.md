@@ -74,6 +74,7 @@ A body that looks whole keeps its fields' names as they were sent. **Lost bytes 
 - **A version is ruled out** by a field that's unknown, disabled, missing, out of order or sent too often, by two answers from a radio group, by two submit buttons or a missing one, or by a value that its control can't hold, such as an option that isn't offered, a date that doesn't exist or a slider between its steps.
 - **A customer mistake** breaks `required`, `minlength`, `maxlength`, `min`, `max`, `pattern`, `accept` or the `step` of a typed number, date or time, or is a bad email address or a URL with no scheme. The version still fits.
 - **A cut-off or malformed body** fits no version. The fields that could be read may still rule some out.
+- **A urlencoded request** is one whose Content-Type is `application/x-www-form-urlencoded`, as a form that has lost its `enctype` sends. It's malformed, and its fields aren't read. It rules out just the versions that can't post that way, going by the form's method and encoding as its enabled submit buttons override them.
 
 ## Limits
 - **A retry in the same file.** In a bare body, if a line of a value or an upload ends with `--` and the boundary, after other text, the body was cut off there, and nothing from there on is read. So a value that really ends that way is taken for a cut. A cut just after a line break can't be seen, and the body and its retry are read as one. They're also read as one after a cut in a part's header, though that usually makes the body malformed. A request with headers isn't searched for a retry.
@@ -93,6 +94,7 @@ A *reading* is one way that the form could have sent a body. It gives each field
 - **Radios.** A version is ruled out for two answers, even by a cut-off body, if a name has two values that only its radios offer. It also is if two fields of that name are left over once any other controls that share it, such as a hidden default, have sent all that they can. Any other complete body that needs two answers is ruled out for another reason, such as its order.
 - **Reasons.** A version is never ruled out without a reason, and each reason's names, values and counts are true of the form and the body. Less is proved of a reason that depends on the order: fields that "can't come" first or one after the other did come that way, with no unreadable part before or between them, and what's missing at the end is something that the form can't leave out.
 - **Cut-off bodies.** A saved submission only counts as complete if its last line is its closing boundary, and its body is at least as long as its Content-Length. Any other never fits, has nothing called missing, and has the outcome "cut off" or "malformed".
+- **Urlencoded requests.** One rules out exactly the versions that can't post that way, each with that one reason. Recognizing such a request, and working out how a form can be posted, are only tested.
 - **Ignoring.** Just the fields with an ignored name are passed over, and the rest are judged in the order that they came. The one exception is two answers, as under Radios, which still rule the version out. But two answers that only show in the fields' order are passed over. Adding an ignored field that a version never had to a complete body doesn't change its verdict. With no names, the form and the body are unchanged.
 - **The form after ignoring.** No control keeps an ignored name, and a control without one is still there. That the rest of the form stays the same is only tested: its controls' order, how often one repeats, and which groups have to be answered.
 - **Outcomes.** The outcome is "complete" exactly if a version fits with no mistakes, and "customer mistake" exactly if one fits and all that fit have mistakes.

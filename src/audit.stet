@@ -59,7 +59,7 @@ pub fn judge(form: Form, submission: Submission) -> Verdict {
 
   // A version is only ruled out with a reason, and each names a field that's at fault.
   claim if result is :ruled_out(found) { not found.is_empty() }
-  claim if result is :ruled_out(found) {
+  claim if result is :ruled_out(found) and not submission.is_urlencoded {
     (every conflict in found { conflicts.is_true(form, submission.entries, conflict) })
       or (found.size == 1 and conflicts.is_dead_end(form, submission.entries, found[0]))
   }
@@ -75,6 +75,19 @@ pub fn judge(form: Form, submission: Submission) -> Verdict {
   // Nothing is called missing from a body that isn't all there.
   claim if result is :ruled_out(found) and submission.ending is not :complete {
     not found.any(conflicts.is_about_loss)
+  }
+
+  // A urlencoded request rules out just the versions that can't post one, and for that alone.
+  claim if submission.is_urlencoded {
+    match result {
+      :fits(_) => false
+      :possible => form.sends_urlencoded
+      :ruled_out(found) => not form.sends_urlencoded and found == [:not_urlencoded]
+    }
+  }
+
+  if submission.is_urlencoded {
+    return if form.sends_urlencoded { :possible } else { :ruled_out([:not_urlencoded]) }
   }
 
   entries = submission.entries

@@ -26,7 +26,7 @@ pub spec fn is_true(form: Form, entries: [Entry], conflict: Conflict) -> Bool {
         every entry in entries { not control.has_name(entry.name) }
       }
     }
-    :out_of_order(_, _) => false
+    :not_urlencoded | :out_of_order(_, _) => false  // The entries alone don't show these.
   }
 }
 

@@ -8,6 +8,7 @@ import ./submission { Entry }
 
 pub type Conflict =
   | not_multipart
+  | not_urlencoded
   | unknown(name: Text)
   | disabled(name: Text)
   | two_answers(name: Text)

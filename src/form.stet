@@ -75,6 +75,7 @@ pub data Form {
   // The names that the audit passes over, each with the controls that had it, if any did.
   ignored: Map<Text, List<Control>> = Map(),
   sends_multipart: Bool = true,
+  sends_urlencoded: Bool = false,
 }
 
 pub fn Control.group(self) -> Group? {

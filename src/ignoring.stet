@@ -71,7 +71,7 @@ pub fn judge(form: Form, submission: Submission) -> Verdict {
 // Two answers from a radio group are always flagged, so those remain even if their name is ignored.
 pub fn remainder(form: Form, submission: Submission) -> Submission {
   claim if form.ignored.is_empty() { identical(result, submission) }
-  claim result.ending == submission.ending
+  claim result.ending == submission.ending and result.is_urlencoded == submission.is_urlencoded
   claim identical(
     result.entries,
     submission.entries.filter(entry => not is_passed_over(form, submission.entries, entry.name)),

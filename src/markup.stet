@@ -3,7 +3,7 @@
 import ./file_kinds
 import ./form { Constraint, Control, Form, Group, Input, Kind, Menu, Stops, float_error, rounding }
 import ./formats { Format }
-import ./page { Field, PageForm }
+import ./page { Encoding, Field, PageForm }
 import ./pattern_syntax
 import ./submission { with_line_feeds }
 import ./xhtml { Element }
@@ -11,15 +11,17 @@ import ./xhtml { Element }
 // `varying` names the hidden or read-only fields whose values differ from one visit to the next.
 pub fn form_of(source: PageForm, varying: [Text] = []) -> Form {
   buttons = source.fields.filter(field => not field.is_disabled and is_submit(field.element))
-  usable = buttons.filter(button => source.sends_multipart_by(button.element))
+  usable = buttons.filter(button => source.encoding_by(button.element) == :multipart)
+  encodings: List<Encoding?> = if buttons.is_empty() {
+    [page.encoding_of(source.element)]
+  } else {
+    buttons.map(button => source.encoding_by(button.element))
+  }
 
   var form = Form {
     controls: [],
-    sends_multipart: if buttons.is_empty() {
-      page.is_multipart_form(source.element)
-    } else {
-      not usable.is_empty()
-    },
+    sends_multipart: encodings.has(:multipart),
+    sends_urlencoded: encodings.has(:urlencoded),
   }
 
   for field in source.fields {
@@ -29,7 +31,9 @@ pub fn form_of(source: PageForm, varying: [Text] = []) -> Form {
     form.all_names.extend(names)
     if field.is_disabled {
       form.disabled_names.extend(names)
-    } else if not is_submit(element) or usable.is_empty() or source.sends_multipart_by(element) {
+    } else if not is_submit(element)
+        or usable.is_empty()
+        or source.encoding_by(element) == :multipart {
       form.controls.append(controls)
     }
   }

@@ -10,6 +10,8 @@ pub data Field { element: Element, is_disabled: Bool, choices: List<Choice> }
 
 pub data PageForm { element: Element, fields: List<Field> }
 
+pub type Encoding = multipart | urlencoded | plain_text
+
 // With no id, this takes the page's only form, or else its only multipart one.
 pub fn find_form(page: [u8], id: Str?) -> PageForm {
   elements = Xhtml.read_elements(page) catch e { fail Error.not_xhtml("{e.message}") }
@@ -33,18 +35,25 @@ pub fn find_form(page: [u8], id: Str?) -> PageForm {
 }
 
 // A submit button may override the form's method and encoding.
-pub fn PageForm.sends_multipart_by(self, button: Element) -> Bool {
+pub fn PageForm.encoding_by(self, button: Element) -> Encoding? {
   method = button.attributes.get("formmethod") else @element.attribute("method")
-  encoding = button.attributes.get("formenctype") else @element.attribute("enctype")
-  is_multipart_post(method, encoding)
+  enctype = button.attributes.get("formenctype") else @element.attribute("enctype")
+  posted_as(method, enctype)
 }
 
-pub fn is_multipart_form(form: Element) -> Bool {
-  is_multipart_post(form.attribute("method"), form.attribute("enctype"))
+pub fn encoding_of(form: Element) -> Encoding? {
+  posted_as(form.attribute("method"), form.attribute("enctype"))
 }
 
-fn is_multipart_post(method: Str, encoding: Str) -> Bool {
-  method.equals_no_case_ascii("post") and encoding.equals_no_case_ascii("multipart/form-data")
+// Returns none if the form isn't posted. A browser takes an enctype that it doesn't know for the
+// default.
+fn posted_as(method: Str, enctype: Str) -> Encoding? {
+  if not method.equals_no_case_ascii("post") { return none }
+  match enctype.lower_ascii() {
+    "multipart/form-data" => :multipart
+    "text/plain" => :plain_text
+    else => :urlencoded
+  }
 }
 
 fn choose_form(elements: [Element], id: Str?) -> Int {
@@ -59,7 +68,7 @@ fn choose_form(elements: [Element], id: Str?) -> Int {
   }
 
   if forms.is_empty() { fail Error.no_form }
-  if forms.size > 1 { forms.retain(at => is_multipart_form(elements[at])) }
+  if forms.size > 1 { forms.retain(at => encoding_of(elements[at]) == :multipart) }
   [form] = forms else fail Error.several_forms
   form
 }

@@ -74,6 +74,13 @@ pub fn on_submission(label: Str, take submission: Submission, versions: [Version
     }
   }
 
+  // A urlencoded request never rules out a version that can post one, whatever is ignored.
+  claim every at, version in versions {
+    if submission.is_urlencoded and version.form.sends_urlencoded {
+      result.verdicts[at] is :possible
+    }
+  }
+
   // A name is withheld just if a damaged body has it, and no version has it or ignores it.
   claim every name: Text {
     result.withheld.has(name)
@@ -203,6 +210,7 @@ fn conflict_text(conflict: Conflict) -> Text {
 pub fn conflict_cause(conflict: Conflict, withheld: Set<Text>) -> Text {
   match conflict {
     :not_multipart => "the form isn't posted as multipart/form-data"
+    :not_urlencoded => "the form isn't posted as application/x-www-form-urlencoded"
     :unknown(name) => "{name_text(name, withheld)} isn't a field that this version sends"
     :disabled(name) => "{quoted(name)} was sent, but is disabled"
     :two_answers(name) => "{quoted(name)} has more than one answer from its radio group"

@@ -31,7 +31,12 @@ pub data Submission {
   ending: Ending,
   // How many entries came before the first part that was passed over, if any was.
   gap_at: Size? = none,
-} where gap_at is none or ending is not :complete
+  // Whether it's a request whose Content-Type is application/x-www-form-urlencoded. Its fields
+  // aren't read.
+  is_urlencoded: Bool = false,
+}
+  where (gap_at is none or ending is not :complete)
+    and (not is_urlencoded or (entries.is_empty() and ending is not :complete))
 
 pub fn Submission.without(self, names: Set<Text>) -> Submission {
   // A part that can't be read keeps its place among the entries that remain.
@@ -50,6 +55,7 @@ pub fn Submission.without(self, names: Set<Text>) -> Submission {
     gap_at: @gap_at.map(
       gap => gap - @entries.first_items(gap).count(entry => names.has(entry.name))
     ),
+    is_urlencoded: @is_urlencoded,
   }
 }
 
@@ -58,6 +64,7 @@ pub data Encoded {}
 
 const header_name = ascii_set_where(c => c is 'a'..='z' | 'A'..='Z' | '0'..='9' | '-' | '_')
 const spaces_and_tabs = ascii_set(" \t")
+const after_media_type = ascii_set(";\n")
 
 // Reads a bare body, whose first line gives its boundary, or one that follows HTTP headers.
 pub fn parse(saved: [u8]) -> Submission {
@@ -131,14 +138,24 @@ fn find_retry(body: [u8], boundary: [u8]) -> Int? {
 
 // `request` starts at the first header.
 fn parse_request(request: [u8]) -> Submission {
-  start = body_start(request) else return with_no_fields(:cut_off)
-  head = Headers.read_head(request[..start]) catch e {
-    return with_no_fields(:malformed(:unreadable_headers("{e.message}")))
+  start = body_start(request) else return with_no_body(request, :cut_off)
+  lines = request[..start]
+  head = Headers.read_head(lines) catch e {
+    return with_no_body(lines, :malformed(:unreadable_headers("{e.message}")))
   }
 
   if head.is_encoded { fail Encoded {} }
-  boundary = head.boundary else return with_no_fields(:malformed(:not_multipart))
+  boundary = head.boundary else return with_no_body(lines, :malformed(:not_multipart))
   parse_body(request[start..], boundary, head.content_length)
+}
+
+// Go says nothing of headers that are damaged or cut off, so this looks at their lines itself.
+fn with_no_body(lines: [u8], take ending: Ending) -> Submission {
+  headers = concat(["\n", lines]).lower_ascii()
+  is_urlencoded = headers.cut_bytes("\ncontent-type:").1 is some(rest)
+    and rest.trim_start().cut_in(after_media_type).0.trim_end()
+      == "application/x-www-form-urlencoded"
+  Submission { entries: [], ending, is_urlencoded }
 }
 
 // Returns the position after the first blank line.
