@@ -863,3 +863,55 @@ test "--causes counts a urlencoded request under the version that lost its encty
     }
   })
 }
+
+const byte_order_mark = "\u{feff}"
+
+test "a BOM or a blank line before a bare body doesn't hide two answers" with scenarios {
+  two_answers = whole("cover=basic cover=full name=Ann")
+  bodies = [
+    byte_order_mark + two_answers,
+    "\r\n" + two_answers,
+    byte_order_mark + "\r\n\r\n" + whole("name=Ann cover=full"),
+  ]
+  stdout = """
+    a.txt: malformed: the body doesn't start with its boundary
+      v1.xhtml: ruled out
+        "cover" has more than one answer from its radio group
+
+    b.txt: malformed: the body doesn't start with its boundary
+      v1.xhtml: ruled out
+        "cover" has more than one answer from its radio group
+
+    c.txt: malformed: the body doesn't start with its boundary
+      v1.xhtml: no conflict in the fields that could be read
+
+    3 submissions: 3 malformed
+
+    """
+  expect_batch("", [cover + "<input name='name'/>"], bodies, CommandResult { exit_code: 1, stdout })
+}
+
+test "an upload with a control character in its name doesn't hide two answers" with scenarios {
+  upload = "licence@l\u{1}.pdf"
+  bodies = [
+    whole("{upload} cover=basic cover=full name=Ann"),
+    posted(whole("cover=basic {upload} {upload} cover=full name=Bo")),
+    whole("{upload} name=Cy cover=full"),
+  ]
+  stdout = """
+    Couldn't have been sent:
+      "cover" has more than one answer from its radio group: 2 submissions
+        v1.xhtml: 2 of 3
+        in a.txt, b.txt
+
+    Cut off or malformed:
+      malformed: a part can't be read: 3 submissions
+        v1.xhtml: 3 of 3
+        in a.txt, b.txt, c.txt
+
+    3 submissions: 3 malformed
+
+    """
+  fields = "<input name='licence' type='file'/>{cover}<input name='name'/>"
+  expect_causes([fields], bodies, CommandResult { exit_code: 1, stdout })
+}
