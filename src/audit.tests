@@ -320,12 +320,16 @@ test "a model browser's body that stops at any byte neither fits nor is ruled ou
   expect judge(form_with(browser.markup_of(items)), found) == :possible
 }
 
-// Ways to spoil a part's header so that it has no name.
-table Damage  | whole: Str    | damaged: Str {
-  no_name     | "; name="     | "; nome="
-  open_quote  | "; name=\""   | "; name=\"\""
-  not_a_field | "form-data"   | "attachment"
-  no_header   | "Disposition" | "Description"
+// Ways to spoil a part's header so that it has no name, or can't be read at all.
+table Damage  | whole: Str        | damaged: Str {
+  no_name     | "; name="         | "; nome="
+  open_quote  | "; name=\""       | "; name=\"\""
+  not_a_field | "form-data"       | "attachment"
+  no_header   | "Disposition"     | "Description"
+  control     | "; name=\""       | "; name=\"\u{1}"
+  no_colon    | "Disposition:"    | "Disposition"
+  indented    | "Content-Dis"     | " Content-Dis"
+  run_in      | "\r\nContent-Dis" | " Content-Dis"
 }
 
 test "a model browser's body isn't ruled out for the parts that can't be read" (
@@ -366,6 +370,37 @@ test "nor for which of its lines have lost their CR" (items: Items, pick: u16, l
   } else {
     expect judge(form_with(browser.markup_of(items)), found) == :possible
   }
+}
+
+// Parts that give no field, as they're saved.
+table Rubble  | text: Str {
+  control     | "--frontier\r\nContent-Disposition: form-data; name=\"f\"; filename=\"\u{0}\"\r\n\r\nx\r\n"
+  no_colon    | "--frontier\r\nContent-Disposition\r\n\r\nx\r\n"
+  no_name     | "--frontier\r\n\r\nx\r\n"
+  only_header | "--frontier\r\nContent-Disposition: form-data; name=\"f\"\r\n"
+  empty       | "--frontier\r\n"
+  false_start | "--frontier\r\n\r\nx\r\n--frontier form-data\r\n\r\nx\r\n"
+}
+
+test "parts that can't be read hide no other field, and so never two answers" (
+  before: List<Rubble>,
+  between: List<Rubble>,
+  after: List<Rubble>,
+  is_request: Bool,
+) {
+  entries = entries_of("r=1 r=2")
+  parts = entries.map(sent => body_of([sent]).replace("--frontier--\r\n", ""))
+  rubble = [before, between, after].map(heap => heap.map(part => part.text).join(""))
+  body = rubble[0] + parts[0] + rubble[1] + parts[1] + rubble[2] + "--frontier--\r\n"
+
+  // With a colon in it, a boundary's line can pass for a header.
+  saved = (if is_request { request_with(body).replace("=frontier", `="frontier"`) } else { body })
+    .replace("frontier", each("frontier", "front:ier"))
+    .replace("\r\n", each("\r\n", "\n"))
+  found = submission.parse(saved)
+  expect found.entries == entries
+  expect (found.ending is :malformed(_)) == rubble.any(text => not text.is_empty())
+  expect judge(form_with(radios), found) == :ruled_out([:two_answers("r")])
 }
 
 fn check_reasons(items: [Item], bodies: [Text]) {

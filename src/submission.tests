@@ -210,3 +210,39 @@ test "nor is a header's line, a closing boundary of dashes or what follows the b
   expect parse(body.replace("frontier", "---")).ending == :complete
   expect parse(body + "\r\na--frontier\r\n").ending == :malformed(:data_after_end)
 }
+
+table Lead  | text: Str {
+  bom       | "\u{feff}"
+  crlf      | "\r\n"
+  line_feed | "\n"
+  spaces    | " \t\r\n"
+}
+
+test "a bare body after a BOM or blank lines has the same fields, in no known order" (
+  first: Lead,
+  rest: List<Lead>,
+  samples: Samples,
+  stop: u16,
+) {
+  body = body_of(entries_of("a=1") + samples.map(sample => sample.entry))
+    .replace("\r\n", each("\r\n", "\n"))
+  start = body.first_bytes(2 + Int(stop) % body.size)
+  saved = each(body, copy start, start + body)
+  expect parse(first.text + rest.map(lead => lead.text).join("") + saved) == Submission {
+    entries: parse(saved).entries,
+    ending: :malformed(:data_before_start),
+    gap_at: 0,
+  }
+}
+
+test "the first part that can't be read gives the reason, and ends the known order" {
+  one = parse(body_of(entries_of("a=1 b\u{1}=2 c=3")))
+  two = parse(body_of(entries_of("a=1 b\u{1}=2 c=3 d\u{2}=4 e=5")))
+  expect one.ending is :malformed(:unreadable_part(_))
+  expect two == Submission { entries: entries_of("a=1 c=3 e=5"), ending: one.ending, gap_at: 1 }
+}
+
+test "nothing is read after the closing boundary, even past a part that can't be" {
+  body = body_of(entries_of("a=1 b\u{1}=2 c=3"))
+  expect parse(body + body).entries == entries_of("a=1 c=3")
+}
