@@ -6,7 +6,7 @@
 ## Rules that must always hold
 1. An unchecked optional box is never reported as lost data.
 2. Repeated fields keep their order and count, unless their name is ignored.
-3. Two answers from one radio group are always flagged, even if its name is ignored. Where a text field could have sent the second, ruling the version out for order is enough. Under an ignored name, where order doesn't count, a second that another control of that name could have sent is taken for that control's. `--causes` only speaks for the nearest version, so there they're flagged if that one finds them.
+3. Two answers from one radio group are always flagged, even if its name is ignored. Where a text field could have sent the second, ruling the version out for order is enough. Under an ignored name, where order doesn't count, a second that another control of that name could have sent is taken for that control's. `--causes` only speaks for the nearest version, so there they're flagged if that one finds them. An unreadable part never hides two answers in the other parts.
 4. A cut-off body is never treated as a complete submission. README.md's limits say when a retry in the same file can hide the cut.
 5. A version that could have sent a body is never ruled out, and one that couldn't never fits, unless all that's wrong is in ignored fields.
 6. A version is never ruled out without a reason that names the field at fault, unless the form can't be posted in the submission's encoding.
@@ -52,7 +52,8 @@
 - A body with both CR LF and LF around its boundaries is malformed, and is only read as far as the change.
 - The line break after the closing boundary may be missing, unless Content-Length counts it.
 - Anything before the first boundary, or other than white space after the last, makes a body malformed. So does a line of a value that starts with the boundary, unless it's taken for a cut, or a control character other than a tab in a name or a file's name.
-- Past a part that can't be read, or a damaged start, the order of the fields isn't judged.
+- Past a part that can't be read, a line of a value that passes for a damaged boundary, or a damaged start, the fields are judged but their order isn't. The headline gives the first reason that a part can't be read.
+- Before a bare body, a line of only white space is blank, and BOMs and blank lines may come in any order. Such a body is malformed even if it's also cut off.
 - The report shows at most the first 80 bytes of a value.
 - A cause is worded as in a submission's block, without line numbers, values, uploads' names or the explanation after "can't be read". Counts, lengths, a part's number and fields' names stay, but for rule 12. A value that can't be sent is `"cover" has a value that this version can't send`.
 - A damaged body's causes may show the name of a `dirname` field, of an image button's coordinate, or of a submit button that doesn't post multipart. A reset button is never sent, so its name is unknown.

@@ -78,6 +78,12 @@ A body that looks whole keeps its fields' names as they were sent. **Lost bytes 
 
 ## Limits
 - **A retry in the same file.** In a bare body, if a line of a value or an upload ends with `--` and the boundary, after other text, the body was cut off there, and nothing from there on is read. So a value that really ends that way is taken for a cut. A cut just after a line break can't be seen, and the body and its retry are read as one. They're also read as one after a cut in a part's header, though that usually makes the body malformed. A request with headers isn't searched for a retry.
+- **Damage that stops the reading.** A part that has no name or can't be read is passed over, and so are a BOM and blank lines before a bare body. The fields that follow are judged, apart from their order. But nothing is read, and so no second answer from a radio group is found:
+  - after a cut, or a line that starts with the closing boundary
+  - after the line breaks around the boundaries change between CR LF and LF
+  - in a bare body whose first boundary is damaged, or has anything else before it
+  - in a request whose headers can't be read, give no boundary, or follow a BOM or a blank line
+  - in a request's first part, if its boundary's line is damaged, even by a BOM
 - **A `pattern`** means what it does with JavaScript's `v` flag. The audit checks literals, escaped punctuation, `.`, `^`, `$`, `\d`, `\w`, `\s` and their capitals, `\t`, `\n`, `\v`, `\f`, `\r`, `\x` and `\u`, plain and negated classes with ranges, groups, alternatives and repeats. It doesn't check a pattern with anything else, such as a lookahead, a backreference, `\b`, `\p`, a nested class or groups 1,000 deep, or one that browsers ignore as invalid, such as `[a-z-]+`. Those blame nobody. Each such control is named once on standard error, which doesn't change the exit code.
 - **`accept`** goes by a file's name and its part's Content-Type, and never by its content. A part with no type, or with application/octet-stream, matches every item that's a type, since the audit can't tell. So an .exe that's sent that way passes `image/*`.
 - **The search has no limit.** It's slow on a form that gives many radio groups a box with the same name and value, and also interleaves those groups. The time doubles with each, and 22 take 6 to 8 seconds.
@@ -107,7 +113,7 @@ A *reading* is one way that the form could have sent a body. It gives each field
 
 **Only tested:**
 - reading the options, and applying `--ignore`, `--varies` and `--form-id` to each form
-- reading the XHTML and a submission's fields, finding where a request's headers end and which parts can't be read, and reading its boundary and Content-Length
+- reading the XHTML and a submission's fields, finding where a request's headers end and which parts can't be read, reading on past those, and reading its boundary and Content-Length
 - deriving the controls, which values each can send, and which values are mistakes. The proofs use the program's own definitions of those
 - that a whole body is recognized as complete, that a cut with a retry after it is found, and that a cut-off body never rules out a version that could have sent it
 - that a reason which depends on the order names the first place where the body goes wrong

@@ -10,7 +10,56 @@ import (
 )
 
 func SplitBody(body []byte, boundary []byte) Split {
-	var split Split
+	parts, err := readParts(body, boundary)
+	split := Split{Parts: parts}
+	if err != nil {
+		message := strings.ToValidUTF8(err.Error(), "\uFFFD")
+		split.Error = &message
+	}
+
+	// A reader can't go on past damage, so if it missed a part, each gets a reader of its own.
+	if pieces := piecesOf(body, boundary); len(parts) < len(pieces) {
+		split.Parts, split.GapAt = readPieces(pieces, boundary)
+	}
+	return split
+}
+
+// piecesOf cuts the body at each boundary between the first line and the closing boundary. That
+// line is in both of its pieces, since it ends one part and starts the next.
+func piecesOf(body []byte, boundary []byte) [][]byte {
+	var pieces [][]byte
+	opening := []byte("\n--" + string(boundary))
+	start, rest := 0, body
+	for {
+		_, after, found := bytes.Cut(rest, opening)
+		if !found || bytes.HasPrefix(after, []byte("--")) {
+			return append(pieces, body[start:])
+		}
+		rest = after
+
+		lineEnd := bytes.TrimPrefix(bytes.TrimLeft(rest, " \t"), []byte("\r"))
+		if next, isBoundary := bytes.CutPrefix(lineEnd, []byte("\n")); isBoundary {
+			pieces = append(pieces, body[start:len(body)-len(next)])
+			start = len(body) - len(rest) - len(opening[1:])
+		}
+	}
+}
+
+// readPieces also returns how many parts came before the first damage.
+func readPieces(pieces [][]byte, boundary []byte) (parts []Part, gapAt *Int) {
+	for _, piece := range pieces {
+		found, err := readParts(piece, boundary)
+		parts = append(parts, found...)
+		if gapAt == nil && (err != nil || len(found) == 0) {
+			count := Int(len(parts))
+			gapAt = &count
+		}
+	}
+	return parts, gapAt
+}
+
+func readParts(body []byte, boundary []byte) ([]Part, error) {
+	var parts []Part
 	reader := multipart.NewReader(bytes.NewReader(body), string(boundary))
 	for {
 		// NextPart would decode quoted-printable, which no browser sends.
@@ -18,17 +67,15 @@ func SplitBody(body []byte, boundary []byte) Split {
 
 		// This mustn't be errors.Is, since Go wraps io.EOF when a boundary is missing.
 		if err == io.EOF {
-			return split
+			return parts, nil
 		}
 		if err == nil {
 			var part Part
 			part, err = readPart(raw)
-			split.Parts = append(split.Parts, part)
+			parts = append(parts, part)
 		}
 		if err != nil {
-			message := strings.ToValidUTF8(err.Error(), "\uFFFD")
-			split.Error = &message
-			return split
+			return parts, err
 		}
 	}
 }

@@ -13,9 +13,15 @@ pub data Part {
   is_whole: Bool,
 }
 
-// The parts come in the order that they were sent, as far as Go could read. Having no `error`
-// doesn't show that the body is complete: Go reports a clean end for one that stops in a header.
-pub data Split { parts: List<Part>, error: Text? }
+pub data Split {
+  // These are the parts that Go could read, in the order that they were sent.
+  parts: List<Part>,
+  // How many of them came before the first damage, if Go had to pass over some.
+  gap_at: Size?,
+  // This is the first error. Having none doesn't show that the body is complete: Go reports a clean
+  // end for one that stops in a header.
+  error: Text?,
+}
 
 pub port Multipart {
   split_body(body: [u8], boundary: [u8]) readonly -> Split

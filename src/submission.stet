@@ -79,8 +79,12 @@ pub fn parse(saved: [u8]) -> Submission {
     }
   }
 
-  if saved.cut('\n').0.trim_end().strip_prefix("--") is some(boundary) {
-    return parse_bare_body(saved, boundary)
+  if bare_boundary(saved) is some(boundary) { return parse_bare_body(saved, boundary) }
+
+  body = without_lead_in(saved)
+  if bare_boundary(body) is some(boundary) {
+    entries = parse_bare_body(body, boundary).entries
+    return Submission { entries, ending: :malformed(:data_before_start), gap_at: 0 }
   }
 
   // A method is followed by a space, and a header's name by a colon.
@@ -109,6 +113,22 @@ spec fn is_whole_request(request: [u8]) -> Bool {
 }
 
 fn with_no_fields(take ending: Ending) -> Submission { Submission { entries: [], ending } }
+
+fn bare_boundary(body: [u8]) -> [u8]? { body.cut('\n').0.trim_end().strip_prefix("--") }
+
+// Passes over the byte order marks and blank lines that an editor may have put first.
+fn without_lead_in(saved: [u8]) -> [u8] {
+  var rest = saved
+  loop {
+    if rest.strip_prefix("\u{feff}") is some(after) {
+      rest = after
+    } else if rest.cut('\n') is (line, some(after)) and line.trim().is_empty() {
+      rest = after
+    } else {
+      return rest
+    }
+  }
+}
 
 fn parse_bare_body(body: [u8], boundary: [u8]) -> Submission {
   end = find_retry(body, boundary) else return parse_body(body, boundary, none)
@@ -198,12 +218,14 @@ fn first_odd_boundary(body: [u8], boundary: [u8]) -> Int? {
   })
 }
 
-// Go passes over whatever comes before the first line that's a boundary, and a part with no name
-// gives no entry.
+// Go passes over whatever comes before the first line that's a boundary, and a part that it can't
+// read. A part with no name gives no entry either.
 fn first_gap(body: [u8], boundary: [u8], split: multipart.Split) -> Size? {
   if split.parts.is_empty() { return none }
   padding = body.cut('\n').0.strip_prefix(concat(["--", boundary])) else return 0
-  if padding.trim_chars(spaces_and_tabs) is "" | "\r" { first_unnamed(split) } else { 0 }
+  if padding.trim_chars(spaces_and_tabs) is not "" | "\r" { return 0 }
+  unnamed = first_unnamed(split) else return split.gap_at
+  min(unnamed, split.gap_at else unnamed)
 }
 
 fn first_unnamed(split: multipart.Split) -> Size? {

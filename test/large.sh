@@ -92,3 +92,15 @@ expect_report 1 'plain or patterned: 1 of 1' --causes -f plain -f patterned stra
 # 20,000 ignored uploads, an ignored one of 100 MB, and 20,000 ignored names.
 expect_report 0 'boxes: fits' --ignore f -f boxes photos video
 expect_report 0 'radios: fits' $(seq 20000 | repeat '--ignore u%s\n') -f radios strangers
+
+# Two answers with 20,000 unreadable parts between them, and a retry after 99 MB of an upload.
+echo "$start"'<input type="radio" name="r" value="1"/><input type="radio" name="r" value="2"/></form>' > choice
+{
+  printf -- "$disposition"'"r"\r\n\r\n1\r\n'
+  seq 20000 | repeat '--b\r\nno colon %s\r\n\r\nx\r\n'
+  printf -- "$disposition"'"r"\r\n\r\n2\r\n'
+  close_body
+} > rubble
+expect_report 1 '"r" has more than one answer' -f choice rubble
+cat short video > retried
+expect_report 1 'cut off inside "f"' -f uploads retried
