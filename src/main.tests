@@ -915,3 +915,25 @@ test "an upload with a control character in its name doesn't hide two answers" w
   fields = "<input name='licence' type='file'/>{cover}<input name='name'/>"
   expect_causes([fields], bodies, CommandResult { exit_code: 1, stdout })
 }
+
+test "a folder's upload may send several files" with scenarios {
+  upload = "\n<input type='file' name='docs' required='required'/>"
+  stdout = """
+    a.txt: complete
+      v1.xhtml: ruled out
+        "docs" came twice, but is sent at most once
+      v2.xhtml: fits
+
+    b.txt: customer mistake
+      v1.xhtml: fits, with customer mistakes
+        "docs" (line 2) is required, and no file was chosen
+      v2.xhtml: fits, with customer mistakes
+        "docs" (line 2) is required, and no file was chosen
+
+    2 submissions: 1 complete, 1 with customer mistakes
+
+    """
+  forms: List<Text> = [upload, upload.replace("/>", " webkitdirectory=''/>")]
+  bodies = [whole("docs@car/a.pdf docs@car/b.pdf"), whole("docs@")]
+  expect_batch("", forms, bodies, CommandResult { exit_code: 1, stdout })
+}
