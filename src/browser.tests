@@ -1,6 +1,6 @@
 // A slow model of a browser, which lists every body that a small form could send, and the mistakes
-// that its validation would have found. It's written from the HTML standard, and calls none of the
-// program's code.
+// that its validation would have found. It's written from the HTML standard, with a folder's upload
+// from the File and Directory Entries API, and calls none of the program's code.
 
 pub table Name {
   a
@@ -24,6 +24,7 @@ pub type Widget =
   | multiple_menu(first: Word, second: Word)
   | upload
   | multiple_upload
+  | folder_upload
   | button(Word)
   | nameless_button
   | image
@@ -59,6 +60,7 @@ pub fn markup_of(items: [Item]) -> Text {
           "<select {name} multiple=''>{options(first, second)}</select>"
         :upload => "<input {name} type='file'/>"
         :multiple_upload => "<input {name} type='file' multiple=''/>"
+        :folder_upload => "<input {name} type='file' webkitdirectory=''/>"
         :button(word) => "<button {name} value='{word.text}'/>"
         :nameless_button => "<button/>"
         :image => "<input {name} type='image'/>"
@@ -130,7 +132,7 @@ fn is_missing(items: [Item], chosen: [Int], index: Int, sent: Str) -> Bool {
   item = items[index]
   match item.widget {
     :text => item.is_required and sent == "{item.name}= "
-    :upload | :multiple_upload => item.is_required and sent == "{item.name}@ "
+    :upload | :multiple_upload | :folder_upload => item.is_required and sent == "{item.name}@ "
     :box(_) | :prompting_menu(_, _) | :list_box(_, _, _) | :multiple_menu(_, _) =>
       item.is_required and sent == ""
 
@@ -194,7 +196,7 @@ fn outputs(item: Item, is_chosen: Bool, most_files: Int) -> List<Text> {
       entry(name, first) + entry(name, second),
     ]
     :upload => ["{name}@ ", "{name}@f "]
-    :multiple_upload => ["{name}@ "] + List.filled_by(most_files, n => "{name}@f ".repeat(n + 1))
+    :multiple_upload | :folder_upload => ["{name}@ "] + List.filled_by(most_files, n => "{name}@f ".repeat(n + 1))
     :nameless_button => [""]
     :image => if is_chosen { ["{name}.x=1 {name}.y=1 "] } else { [""] }
   }
