@@ -27,6 +27,7 @@
 - Steps count from `min`, or else from `value`, or else from the HTML standard's base. A step that's empty, zero or negative is the default, and "any" or other words check nothing. Rounding is never a mistake.
 - Where browsers and the standard differ on a step, a value that either passes is no mistake. So a number may miss by 2^-24 of a step, a fractional step of a date or a time also counts rounded, and a number's steps from a `min` such as "5px" count both with it and without.
 - `accept` ignores letter case, and any item that's neither an extension nor a type, such as `pdf`, `.*` or `.jpg;.png`. `*/*` matches every file. With no item left, every file passes. Of several files, the first that fails is named.
+- An upload with `webkitdirectory` may send any number of files, as with `multiple`.
 - Scripts aren't run, and one inside an option is no part of its text. If a script enables a group or adds rows, save each state as a version of its own.
 - An email field can't send ASCII white space around any of its addresses.
 - Both bare bodies and whole HTTP requests are read.

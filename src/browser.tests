@@ -196,7 +196,8 @@ fn outputs(item: Item, is_chosen: Bool, most_files: Int) -> List<Text> {
       entry(name, first) + entry(name, second),
     ]
     :upload => ["{name}@ ", "{name}@f "]
-    :multiple_upload | :folder_upload => ["{name}@ "] + List.filled_by(most_files, n => "{name}@f ".repeat(n + 1))
+    :multiple_upload | :folder_upload =>
+      ["{name}@ "] + List.filled_by(most_files, n => "{name}@f ".repeat(n + 1))
     :nameless_button => [""]
     :image => if is_chosen { ["{name}.x=1 {name}.y=1 "] } else { [""] }
   }

@@ -156,7 +156,7 @@ fn kind_of(field: Field, is_varying: Bool) -> Kind? {
     "submit" => :button(value)
     "checkbox" => :checkbox(if element.has("value") { value } else { "on" })
     "radio" => :radio(if element.has("value") { value } else { "on" })
-    "file" => :upload(element.has("multiple"))
+    "file" => :upload(element.has("multiple") or element.has("webkitdirectory"))
     "select" => :menu(menu_of(field))
     "hidden" if element.keyword("name") == "_charset_" => :fixed("UTF-8")
     else => text_kind_of(element, is_varying)
