@@ -1,7 +1,7 @@
 # Notes
 
 ## Open questions
-- Should `--ignore` hide two answers from a radio group of that name? Its ticket passes over a name's fields "whatever they hold" and doesn't mention radios, while SPEC.md says that two answers are *always* flagged. For now they're still flagged (rule 3).
+None.
 
 ## Rules that must always hold
 1. An unchecked optional box is never reported as lost data.
