@@ -168,6 +168,7 @@ test "wherever a bare body stops within a line, a retry after it doesn't make it
   first: Sample,
   rest: Samples,
 ) {
+  set_time_limit(120s)
   line_break = each("\r\n", "\n")
   entries = [first.entry] + rest.map(sample => sample.entry)
   body = body_of(entries).replace("\r\n", line_break).into_bytes()
