@@ -50,6 +50,7 @@ None.
 - A form is sent in the first encoding of its `accept-charset`, or else in the one that a `meta` element declares, or else in UTF-8. Any other than UTF-8 stops the audit.
 - A submission that can't be read, or has a Transfer-Encoding or a Content-Encoding, is reported on standard error, and the rest are still audited.
 - CR LF, LF and CR in a value are all the same line break, and a saved body may have LF alone throughout, unless Content-Length counts its CRs.
+- In looking for a retry, only CR LF and LF end a line. So a cut between a CR and its LF is found.
 - A body with both CR LF and LF around its boundaries is malformed, and is only read as far as the change.
 - The line break after the closing boundary may be missing, unless Content-Length counts it.
 - Anything before the first boundary, or other than white space after the last, makes a body malformed. So does a line of a value that starts with the boundary, unless it's taken for a cut, or a control character other than a tab in a name or a file's name.

@@ -74,7 +74,7 @@ A body that looks whole keeps its fields' names as they were sent. **Lost bytes 
 - **A version is ruled out** by a field that's unknown, disabled, missing, out of order or sent too often, by two answers from a radio group, by two submit buttons or a missing one, or by a value that its control can't hold, such as an option that isn't offered, a date that doesn't exist or a slider between its steps.
 - **A customer mistake** breaks `required`, `minlength`, `maxlength`, `min`, `max`, `pattern`, `accept` or the `step` of a typed number, date or time, or is a bad email address or a URL with no scheme. The version still fits.
 - **A cut-off or malformed body** fits no version. The fields that could be read may still rule some out.
-- **A urlencoded request** is one whose Content-Type is `application/x-www-form-urlencoded`, as a form that has lost its `enctype` sends. It's malformed, and its fields aren't read. It rules out just the versions that can't post that way, going by the form's method and encoding as its enabled submit buttons override them.
+- **A urlencoded request** is one whose Content-Type is `application/x-www-form-urlencoded`, as a form that has lost its `enctype` sends. It's malformed, unless it's cut off in its headers, and its fields aren't read. It rules out just the versions that can't post that way, going by the form's method and encoding as its enabled submit buttons override them. A request that stops before its Content-Type can't be recognized as one.
 
 ## Limits
 - **A retry in the same file.** In a bare body, if a line of a value or an upload ends with `--` and the boundary, after other text, the body was cut off there, and nothing from there on is read. So a value that really ends that way is taken for a cut. A cut just after a line break can't be seen, and the body and its retry are read as one. They're also read as one after a cut in a part's header, though that usually makes the body malformed. A request with headers isn't searched for a retry.
