@@ -86,6 +86,7 @@ A body that looks whole keeps its fields' names as they were sent. **Lost bytes 
   - in a request's first part, if its boundary's line is damaged, even by a BOM
 - **A `pattern`** means what it does with JavaScript's `v` flag. The audit checks literals, escaped punctuation, `.`, `^`, `$`, `\d`, `\w`, `\s` and their capitals, `\t`, `\n`, `\v`, `\f`, `\r`, `\x` and `\u`, plain and negated classes with ranges, groups, alternatives and repeats. It doesn't check a pattern with anything else, such as a lookahead, a backreference, `\b`, `\p`, a nested class or groups 1,000 deep, or one that browsers ignore as invalid, such as `[a-z-]+`. Those blame nobody. Each such control is named once on standard error, which doesn't change the exit code.
 - **`accept`** goes by a file's name and its part's Content-Type, and never by its content. A part with no type, or with application/octet-stream, matches every item that's a type, since the audit can't tell. So an .exe that's sent that way passes `image/*`.
+- **Scripts aren't run.** If a script enables a section or adds rows, save each state as a version of its own.
 - **The search has no limit.** It's slow on a form that gives many radio groups a box with the same name and value, and also interleaves those groups. The time doubles with each, and 22 take 6 to 8 seconds.
 - **Nor has matching a pattern.** Most take about a second for a million characters. Some repeats inside repeats take far longer on a long value: `(a|a*b)*` takes 7 seconds for 10,000.
 
