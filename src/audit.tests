@@ -1,6 +1,6 @@
-import ./bodies { body_of, entries_of }
-import ./browser { Item, Visit }
-import ./pages { form_with }
+import ./bodies { body_of, entries_of, entry, part_of, request_of, whole }
+import ./browser { Item, Visit, pick_body, words }
+import ./pages { form_with, radios }
 import ./reasons { Case }
 import ./submission { Ending, Entry }
 import ./typing { Keys, Textarea }
@@ -12,10 +12,6 @@ fn verdict_on(fields: Str, short: Str, take ending: Ending = :complete) -> Verdi
 fn conflicts_in(fields: Str, short: Str, take ending: Ending = :complete) -> List<Conflict> {
   if verdict_on(fields, short, ending) is :ruled_out(found) { found } else { [] }
 }
-
-fn entry(short: Str) -> Entry { entries_of(short)[0] }
-
-const radios = "<input type='radio' name='r' value='1'/><input type='radio' name='r' value='2'/>"
 
 const boxes =
   "<input type='checkbox' name='b' value='1'/><input type='checkbox' name='b' value='2'/>"
@@ -222,40 +218,37 @@ test "a slider sends just the values that it can stop at" (
     == if stops.is_empty() { in_range } else { stops }
 }
 
-// The request has no Content-Length, so the body may be any size.
-fn request_with(body: Str) -> Text {
-  "Content-Type: multipart/form-data; boundary=frontier\r\n\r\n{body}"
-}
-
 test "a field isn't out of order because the one before it can't be read" {
   form = form_with("<input name='a'/><input name='b' type='file'/><input name='c'/>")
   saved = each(
-    body_of(entries_of(`a=1 b@5"dent.jpg c=3`)),
-    request_with(body_of(entries_of("a=1 b@f c=3"))[5..]),
+    whole(`a=1 b@5"dent.jpg c=3`),
+    request_of(whole("a=1 b@f c=3")[5..], :absent, has_request_line: false),
   )
   expect judge(form, submission.parse(saved)) == :possible
 }
 
 test "the fields before one that can't be read still have to be in order" {
   form = form_with("<input name='a'/><input name='b' type='file'/><input name='c'/>")
-  found = submission.parse(body_of(entries_of(`c=3 b@5"dent.jpg a=1`)))
+  found = submission.parse(whole(`c=3 b@5"dent.jpg a=1`))
   expect judge(form, found) == :ruled_out([:out_of_order(entry("c=3"), none)])
 }
 
 test "a value isn't blamed for line breaks that change partway through the body" {
-  body = body_of(entries_of("a=1 b=2"))
+  body = whole("a=1 b=2")
   saved = each(
     body.replace("--frontier\r\n", "--frontier\n"),
     body.replace("1\r\n", "1\n"),
-    request_with("--frontier\na:\r\n" + body.trim_prefix("--frontier\r\n")),
+    request_of(
+      "--frontier\na:\r\n" + body.trim_prefix("--frontier\r\n"),
+      :absent,
+      has_request_line: false,
+    ),
   )
   expect judge(form_with("<input name='a'/><input name='b'/>"), submission.parse(saved))
     == :possible
 }
 
 type Items = List<Item> where it.size <= 5
-
-const words = ["a=", "a=1", "a=2", "b=", "b=1", "b=2", "a@", "a@f", "b@", "b@f", "a.x=1", "a.y=1"]
 
 // Returns the body, and those made from it by dropping, adding or swapping one entry.
 fn neighbors_of(body: Str) -> List<Text> {
@@ -296,8 +289,7 @@ test "so it does where controls compete for the same entries" {
 
 test "a changed body fits only if the model browser could send it too" (items: Items, pick: u16) {
   form = form_with(browser.markup_of(items))
-  choices = browser.bodies_of(items, 1).keys()
-  body = choices[Int(pick) % choices.size]
+  body = pick_body(items, 1, pick)
   sendable = browser.bodies_of(items, body.count("@f") + 1)
   for short in neighbors_of(body) {
     entries = entries_of(short)
@@ -313,8 +305,7 @@ test "a model browser's body that stops at any byte neither fits nor is ruled ou
   pick: u16,
   stop: u16,
 ) {
-  choices = browser.bodies_of(items, 2).keys()
-  body = body_of(entries_of(choices[Int(pick) % choices.size])).trim_end().bytes
+  body = whole(pick_body(items, 2, pick)).trim_end().bytes
   found = submission.parse(body[..Int(stop) % body.size])
   expect found.ending == :cut_off
   expect judge(form_with(browser.markup_of(items)), found) == :possible
@@ -338,10 +329,9 @@ test "a model browser's body isn't ruled out for the parts that can't be read" (
   damages: List<Damage?>,
   first_line: Text,
 ) {
-  choices = browser.bodies_of(items, 2).keys()
   var body = ""
-  for at, sent in entries_of(choices[Int(pick) % choices.size]) {
-    saved = body_of([sent]).replace("--frontier--\r\n", "")
+  for at, sent in entries_of(pick_body(items, 2, pick)) {
+    saved = part_of(sent)
     body.add(match damages.get(at) {
       some(some(damage)) => saved.replace(damage.whole, damage.damaged)
       else => saved
@@ -352,13 +342,12 @@ test "a model browser's body isn't ruled out for the parts that can't be read" (
   body.add("--frontier--\r\n")
   rest = body.cut('\n').1 else ""
   start = each("--frontier", "--frontier{first_line}", first_line)
-  found = submission.parse(request_with("{start}\r\n{rest}"))
+  found = submission.parse(request_of("{start}\r\n{rest}", :absent, has_request_line: false))
   expect found.ending == :complete or judge(form_with(browser.markup_of(items)), found) == :possible
 }
 
 test "nor for which of its lines have lost their CR" (items: Items, pick: u16, losses: List<Bool>) {
-  choices = browser.bodies_of(items, 2).keys()
-  entries = entries_of(choices[Int(pick) % choices.size])
+  entries = entries_of(pick_body(items, 2, pick))
   var saved = ""
   for at, line in body_of(entries).lines() {
     saved.add(line + if losses.get(at) == true { "\n" } else { "\r\n" })
@@ -389,12 +378,13 @@ test "parts that can't be read hide no other field, and so never two answers" (
   is_request: Bool,
 ) {
   entries = entries_of("r=1 r=2")
-  parts = entries.map(sent => body_of([sent]).replace("--frontier--\r\n", ""))
+  parts = entries.map(part_of)
   rubble = [before, between, after].map(heap => heap.map(part => part.text).join(""))
   body = rubble[0] + parts[0] + rubble[1] + parts[1] + rubble[2] + "--frontier--\r\n"
 
   // With a colon in it, a boundary's line can pass for a header.
-  saved = (if is_request { request_with(body).replace("=frontier", `="frontier"`) } else { body })
+  request = request_of(body, :absent, `multipart/form-data; boundary="frontier"`, false)
+  saved = (if is_request { request } else { body })
     .replace("frontier", each("frontier", "front:ier"))
     .replace("\r\n", each("\r\n", "\n"))
   found = submission.parse(saved)
@@ -422,8 +412,7 @@ fn check_reasons(items: [Item], bodies: [Text]) {
 }
 
 test "each reason is true of a body with one change" (items: Items, pick: u16) {
-  choices = browser.bodies_of(items, 1).keys()
-  check_reasons(items, neighbors_of(choices[Int(pick) % choices.size]))
+  check_reasons(items, neighbors_of(pick_body(items, 1, pick)))
 }
 
 type Picks = List<u8> where it.size <= 5

@@ -14,19 +14,42 @@ pub fn entries_of(short: Str) -> List<Entry> {
   })
 }
 
+pub fn entry(short: Str) -> Entry { entries_of(short)[0] }
+
 // Writes the body that a browser would, with the boundary "frontier".
-pub fn body_of(entries: [Entry]) -> Text {
-  var body = ""
-  for entry in entries {
-    body.add("--frontier\r\nContent-Disposition: form-data; name=\"{entry.name}\"")
-    body.add(match entry.value {
-      :text(text) => "\r\n\r\n{text.replace("\n", "\r\n")}\r\n"
-      :file(name, size, media_type) =>
-        "; filename=\"{name}\"\r\nContent-Type: {media_type}\r\n\r\n{"x".repeat(size)}\r\n"
-      :no_file => "; filename=\"\"\r\nContent-Type: application/octet-stream\r\n\r\n\r\n"
-      :garbled | :cut => panic("no browser sends that")
-    })
+pub fn body_of(entries: [Entry]) -> Text { entries.map(part_of).join("") + "--frontier--\r\n" }
+
+pub fn part_of(sent: Entry) -> Text {
+  "--frontier\r\nContent-Disposition: form-data; name=\"{sent.name}\"" + match sent.value {
+    :text(text) => "\r\n\r\n{text.replace("\n", "\r\n")}\r\n"
+    :file(name, size, media_type) =>
+      "; filename=\"{name}\"\r\nContent-Type: {media_type}\r\n\r\n{"x".repeat(size)}\r\n"
+    :no_file => "; filename=\"\"\r\nContent-Type: application/octet-stream\r\n\r\n\r\n"
+    :garbled | :cut => panic("no browser sends that")
+  }
+}
+
+pub fn whole(short: Str) -> Text { body_of(entries_of(short)) }
+
+// The body stops inside its last value.
+pub fn cut_off(short: Str) -> Text { whole(short).trim_suffix("\r\n--frontier--\r\n") }
+
+// What a request's Content-Length says.
+pub type Length = exact | declared(Int) | absent
+
+pub fn request_of(
+  body: Str,
+  length: Length = :exact,
+  content_type: Str = "multipart/form-data; boundary=frontier",
+  has_request_line: Bool = true,
+  other_headers: Str = "",
+) -> Text {
+  request_line = if has_request_line { "POST /q HTTP/1.1\r\n" } else { "" }
+  length_line = match length {
+    :exact => "Content-Length: {body.size}\r\n"
+    :declared(size) => "Content-Length: {size}\r\n"
+    :absent => ""
   }
 
-  body + "--frontier--\r\n"
+  "{request_line}Content-Type: {content_type}\r\n{length_line}{other_headers}\r\n{body}"
 }

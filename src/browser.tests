@@ -75,12 +75,23 @@ fn options(first: Word, second: Word) -> Text {
   "<option>{first.text}</option><option>{second.text}</option>"
 }
 
+// Entries that a form of items may send, in the short form.
+pub const words = [
+  "a=", "a=1", "a=2", "b=", "b=1", "b=2", "a@", "a@f", "b@", "b@f", "a.x=1", "a.y=1",
+]
+
 // One way to fill in the form. The body is in the short form, with a space after each entry.
 pub data Visit { body: Text, mistaken_lines: List<Int> }
 
 // The customer only ever types a Word, and chooses at most `most_files` files at once.
 pub fn bodies_of(items: [Item], most_files: Int) -> Set<Text> {
   Set.of(visits_to(items, most_files, _ => true).map(visit => visit.body))
+}
+
+// Chooses one of the form's bodies by a generated number.
+pub fn pick_body(items: [Item], most_files: Int, pick: u16) -> Text {
+  choices = bodies_of(items, most_files).keys()
+  choices[Int(pick) % choices.size]
 }
 
 pub fn visits_sending(items: [Item], body: Str) -> List<Visit> {

@@ -1,5 +1,5 @@
 import ./bodies { entries_of }
-import ./pages { form_with }
+import ./pages { form_with, radios }
 import ./report { Version }
 import ./submission { Ending, Submission }
 
@@ -14,7 +14,6 @@ fn under(heading: Heading, causes: [Str]) -> Set<Cause> {
 
 const optional = "<input name='a'/>"
 const required = "<input name='a' required=''/>"
-const radios = "<input name='r' type='radio' value='1'/><input name='r' type='radio' value='2'/>"
 
 const boxes =
   "<input name='r' type='checkbox' value='1'/><input name='r' type='checkbox' value='2'/>"

@@ -1,6 +1,6 @@
-import ./bodies { body_of, entries_of }
-import ./browser { Item }
-import ./pages { form_with }
+import ./bodies { body_of, entries_of, entry, request_of, whole }
+import ./browser { Item, pick_body, words }
+import ./pages { form_with, radios }
 import ./report { Version }
 import ./submission { Ending, Entry }
 
@@ -9,8 +9,6 @@ fn verdict_on(fields: Str, names: [Text], short: Str, take ending: Ending = :com
 }
 
 fn is_sound(verdict: Verdict) -> Bool { verdict is :fits(fit) and fit.mistakes.is_empty() }
-
-fn entry(short: Str) -> Entry { entries_of(short)[0] }
 
 test "an ignored control is neither missing nor a mistake" {
   field = each(
@@ -66,12 +64,10 @@ test "an ignored field may come anywhere, any number of times, with anything in 
 
 test "a part that can't be read keeps its place among the fields that remain" {
   form = form_without(form_with("<input name='a'/><input name='b'/><input name='c'/>"), ["g"])
-  expect judge(form, submission.parse(body_of(entries_of(`g= g= a= b"= c=`)))) == :possible
-  expect judge(form, submission.parse(body_of(entries_of(`g= a= c= b"= g=`))))
+  expect judge(form, submission.parse(whole(`g= g= a= b"= c=`))) == :possible
+  expect judge(form, submission.parse(whole(`g= a= c= b"= g=`)))
     == :ruled_out([:out_of_order(entry("c="), entry("a="))])
 }
-
-const radios = "<input type='radio' name='r' value='1'/><input type='radio' name='r' value='2'/>"
 
 test "two answers from an ignored radio group are flagged, and nothing else about it is" {
   fields = "<input type='hidden' name='r'/>" + radios
@@ -92,19 +88,12 @@ type Items = List<Item> where it.size <= 4
 // Each is where to add a field to a body, and which of the words it is.
 type Additions = List<(u8, u8)> where it.size <= 3
 
-const words = ["a=", "a=1", "a=2", "b=", "b=1", "b=2", "a@", "a@f", "b@", "b@f", "a.x=1", "a.y=1"]
-
 fn with_added(take entries: List<Entry>, additions: Additions, choices: [Str]) -> List<Entry> {
   for (at, pick) in additions {
     entries.insert(Int(at) % (entries.size + 1), entry(choices[Int(pick) % choices.size]))
   }
 
   entries
-}
-
-fn pick_body(items: [Item], pick: u16) -> List<Entry> {
-  choices = browser.bodies_of(items, 1).keys()
-  entries_of(choices[Int(pick) % choices.size])
 }
 
 fn stripped(entries: [Entry], names: [Text]) -> List<Entry> {
@@ -119,20 +108,20 @@ test "a body fits if the model browser sends one that's the same but for ignored
   additions: Additions,
   lost_at: u8?,
 ) {
-  var entries = with_added(pick_body(items, pick), additions, words)
+  var entries = with_added(entries_of(pick_body(items, 1, pick)), additions, words)
   if lost_at is some(at) and not entries.is_empty() { _ = entries.remove(Int(at) % entries.size) }
 
   form = form_with(browser.markup_of(items))
   most_files = entries.count(sent => sent.value is :file(_, _, _))
   sendable = browser.bodies_of(items, most_files).map(body => entries_of(body))
-  whole = Submission { entries, ending: :complete }
+  submission = Submission { entries, ending: :complete }
   for names in name_lists {
-    is_flagged = audit.judge(form, whole) is :ruled_out(found)
+    is_flagged = audit.judge(form, submission) is :ruled_out(found)
       and names.any(name => found.has(:two_answers(name)))
     rest = stripped(entries, names)
     rests = sendable.map(body => stripped(body, names))
     reduced = form_without(form, names)
-    expect (judge(reduced, whole) is :fits(_)) == (rests.has(rest) and not is_flagged)
+    expect (judge(reduced, submission) is :fits(_)) == (rests.has(rest) and not is_flagged)
     expect (judge(reduced, Submission { entries, ending: :cut_off }) is :possible)
       == (rests.any(other => other.first_items(rest.size) == rest) and not is_flagged)
   }
@@ -143,7 +132,7 @@ test "ignoring a name rules out no body that fitted, and takes away just that na
   pick: u16,
 ) {
   form = form_with(browser.markup_of(items))
-  sent = Submission { entries: pick_body(items, pick), ending: :complete }
+  sent = Submission { entries: entries_of(pick_body(items, 1, pick)), ending: :complete }
   :fits(before) = audit.judge(form, sent) else panic("the browser sent it")
   for names in name_lists {
     :fits(after) = judge(form_without(form, names), sent) else panic("{names} ruled it out")
@@ -161,7 +150,7 @@ test "adding an ignored field that no version has never changes a block" (
   versions =
     [items, other].map(fields => Version { label: "v", form: form_with(browser.markup_of(fields)) })
   ignoring = versions.map(version => Version { ..version, form: form_without(version.form, ["g"]) })
-  entries = with_added(pick_body(items, pick), additions, words)
+  entries = with_added(entries_of(pick_body(items, 1, pick)), additions, words)
   tagged = with_added(entries, tags, ["g=", "g=1", "g@", "g@f"])
   expect block_on(tagged, ignoring) == block_on(entries, versions)
   expect block_on(entries, ignoring) == block_on(entries, versions)
@@ -173,7 +162,7 @@ test "a whole body's block only has an ignored name for two answers" (
   additions: Additions,
 ) {
   form = form_with(browser.markup_of(items))
-  entries = with_added(each(pick_body(items, pick), []), additions, words)
+  entries = with_added(each(entries_of(pick_body(items, 1, pick)), []), additions, words)
   for names in name_lists {
     block = block_on(entries, [Version { label: "v", form: form_without(form, names) }])
     for name in names {
@@ -184,6 +173,6 @@ test "a whole body's block only has an ignored name for two answers" (
 
 // Without its headers, a body that has no fields is cut off.
 fn block_on(entries: [Entry], versions: [Version]) -> Text {
-  saved = "Content-Type: multipart/form-data; boundary=frontier\r\n\r\n{body_of(entries)}"
+  saved = request_of(body_of(entries), :absent, has_request_line: false)
   report.on_submission("s", submission.parse(saved), versions).block(versions)
 }

@@ -1,6 +1,6 @@
 // These tests run the real main on a simulated machine.
 import server/scenarios { CommandResult, run_command, write_file }
-import ./bodies { body_of, entries_of }
+import ./bodies { body_of, cut_off, entries_of, request_of, whole }
 import ./pages { page_with }
 import ./submission { Entry }
 
@@ -10,7 +10,7 @@ fn with_tool(scene: fn()) {
   scenarios.run(main, autostart: false, () => {
     write_file("v1", page_with(common))
     write_file("v2", page_with(common + "<input type='file' name='photo'/>"))
-    write_file("good", body_of(entries_of("name=Ann")))
+    write_file("good", whole("name=Ann"))
     scene()
   })
 }
@@ -37,9 +37,9 @@ test "it reports the version that fits, and the field that rules out the other" 
 
 test "customer mistakes are kept apart from bodies that the form can't have sent" with scenarios {
   with_tool(() => {
-    write_file("blank", body_of(entries_of("name=")))
-    write_file("extra", body_of(entries_of("name=Ann age=4")))
-    write_file("short", body_of(entries_of("name=Ann")).trim_suffix("n\r\n--frontier--\r\n"))
+    write_file("blank", whole("name="))
+    write_file("extra", whole("name=Ann age=4"))
+    write_file("short", whole("name=Ann").trim_suffix("n\r\n--frontier--\r\n"))
     write_file("plain", "name=Ann")
     expect run_command("-f v1 blank extra short plain") == CommandResult {
       exit_code: 1,
@@ -73,7 +73,7 @@ test "--varies and --form-id" with scenarios {
   with_tool(() => {
     quote = page_with("<input type='hidden' name='token' value='1'/>")
     write_file("two", "<p>{quote.replace("<form", "<form id='q'")}{page_with("")}</p>")
-    write_file("sent", body_of(entries_of("token=2")))
+    write_file("sent", whole("token=2"))
     expect run_command("-f two sent")
       == refusal("two: has several forms. Choose one with --form-id")
     expect run_command("-f two --form-id q sent").exit_code == 1
@@ -116,9 +116,9 @@ table Saved | exit_code: u8 | headline: Str {
 test "the exit code is the worst submission's, whatever order they're in" with scenarios {
   saved = [each(Saved.all), each(Saved.all)]
   with_tool(() => {
-    good = body_of(entries_of("name=Ann"))
-    write_file("blank", body_of(entries_of("name=")))
-    write_file("extra", body_of(entries_of("name=Ann age=4")))
+    good = whole("name=Ann")
+    write_file("blank", whole("name="))
+    write_file("extra", whole("name=Ann age=4"))
     write_file("short", good.trim_suffix("--\r\n"))
     write_file("long", good + "more")
 
@@ -238,7 +238,7 @@ test "an invalid pattern blames nobody, and is warned about once for each contro
   with_tool(() => {
     write_file("f", page_with("\n<input name='surname' pattern='[a-z-]+'/>"))
     write_file("g", page_with("<input name='surname' pattern='[a-z-]+'/>\n".repeat(2)))
-    write_file("s", body_of(entries_of("surname=O'Neill")))
+    write_file("s", whole("surname=O'Neill"))
     warnings = [("f", 2), ("g", 1), ("g", 2)].map(((form, line)) => {
       "quote-audit: {form}: \"surname\" (line {line}): "
         + "its pattern isn't checked, since it's invalid or unsupported\n"
@@ -259,7 +259,7 @@ test "a pattern counts when the kindest reading and version are chosen" with sce
       "\n<input type='checkbox' name='ref' value='none'/>\n<input name='ref' pattern='[a-z]+'/>"
     write_file("f", page_with(fields + "\n<input type='checkbox' name='ref' value='7'/>"))
     write_file("g", page_with(fields))
-    write_file("s", body_of(entries_of("ref=none ref=7")))
+    write_file("s", whole("ref=none ref=7"))
     expect run_command("-f f -f g s") == CommandResult {
       stdout: """
         s: complete
@@ -296,11 +296,6 @@ fn expect_batch(options: Str, forms: [Text], bodies: [Text], expected: CommandRe
     expect run_command(command) == expected
   })
 }
-
-fn whole(short: Str) -> Text { body_of(entries_of(short)) }
-
-// The body stops inside its last value.
-fn cut_off(short: Str) -> Text { whole(short).trim_suffix("\r\n--frontier--\r\n") }
 
 const cover =
   "<input name='cover' type='radio' value='basic'/><input name='cover' type='radio' value='full'/>"
@@ -532,12 +527,10 @@ const details = name_and_reg + "\n<input name='dob' type='date'/>"
 
 test "--ignore passes over a field wherever it comes, and takes any name, even twice"
     with scenarios {
-  tagged = whole("name=Ann reg=AB1 dob=1980-01-02 _ga=GA1.2")
   bodies = [
     whole("_ga=GA1.2 name=Ann reg=AB1 dob=1980-01-02"),
     whole("name=Ann _ga@t.gif reg=AB1 dob=1980-01-02"),
-    "POST /q HTTP/1.1\r\nContent-Type: multipart/form-data; boundary=frontier\r\n"
-      + "Content-Length: {tagged.size}\r\n\r\n{tagged}",
+    request_of(whole("name=Ann reg=AB1 dob=1980-01-02 _ga=GA1.2")),
     whole("name=Ann reg=AB1 dob=1980-01-02"),
   ]
   stdout = """
@@ -700,11 +693,6 @@ test "--ignore stops the warning about a pattern, but not the flag on two answer
   expect_batch("--ignore promo --ignore cover", [fields], bodies, expected)
 }
 
-// A request with all of its headers.
-fn posted(body: Str, content_type: Str = "multipart/form-data; boundary=frontier") -> Text {
-  "POST /q HTTP/1.1\r\nContent-Type: {content_type}\r\nContent-Length: {body.size}\r\n\r\n{body}"
-}
-
 test "a bare body is cut off where a retry starts inside a value or an upload" with scenarios {
   template = whole("claims=TEXT licence@l.pdf")
   retry = template.replace("TEXT", "Hit a wall in 2020")
@@ -712,7 +700,7 @@ test "a bare body is cut off where a retry starts inside a value or an upload" w
     retry.cut_text("wall").0 + retry,
     retry.cut_text("xx").0 + "SCAN-" + retry,
     template.replace("TEXT", "Ref --frontier was mine"),
-    posted(template.replace("TEXT", "Ref --frontier\r\nwas mine")),
+    request_of(template.replace("TEXT", "Ref --frontier\r\nwas mine")),
   ]
   stdout = """
     a.txt: cut off inside "claims"
@@ -736,7 +724,7 @@ test "a bare body is cut off where a retry starts inside a value or an upload" w
 
 test "--causes doesn't show a file's name that has run into its field's" with scenarios {
   damaged = ["Ann", "Bo"].map(
-    name => posted(whole("name={name} licence@{name}.pdf")).replace(`"; filename="`, "")
+    name => request_of(whole("name={name} licence@{name}.pdf")).replace(`"; filename="`, "")
   )
   stdout = """
     Couldn't have been sent:
@@ -809,12 +797,15 @@ fn with_encodings(scene: fn()) {
     write_file("v2", "<form method='post'>{fields}</form>")
     write_file("v3", page_with(fields + "<button/><button formenctype='{urlencoded}'/>"))
     write_file("v4", "<form method='get'>{fields}</form>")
-    write_file("a", posted("name=Ann&licence=l.pdf", urlencoded))
+    write_file("a", request_of("name=Ann&licence=l.pdf", content_type: urlencoded))
     write_file(
       "b",
-      posted("name=Bo&licence=m.pdf", "Application/X-WWW-Form-Urlencoded; charset=UTF-8"),
+      request_of(
+        "name=Bo&licence=m.pdf",
+        content_type: "Application/X-WWW-Form-Urlencoded; charset=UTF-8",
+      ),
     )
-    write_file("c", posted(whole("name=Cy licence@l.pdf")))
+    write_file("c", request_of(whole("name=Cy licence@l.pdf")))
     scene()
   })
 }
@@ -895,7 +886,7 @@ test "an upload with a control character in its name doesn't hide two answers" w
   upload = "licence@l\u{1}.pdf"
   bodies = [
     whole("{upload} cover=basic cover=full name=Ann"),
-    posted(whole("cover=basic {upload} {upload} cover=full name=Bo")),
+    request_of(whole("cover=basic {upload} {upload} cover=full name=Bo")),
     whole("{upload} name=Cy cover=full"),
   ]
   stdout = """

@@ -1,4 +1,4 @@
-// A helper that writes forms for the tests.
+// Helpers that write forms for the tests.
 import ./form { Form }
 import ./markup
 import ./page
@@ -10,3 +10,6 @@ pub fn page_with(fields: Str) -> Text {
 pub fn form_with(fields: Str, varying: [Text] = []) -> Form {
   markup.form_of(page.find_form(page_with(fields), none), varying)
 }
+
+pub const radios =
+  "<input type='radio' name='r' value='1'/><input type='radio' name='r' value='2'/>"

@@ -1,5 +1,5 @@
 // These tests call the real Go code.
-import ./bodies { body_of, entries_of }
+import ./bodies { body_of, entries_of, request_of, whole }
 
 fn body_with(disposition: [u8], content: [u8]) -> List<u8> {
   concat(["--b\r\nContent-Disposition: ", disposition, "\r\n\r\n", content, "\r\n--b--\r\n"])
@@ -79,7 +79,7 @@ test "a part needs one form-data disposition with a name" {
 }
 
 test "other damage is malformed" {
-  body = body_of(entries_of("a=1"))
+  body = whole("a=1")
   expect parse("a=1&b=2").ending == :malformed(:not_multipart)
   expect parse(body + "more").ending == :malformed(:data_after_end)
   expect parse(body.replace("1\r\n", "1\n")).ending == :malformed(:mixed_line_breaks)
@@ -98,25 +98,21 @@ test "damage anywhere is read without a panic" (position: u16, byte: u8) {
   expect found.ending != :complete or found.entries.size >= Sample.all.size - 1
 }
 
-fn request_of(body: Str, length: Int) -> Text {
-  "POST /quote HTTP/1.1\r\nContent-Type: multipart/form-data; boundary=\"frontier\"\r\n"
-    + "Content-Length: {length}\r\n\r\n{body}"
-}
-
 test "a body may follow headers, with or without a request line" {
   entries = entries_of(each("", "a=1 a=2 photo@car.jpg"))
   body = body_of(entries)
   saved = each(
-    request_of(body, body.size),
-    request_of(body + "\n", body.size),
+    request_of(body),
+    request_of(body, content_type: `multipart/form-data; boundary="frontier"`),
+    request_of(body + "\n", :declared(body.size)),
     "content-type: multipart/form-data; boundary=frontier\n\n{body}",
   )
   expect parse(saved) == Submission { entries, ending: :complete }
 }
 
 test "a request that stops at any byte is cut off" {
-  body = body_of(entries_of("a=1 photo@car.jpg"))
-  request = request_of(body, body.size).bytes
+  body = whole("a=1 photo@car.jpg")
+  request = request_of(body).bytes
   for size in 0..request.size { expect parse(request[..size]).ending == :cut_off }
 }
 
@@ -127,27 +123,28 @@ test "any submission is cut off, wherever it stops" (
   stop: u16,
 ) {
   body = body_of([first.entry] + rest.map(sample => sample.entry))
-  saved = if is_request { request_of(body, body.size) } else { copy body.trim_end() }
+  saved = if is_request { request_of(body) } else { copy body.trim_end() }
   expect parse(saved.bytes[..saved.size - 1 - Int(stop) % saved.size]).ending == :cut_off
 }
 
 test "a value that ends as the closing boundary does doesn't close the body" {
-  body = body_of(entries_of("a=x--frontier--"))
+  body = whole("a=x--frontier--")
   expect parse(body.trim_suffix("--frontier--\r\n")).ending == :cut_off
 }
 
 test "a body has to agree with its Content-Length, and be closed as well" {
-  body = body_of(entries_of("a=1"))
-  expect parse(request_of(body, body.size + 1)).ending == :cut_off
-  expect parse(request_of(body, body.size - 3)).ending == :malformed(:longer_than_declared)
-  expect parse(request_of(body[..body.size - 4], body.size - 4)).ending == :cut_off
-  expect parse(request_of(body, each(-1, Int.max_value()))).ending
+  body = whole("a=1")
+  expect parse(request_of(body, :declared(body.size + 1))).ending == :cut_off
+  expect parse(request_of(body, :declared(body.size - 3))).ending
+    == :malformed(:longer_than_declared)
+  expect parse(request_of(body[..body.size - 4])).ending == :cut_off
+  expect parse(request_of(body, :declared(each(-1, Int.max_value())))).ending
     is :malformed(:unreadable_headers(_))
 }
 
 test "a body that lost its start isn't complete, though Go would skip to the next boundary" {
-  body = body_of(entries_of("a=1 b=2"))[5..]
-  expect parse(request_of(body, body.size)).ending == :malformed(:data_before_start)
+  body = whole("a=1 b=2")[5..]
+  expect parse(request_of(body)).ending == :malformed(:data_before_start)
 }
 
 test "other kinds of request aren't read as multipart" {
@@ -198,15 +195,15 @@ test "only a line that ends with the boundary is taken for a cut, and only in a 
   text = pieces.map(piece => piece.text).join("")
   entries = entries_of("a=1") + [Entry { name: "b", value: :text(text) }] + entries_of("c=3")
   body = body_of(entries).replace("\r\n", each("\r\n", "\n"))
-  whole = Submission { entries, ending: :complete }
+  uncut = Submission { entries, ending: :complete }
   cut = Submission { entries: [entries[0], Entry { name: "b", value: :cut }], ending: :cut_off }
   has_cut = text.lines().any(line => line.ends_with("--frontier"))
-  expect parse(body) == if has_cut { cut } else { whole }
-  expect parse(request_of(body, body.size)) == whole
+  expect parse(body) == if has_cut { cut } else { uncut }
+  expect parse(request_of(body)) == uncut
 }
 
 test "nor is a header's line, a closing boundary of dashes or what follows the body" {
-  body = body_of(entries_of("a=1 b=2"))
+  body = whole("a=1 b=2")
   expect parse(body.replace("\r\n\r\n", "\r\nX-Note: a--frontier\r\n\r\n")).ending == :complete
   expect parse(body.replace("frontier", "---")).ending == :complete
   expect parse(body + "\r\na--frontier\r\n").ending == :malformed(:data_after_end)
@@ -237,13 +234,13 @@ test "a bare body after a BOM or blank lines has the same fields, in no known or
 }
 
 test "the first part that can't be read gives the reason, and ends the known order" {
-  one = parse(body_of(entries_of("a=1 b\u{1}=2 c=3")))
-  two = parse(body_of(entries_of("a=1 b\u{1}=2 c=3 d\u{2}=4 e=5")))
+  one = parse(whole("a=1 b\u{1}=2 c=3"))
+  two = parse(whole("a=1 b\u{1}=2 c=3 d\u{2}=4 e=5"))
   expect one.ending is :malformed(:unreadable_part(_))
   expect two == Submission { entries: entries_of("a=1 c=3 e=5"), ending: one.ending, gap_at: 1 }
 }
 
 test "nothing is read after the closing boundary, even past a part that can't be" {
-  body = body_of(entries_of("a=1 b\u{1}=2 c=3"))
+  body = whole("a=1 b\u{1}=2 c=3")
   expect parse(body + body).entries == entries_of("a=1 c=3")
 }

@@ -1,6 +1,6 @@
 import ./batches
-import ./bodies { body_of, entries_of }
-import ./browser { Item }
+import ./bodies { body_of, entries_of, request_of, whole }
+import ./browser { Item, pick_body }
 import ./form { Form }
 import ./pages { form_with }
 import ./submission { Entry }
@@ -87,8 +87,7 @@ type Sent { version: u8, visit: u16, harm: Harm }
 type Batch = List<Sent> where it.size <= 12
 
 fn Sent.saved(self, forms: [List<Item>]) -> List<u8> {
-  choices = browser.bodies_of(forms[Int(@version) % forms.size], 1).keys()
-  var entries = entries_of(choices[Int(@visit) % choices.size])
+  var entries = entries_of(pick_body(forms[Int(@version) % forms.size], 1, @visit))
   if @harm is :swap_ends and entries.size > 1 { entries.swap(0, entries.size - 1) }
   if @harm is :add_two_answers { entries.append(entries_of("a=1 a=2")) }
   if @harm is :cut_in_extras { entries.append(entries_of("b=1 y=1 z=1")) }
@@ -125,8 +124,8 @@ test "nothing that a customer sent is shown, wherever a request is cut or loses 
     "<input name='b' type='file'/><input name='a'/>",
     "<input name='a' type='hidden'/><input name='b'/>",
   ].map(fields => Version { label: "v", form: form_with(fields) })
-  body = body_of(entries_of("a=QQ b@QQ.exe")).replace("xxxx", "QQQQ")
-  request = "Content-Type: multipart/form-data; boundary=frontier\r\nCookie: QQ\r\n\r\n{body}"
+  body = whole("a=QQ b@QQ.exe").replace("xxxx", "QQQQ")
+  request = request_of(body, :absent, has_request_line: false, other_headers: "Cookie: QQ\r\n")
   var tally = Tally(1)
   for at in 0..request.size {
     for saved in [request[..at] + "", request[..at] + request[at + 1..]] {
@@ -151,11 +150,10 @@ test "nor whatever stretch a request has lost from its body" (pick: u16) {
   // The value looks like a part's header, so it can be read as one.
   typed = Entry { name: "a", value: :text("Content-Disposition: form-data; name=QQ\n\nQQ") }
   body = body_of([typed] + entries_of("b@QQ.pdf")).replace("xxxx", "QQQQ")
-  head =
-    "Content-Type: multipart/form-data; boundary=frontier\r\nContent-Length: {body.size}\r\n\r\n"
   start = Int(pick) % body.size
   for end in start + 1..=body.size {
-    sent = submission.parse(head + body[..start] + body[end..])
+    saved = request_of(body[..start] + body[end..], :declared(body.size), has_request_line: false)
+    sent = submission.parse(saved)
     found = causes.explain(report.on_submission("s", sent, versions)).causes
     expect found.keys().filter(cause => cause.words.contains("Q")) == []
   }
