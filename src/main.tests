@@ -1,19 +1,9 @@
 // These tests run the real main on a simulated machine.
 import server/scenarios { CommandResult, run_command, write_file }
-import ./bodies { body_of, cut_off, entries_of, request_of, whole }
+import ./bodies { body_of, cut_off, request_of, whole }
+import ./commands { expect_batch, with_tool }
 import ./pages { page_with }
 import ./submission { Entry }
-
-const common = "<input name='name' required=''/>\n<input type='checkbox' name='offers'/>"
-
-fn with_tool(scene: fn()) {
-  scenarios.run(main, autostart: false, () => {
-    write_file("v1", page_with(common))
-    write_file("v2", page_with(common + "<input type='file' name='photo'/>"))
-    write_file("good", whole("name=Ann"))
-    scene()
-  })
-}
 
 fn refusal(message: Str) -> CommandResult {
   CommandResult { exit_code: 2, stderr: "quote-audit: {message}\n" }
@@ -130,15 +120,8 @@ test "the exit code is the worst submission's, whatever order they're in" with s
   })
 }
 
-// Audits each body against a form that has one field on each line, from line 2.
-fn expect_audit(fields: [Str], bodies: [List<Entry>], expected: CommandResult) {
-  with_tool(() => {
-    write_file("f", page_with("\n{fields.join("\n")}\n"))
-    names = List.filled_by(bodies.size, at => "s{at + 1}")
-    for at, entries in bodies { write_file(names[at], body_of(entries)) }
-    expect run_command("--form f {names.join(" ")}") == expected
-  })
-}
+// Puts one field on each line, from line 2.
+fn on_lines(fields: [Str]) -> Text { "\n{fields.join("\n")}\n" }
 
 fn photo(name: Str, media_type: Str) -> Entry {
   Entry { name: "photo", value: :file(name, 4, media_type) }
@@ -146,30 +129,30 @@ fn photo(name: Str, media_type: Str) -> Entry {
 
 test "a program sent as a photo is a customer mistake" with scenarios {
   fields = ["<input type='file' name='photo' multiple='multiple' accept='image/*, .pdf'/>"]
-  bodies: List<List<Entry>> = [
-    [
+  bodies = [
+    body_of([
       photo("car.jpg", "image/jpeg"),
       photo("setup.exe", "application/x-msdownload"),
       photo("notes.txt", "text/plain"),
-    ],
-    [photo("SCAN.PDF", "application/pdf"), photo("car.heic", "application/octet-stream")],
-    entries_of("photo@"),
+    ]),
+    body_of([photo("SCAN.PDF", "application/pdf"), photo("car.heic", "application/octet-stream")]),
+    whole("photo@"),
   ]
   stdout = """
-    s1: customer mistake
-      f: fits, with customer mistakes
+    a.txt: customer mistake
+      v1.xhtml: fits, with customer mistakes
         "photo" (line 2) isn't an accepted kind of file: "setup.exe"
 
-    s2: complete
-      f: fits
+    b.txt: complete
+      v1.xhtml: fits
 
-    s3: complete
-      f: fits
+    c.txt: complete
+      v1.xhtml: fits
 
     3 submissions: 2 complete, 1 with customer mistakes
 
     """
-  expect_audit(fields, bodies, CommandResult { exit_code: 1, stdout })
+  expect_batch("", [on_lines(fields)], bodies, CommandResult { exit_code: 1, stdout })
 }
 
 test "an age of 17.5 is a customer mistake" with scenarios {
@@ -181,29 +164,29 @@ test "an age of 17.5 is a customer mistake" with scenarios {
     "<input type='date' name='start' min='2027-01-04' step='7'/>",
   ]
   bodies = [
-    entries_of("age=17.5 price=19.99 excess=200 call=09:30:15 start=2027-03-02"),
-    entries_of("age=18 price=0.07 excess=250 call=09:30 start=2028-01-03"),
-    entries_of("age=16.5 price= excess= call= start="),
+    whole("age=17.5 price=19.99 excess=200 call=09:30:15 start=2027-03-02"),
+    whole("age=18 price=0.07 excess=250 call=09:30 start=2028-01-03"),
+    whole("age=16.5 price= excess= call= start="),
   ]
   stdout = """
-    s1: customer mistake
-      f: fits, with customer mistakes
+    a.txt: customer mistake
+      v1.xhtml: fits, with customer mistakes
         "age" (line 2) is between its steps: "17.5"
         "excess" (line 4) is between its steps: "200"
         "call" (line 5) is between its steps: "09:30:15"
         "start" (line 6) is between its steps: "2027-03-02"
 
-    s2: complete
-      f: fits
+    b.txt: complete
+      v1.xhtml: fits
 
-    s3: customer mistake
-      f: fits, with customer mistakes
+    c.txt: customer mistake
+      v1.xhtml: fits, with customer mistakes
         "age" (line 2) is out of range: "16.5"
 
     3 submissions: 1 complete, 2 with customer mistakes
 
     """
-  expect_audit(fields, bodies, CommandResult { exit_code: 1, stdout })
+  expect_batch("", [on_lines(fields)], bodies, CommandResult { exit_code: 1, stdout })
 }
 
 test "a bad postcode is a customer mistake" with scenarios {
@@ -211,27 +194,26 @@ test "a bad postcode is a customer mistake" with scenarios {
     `<input name="postcode" maxlength="8" pattern="\d{5}|[A-Z]\d\s\d[A-Z]{2}"/>`,
     `<input name="ref" readonly="readonly" value="none" pattern="[0-9]+"/>`,
   ]
-  bodies =
-    ["123456", "N1\u{a0}9GU", "", "123456789"].map(code => entries_of("postcode={code} ref=none"))
+  bodies = ["123456", "N1\u{a0}9GU", "", "123456789"].map(code => whole("postcode={code} ref=none"))
   stdout = """
-    s1: customer mistake
-      f: fits, with customer mistakes
+    a.txt: customer mistake
+      v1.xhtml: fits, with customer mistakes
         "postcode" (line 2) doesn't match its pattern: "123456"
 
-    s2: complete
-      f: fits
+    b.txt: complete
+      v1.xhtml: fits
 
-    s3: complete
-      f: fits
+    c.txt: complete
+      v1.xhtml: fits
 
-    s4: customer mistake
-      f: fits, with customer mistakes
+    d.txt: customer mistake
+      v1.xhtml: fits, with customer mistakes
         "postcode" (line 2) is longer than 8 characters
 
     4 submissions: 2 complete, 2 with customer mistakes
 
     """
-  expect_audit(fields, bodies, CommandResult { exit_code: 1, stdout })
+  expect_batch("", [on_lines(fields)], bodies, CommandResult { exit_code: 1, stdout })
 }
 
 test "an invalid pattern blames nobody, and is warned about once for each control" with scenarios {
@@ -274,29 +256,6 @@ test "a pattern counts when the kindest reading and version are chosen" with sce
   })
 }
 
-fn expect_causes(forms: [Text], bodies: [Text], expected: CommandResult) {
-  expect_batch("--causes", forms, bodies, expected)
-}
-
-// The forms are named v1.xhtml, v2.xhtml and so on, and the bodies from a.txt on.
-fn expect_batch(options: Str, forms: [Text], bodies: [Text], expected: CommandResult) {
-  with_tool(() => {
-    var command = copy options
-    for at, fields in forms {
-      write_file("v{at + 1}.xhtml", page_with(fields))
-      command.add(" --form v{at + 1}.xhtml")
-    }
-
-    for at, body in bodies {
-      name = "{Char('a' + u8(at))}.txt"
-      write_file(name, body)
-      command.add(" {name}")
-    }
-
-    expect run_command(command) == expected
-  })
-}
-
 const cover =
   "<input name='cover' type='radio' value='basic'/><input name='cover' type='radio' value='full'/>"
 
@@ -327,7 +286,7 @@ test "--causes counts each submission against its nearest version only" with sce
     7 submissions: 2 complete, 1 with customer mistakes, 4 that no version could have sent
 
     """
-  expect_causes(forms, bodies, CommandResult { exit_code: 1, stdout })
+  expect_batch("--causes", forms, bodies, CommandResult { exit_code: 1, stdout })
 }
 
 test "--causes names tied versions together, and counts a repeated cause once" with scenarios {
@@ -358,7 +317,7 @@ test "--causes names tied versions together, and counts a repeated cause once" w
     6 submissions: 2 complete, 4 with customer mistakes
 
     """
-  expect_causes(forms, bodies, CommandResult { exit_code: 1, stdout })
+  expect_batch("--causes", forms, bodies, CommandResult { exit_code: 1, stdout })
 }
 
 test "--causes gives a tie to the version that finds two answers" with scenarios {
@@ -387,7 +346,7 @@ test "--causes gives a tie to the version that finds two answers" with scenarios
     4 submissions: 1 complete, 3 that no version could have sent
 
     """
-  expect_causes(forms, bodies, CommandResult { exit_code: 1, stdout })
+  expect_batch("--causes", forms, bodies, CommandResult { exit_code: 1, stdout })
 }
 
 test "--causes gives a cut-off body's headline and reasons, and blames nobody" with scenarios {
@@ -417,7 +376,7 @@ test "--causes gives a cut-off body's headline and reasons, and blames nobody" w
     4 submissions: 1 complete, 3 cut off
 
     """
-  expect_causes(forms, bodies, CommandResult { exit_code: 1, stdout })
+  expect_batch("--causes", forms, bodies, CommandResult { exit_code: 1, stdout })
 }
 
 test "--causes shows no value and no upload's name" with scenarios {
@@ -452,12 +411,13 @@ test "--causes shows no value and no upload's name" with scenarios {
     6 submissions: 1 with customer mistakes, 3 that no version could have sent, 2 malformed
 
     """
-  expect_causes(forms, bodies, CommandResult { exit_code: 1, stdout })
+  expect_batch("--causes", forms, bodies, CommandResult { exit_code: 1, stdout })
 }
 
 test "--causes prints just the summary if all are complete" with scenarios {
   first = "<input name='name'/><input name='extra' type='checkbox' value='legal'/>"
-  expect_causes(
+  expect_batch(
+    "--causes",
     [first, first + "<input name='dob'/>"],
     [whole("name=Ann"), whole("name=Ann extra=legal dob=1980-01-02")],
     CommandResult { stdout: "2 submissions: 2 complete\n" },
@@ -743,7 +703,8 @@ test "--causes doesn't show a file's name that has run into its field's" with sc
     3 submissions: 1 that no version could have sent, 2 cut off
 
     """
-  expect_causes(
+  expect_batch(
+    "--causes",
     ["<input name='name'/><input name='licence' type='file'/>"],
     damaged + [whole("name=Cy licence@Cy.pdf _ga=GA1.2")],
     CommandResult { exit_code: 1, stdout },
@@ -904,7 +865,7 @@ test "an upload with a control character in its name doesn't hide two answers" w
 
     """
   fields = "<input name='licence' type='file'/>{cover}<input name='name'/>"
-  expect_causes([fields], bodies, CommandResult { exit_code: 1, stdout })
+  expect_batch("--causes", [fields], bodies, CommandResult { exit_code: 1, stdout })
 }
 
 test "a folder's upload may send several files" with scenarios {
