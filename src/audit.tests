@@ -1,5 +1,5 @@
-import ./bodies { body_of, entries_of, entry, part_of, request_of, whole }
-import ./browser { Item, Visit, pick_body, words }
+import ./bodies { entries_of, entry }
+import ./browser { Item, Items, Visit, pick_body, words }
 import ./pages { form_with, radios }
 import ./reasons { Case }
 import ./submission { Ending, Entry }
@@ -218,38 +218,6 @@ test "a slider sends just the values that it can stop at" (
     == if stops.is_empty() { in_range } else { stops }
 }
 
-test "a field isn't out of order because the one before it can't be read" {
-  form = form_with("<input name='a'/><input name='b' type='file'/><input name='c'/>")
-  saved = each(
-    whole(`a=1 b@5"dent.jpg c=3`),
-    request_of(whole("a=1 b@f c=3")[5..], :absent, has_request_line: false),
-  )
-  expect judge(form, submission.parse(saved)) == :possible
-}
-
-test "the fields before one that can't be read still have to be in order" {
-  form = form_with("<input name='a'/><input name='b' type='file'/><input name='c'/>")
-  found = submission.parse(whole(`c=3 b@5"dent.jpg a=1`))
-  expect judge(form, found) == :ruled_out([:out_of_order(entry("c=3"), none)])
-}
-
-test "a value isn't blamed for line breaks that change partway through the body" {
-  body = whole("a=1 b=2")
-  saved = each(
-    body.replace("--frontier\r\n", "--frontier\n"),
-    body.replace("1\r\n", "1\n"),
-    request_of(
-      "--frontier\na:\r\n" + body.trim_prefix("--frontier\r\n"),
-      :absent,
-      has_request_line: false,
-    ),
-  )
-  expect judge(form_with("<input name='a'/><input name='b'/>"), submission.parse(saved))
-    == :possible
-}
-
-type Items = List<Item> where it.size <= 5
-
 // Returns the body, and those made from it by dropping, adding or swapping one entry.
 fn neighbors_of(body: Str) -> List<Text> {
   sent = body.words().map(word => "{word} ")
@@ -298,99 +266,6 @@ test "a changed body fits only if the model browser could send it too" (items: I
     expect (judge(form, Submission { entries, ending: :cut_off }) is :possible)
       == sendable.any(other => other.starts_with(short))
   }
-}
-
-test "a model browser's body that stops at any byte neither fits nor is ruled out" (
-  items: Items,
-  pick: u16,
-  stop: u16,
-) {
-  body = whole(pick_body(items, 2, pick)).trim_end().bytes
-  found = submission.parse(body[..Int(stop) % body.size])
-  expect found.ending == :cut_off
-  expect judge(form_with(browser.markup_of(items)), found) == :possible
-}
-
-// Ways to spoil a part's header so that it has no name, or can't be read at all.
-table Damage  | whole: Str        | damaged: Str {
-  no_name     | "; name="         | "; nome="
-  open_quote  | "; name=\""       | "; name=\"\""
-  not_a_field | "form-data"       | "attachment"
-  no_header   | "Disposition"     | "Description"
-  control     | "; name=\""       | "; name=\"\u{1}"
-  no_colon    | "Disposition:"    | "Disposition"
-  indented    | "Content-Dis"     | " Content-Dis"
-  run_in      | "\r\nContent-Dis" | " Content-Dis"
-}
-
-test "a model browser's body isn't ruled out for the parts that can't be read" (
-  items: Items,
-  pick: u16,
-  damages: List<Damage?>,
-  first_line: Text,
-) {
-  var body = ""
-  for at, sent in entries_of(pick_body(items, 2, pick)) {
-    saved = part_of(sent)
-    body.add(match damages.get(at) {
-      some(some(damage)) => saved.replace(damage.whole, damage.damaged)
-      else => saved
-    })
-  }
-
-  // Go passes over the first part too, if the line before it isn't the boundary.
-  body.add("--frontier--\r\n")
-  rest = body.cut('\n').1 else ""
-  start = each("--frontier", "--frontier{first_line}", first_line)
-  found = submission.parse(request_of("{start}\r\n{rest}", :absent, has_request_line: false))
-  expect found.ending == :complete or judge(form_with(browser.markup_of(items)), found) == :possible
-}
-
-test "nor for which of its lines have lost their CR" (items: Items, pick: u16, losses: List<Bool>) {
-  entries = entries_of(pick_body(items, 2, pick))
-  var saved = ""
-  for at, line in body_of(entries).lines() {
-    saved.add(line + if losses.get(at) == true { "\n" } else { "\r\n" })
-  }
-
-  found = submission.parse(each(saved, copy saved.trim_end()))
-  if found.ending == :complete {
-    expect found.entries == entries
-  } else {
-    expect judge(form_with(browser.markup_of(items)), found) == :possible
-  }
-}
-
-// Parts that give no field, as they're saved.
-table Rubble  | text: Str {
-  control     | "--frontier\r\nContent-Disposition: form-data; name=\"f\"; filename=\"\u{0}\"\r\n\r\nx\r\n"
-  no_colon    | "--frontier\r\nContent-Disposition\r\n\r\nx\r\n"
-  no_name     | "--frontier\r\n\r\nx\r\n"
-  only_header | "--frontier\r\nContent-Disposition: form-data; name=\"f\"\r\n"
-  empty       | "--frontier\r\n"
-  false_start | "--frontier\r\n\r\nx\r\n--frontier form-data\r\n\r\nx\r\n"
-}
-
-test "parts that can't be read hide no other field, and so never two answers" (
-  before: List<Rubble>,
-  between: List<Rubble>,
-  after: List<Rubble>,
-  is_request: Bool,
-) {
-  entries = entries_of("r=1 r=2")
-  parts = entries.map(part_of)
-  rubble = [before, between, after].map(heap => heap.map(part => part.text).join(""))
-  body = rubble[0] + parts[0] + rubble[1] + parts[1] + rubble[2] + "--frontier--\r\n"
-
-  // With a colon in it, a boundary's line can pass for a header.
-  request = request_of(body, :absent, `multipart/form-data; boundary="frontier"`, false)
-  saved = (if is_request { request } else { body })
-    .replace("frontier", each("frontier", "front:ier"))
-    .replace("\r\n", each("\r\n", "\n"))
-  found = submission.parse(saved)
-  expect found.entries == entries
-  expect (found.ending is :malformed(_)) == rubble.any(text => not text.is_empty())
-  expect judge(form_with(radios), found) == :ruled_out([:two_answers("r")])
 }
 
 fn check_reasons(items: [Item], bodies: [Text]) {

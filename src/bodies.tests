@@ -29,6 +29,11 @@ pub fn part_of(sent: Entry) -> Text {
   }
 }
 
+// A body of one part, whose header and content may be what no browser sends.
+pub fn body_with(disposition: [u8], content: [u8]) -> List<u8> {
+  concat(["--b\r\nContent-Disposition: ", disposition, "\r\n\r\n", content, "\r\n--b--\r\n"])
+}
+
 pub fn whole(short: Str) -> Text { body_of(entries_of(short)) }
 
 // The body stops inside its last value.
@@ -52,4 +57,15 @@ pub fn request_of(
   }
 
   "{request_line}Content-Type: {content_type}\r\n{length_line}{other_headers}\r\n{body}"
+}
+
+// Entries of each kind that a browser sends.
+pub table Sample | entry: Entry {
+  ann            | Entry { name: "driver", value: :text("Ann") }
+  bob            | Entry { name: "driver", value: :text("Bob") }
+  blank          | Entry { name: "notes", value: :text("") }
+  dashes         | Entry { name: "notes", value: :text("é\n--front\n--\n") }
+  photo          | Entry { name: "photo", value: :file("car.jpg", 9, "image/jpeg") }
+  empty_file     | Entry { name: "photo", value: :file("empty.txt", 0, "text/plain") }
+  no_photo       | Entry { name: "photo", value: :no_file }
 }

@@ -31,6 +31,9 @@ pub type Widget =
 
 pub data Item { name: Name, widget: Widget, is_required: Bool = false, is_disabled: Bool = false }
 
+// A form that's small enough to list all of its bodies.
+pub type Items = List<Item> where it.size <= 5
+
 pub fn Item.names(self) -> List<Text> {
   match @widget {
     :image => ["{@name}.x", "{@name}.y"]

@@ -2,7 +2,7 @@
 import server/scenarios { CommandResult, run_command, write_file }
 import ./bodies { body_of, cut_off, request_of, whole }
 import ./commands { expect_batch, with_tool }
-import ./pages { page_with }
+import ./pages { cover, page_with }
 import ./submission { Entry }
 
 fn refusal(message: Str) -> CommandResult {
@@ -255,9 +255,6 @@ test "a pattern counts when the kindest reading and version are chosen" with sce
     }
   })
 }
-
-const cover =
-  "<input name='cover' type='radio' value='basic'/><input name='cover' type='radio' value='full'/>"
 
 test "--causes counts each submission against its nearest version only" with scenarios {
   start = "<input name='postcode' pattern='[0-9]\{5}'/><input name='dob'/>"
@@ -653,35 +650,6 @@ test "--ignore stops the warning about a pattern, but not the flag on two answer
   expect_batch("--ignore promo --ignore cover", [fields], bodies, expected)
 }
 
-test "a bare body is cut off where a retry starts inside a value or an upload" with scenarios {
-  template = whole("claims=TEXT licence@l.pdf")
-  retry = template.replace("TEXT", "Hit a wall in 2020")
-  bodies = [
-    retry.cut_text("wall").0 + retry,
-    retry.cut_text("xx").0 + "SCAN-" + retry,
-    template.replace("TEXT", "Ref --frontier was mine"),
-    request_of(template.replace("TEXT", "Ref --frontier\r\nwas mine")),
-  ]
-  stdout = """
-    a.txt: cut off inside "claims"
-      v1.xhtml: no conflict in the fields that could be read
-
-    b.txt: cut off inside "licence"
-      v1.xhtml: no conflict in the fields that could be read
-
-    c.txt: complete
-      v1.xhtml: fits
-
-    d.txt: complete
-      v1.xhtml: fits
-
-    4 submissions: 2 complete, 2 cut off
-
-    """
-  fields = "<textarea name='claims'/><input name='licence' type='file'/>"
-  expect_batch("", [fields], bodies, CommandResult { exit_code: 1, stdout })
-}
-
 test "--causes doesn't show a file's name that has run into its field's" with scenarios {
   damaged = ["Ann", "Bo"].map(
     name => request_of(whole("name={name} licence@{name}.pdf")).replace(`"; filename="`, "")
@@ -814,58 +782,6 @@ test "--causes counts a urlencoded request under the version that lost its encty
         """,
     }
   })
-}
-
-const byte_order_mark = "\u{feff}"
-
-test "a BOM or a blank line before a bare body doesn't hide two answers" with scenarios {
-  two_answers = whole("cover=basic cover=full name=Ann")
-  bodies = [
-    byte_order_mark + two_answers,
-    "\r\n" + two_answers,
-    byte_order_mark + "\r\n\r\n" + whole("name=Ann cover=full"),
-  ]
-  stdout = """
-    a.txt: malformed: the body doesn't start with its boundary
-      v1.xhtml: ruled out
-        "cover" has more than one answer from its radio group
-
-    b.txt: malformed: the body doesn't start with its boundary
-      v1.xhtml: ruled out
-        "cover" has more than one answer from its radio group
-
-    c.txt: malformed: the body doesn't start with its boundary
-      v1.xhtml: no conflict in the fields that could be read
-
-    3 submissions: 3 malformed
-
-    """
-  expect_batch("", [cover + "<input name='name'/>"], bodies, CommandResult { exit_code: 1, stdout })
-}
-
-test "an upload with a control character in its name doesn't hide two answers" with scenarios {
-  upload = "licence@l\u{1}.pdf"
-  bodies = [
-    whole("{upload} cover=basic cover=full name=Ann"),
-    request_of(whole("cover=basic {upload} {upload} cover=full name=Bo")),
-    whole("{upload} name=Cy cover=full"),
-  ]
-  stdout = """
-    Couldn't have been sent:
-      "cover" has more than one answer from its radio group: 2 submissions
-        v1.xhtml: 2 of 3
-        in a.txt, b.txt
-
-    Cut off or malformed:
-      malformed: a part can't be read: 3 submissions
-        v1.xhtml: 3 of 3
-        in a.txt, b.txt, c.txt
-
-    3 submissions: 3 malformed
-
-    """
-  fields = "<input name='licence' type='file'/>{cover}<input name='name'/>"
-  expect_batch("--causes", [fields], bodies, CommandResult { exit_code: 1, stdout })
 }
 
 test "a folder's upload may send several files" with scenarios {

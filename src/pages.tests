@@ -13,3 +13,6 @@ pub fn form_with(fields: Str, varying: [Text] = []) -> Form {
 
 pub const radios =
   "<input type='radio' name='r' value='1'/><input type='radio' name='r' value='2'/>"
+
+pub const cover =
+  "<input name='cover' type='radio' value='basic'/><input name='cover' type='radio' value='full'/>"
