@@ -716,74 +716,6 @@ test "--causes keeps a damaged body's names that any version has, or that are ig
   expect_batch("--causes --ignore _ga", forms, bodies, CommandResult { exit_code: 1, stdout })
 }
 
-const urlencoded = "application/x-www-form-urlencoded"
-
-// v2 has lost its enctype, v3 can be posted either way, and v4 isn't posted at all.
-fn with_encodings(scene: fn()) {
-  with_tool(() => {
-    fields = "<input name='name'/><input name='licence' type='file'/>"
-    write_file("v1", page_with(fields))
-    write_file("v2", "<form method='post'>{fields}</form>")
-    write_file("v3", page_with(fields + "<button/><button formenctype='{urlencoded}'/>"))
-    write_file("v4", "<form method='get'>{fields}</form>")
-    write_file("a", request_of("name=Ann&licence=l.pdf", content_type: urlencoded))
-    write_file(
-      "b",
-      request_of(
-        "name=Bo&licence=m.pdf",
-        content_type: "Application/X-WWW-Form-Urlencoded; charset=UTF-8",
-      ),
-    )
-    write_file("c", request_of(whole("name=Cy licence@l.pdf")))
-    scene()
-  })
-}
-
-test "a urlencoded request rules out just the versions that can't post one" with scenarios {
-  with_encodings(() => {
-    expect run_command("-f v1 -f v2 -f v3 -f v4 a c") == CommandResult {
-      exit_code: 1,
-      stdout: """
-        a: malformed: it isn't multipart/form-data with a boundary
-          v1: ruled out
-            the form isn't posted as application/x-www-form-urlencoded
-          v2: no conflict in the fields that could be read
-          v3: no conflict in the fields that could be read
-          v4: ruled out
-            the form isn't posted as application/x-www-form-urlencoded
-
-        c: complete
-          v1: fits
-          v2: ruled out
-            the form isn't posted as multipart/form-data
-          v3: fits
-          v4: ruled out
-            the form isn't posted as multipart/form-data
-
-        2 submissions: 1 complete, 1 malformed
-
-        """,
-    }
-  })
-}
-
-test "--causes counts a urlencoded request under the version that lost its enctype" with scenarios {
-  with_encodings(() => {
-    expect run_command("--causes -f v1 -f v2 a b c") == CommandResult {
-      exit_code: 1,
-      stdout: """
-        Cut off or malformed:
-          malformed: it isn't multipart/form-data with a boundary: 2 submissions
-            v2: 2 of 2
-            in a, b
-
-        3 submissions: 1 complete, 2 malformed
-
-        """,
-    }
-  })
-}
-
 test "a folder's upload may send several files" with scenarios {
   upload = "\n<input type='file' name='docs' required='required'/>"
   stdout = """

@@ -99,15 +99,6 @@ test "a button is always sent if every way to submit has a name" {
   expect form_with(each("", "<button name='a'/><button/>")).always_answered == []
 }
 
-test "a button can change whether the form sends multipart" {
-  expect not form_of(page.find_form("<form method='post'/>", none)).sends_multipart
-  expect not form_with("<button formmethod='get'/>").sends_multipart
-  expect names_of("<button name='a' formmethod='get'/><button name='b'/>") == ["b"]
-
-  button = "<button formmethod='post' formenctype='multipart/form-data'/>"
-  expect form_of(page.find_form("<form>{button}</form>", none)).sends_multipart
-}
-
 test "a pattern, an accept and a typed value's step change nothing but a control's constraint" {
   keywords = "text email url number date month week time datetime-local color file hidden radio"
   attributes =

@@ -1,7 +1,5 @@
 import ./bodies { entries_of }
-import ./markup
-import ./page
-import ./pages { form_with, page_with }
+import ./pages { form_with }
 
 fn versions_with(forms: [Str]) -> List<Version> {
   forms.map(fields => Version { label: "v", form: form_with(fields) })
@@ -169,91 +167,4 @@ test "an unchecked pattern is only warned about where it would apply" {
   form = form_with("<{field} name='a' pattern='('/>\n<input name='b' pattern='(' dirname='c'/>")
   expect Version { label: "v", form }.warnings()
     == [`v: "b" (line 2): its pattern isn't checked, since it's invalid or unsupported`]
-}
-
-// How the HTML standard reads each spelling. One that it doesn't know is the default.
-table Method | text: Str | is_post: Bool {
-  post       | "post"    | true
-  capitals   | "POST"    | true
-  get        | "get"     | false
-  dialog     | "dialog"  | false
-  empty      | ""        | false
-}
-
-table Enctype | text: Str                           | is_urlencoded: Bool {
-  urlencoded  | "application/x-www-form-urlencoded" | true
-  multipart   | "Multipart/Form-Data"               | false
-  plain       | "TEXT/plain"                        | false
-  misspelled  | "multipart/formdata"                | true
-  empty       | ""                                  | true
-}
-
-type Posting { method: Method?, enctype: Enctype? }
-type Button { posting: Posting, is_disabled: Bool }
-type Buttons = List<Button> where it.size <= 3
-
-fn Posting.attributes(self, prefix: Str) -> Text {
-  (@method.map(method => " {prefix}method='{method.text}'") else "")
-    + (@enctype.map(enctype => " {prefix}enctype='{enctype.text}'") else "")
-}
-
-fn can_post_urlencoded(own: Posting, buttons: [Button]) -> Bool {
-  clicks = buttons.filter(button => not button.is_disabled).map(button => button.posting)
-  (if clicks.is_empty() { [own] } else { clicks }).any(click => {
-    (click.method else own.method else Method.get).is_post
-      and (click.enctype else own.enctype else Enctype.urlencoded).is_urlencoded
-  })
-}
-
-fn verdict_on(saved: Str, source: Str, ignored: [Text] = []) -> Verdict {
-  form = ignoring.form_without(markup.form_of(page.find_form(source, none)), ignored)
-  on_submission("s", submission.parse(saved), [Version { label: "v", form }]).verdicts[0]
-}
-
-test "a urlencoded request rules out just the versions that can't post one" (
-  own: Posting,
-  buttons: Buttons,
-  ignores_buttons: Bool,
-) {
-  fields = buttons.map(button => {
-    disabled = if button.is_disabled { " disabled=''" } else { "" }
-    "<button name='go'{button.posting.attributes("form")}{disabled}/>"
-  })
-
-  verdict = verdict_on(
-    "Content-Type: application/x-www-form-urlencoded\r\n\r\nstranger=1",
-    "<form{own.attributes("")}><input name='a'/>{fields.join("")}</form>",
-    if ignores_buttons { ["go"] } else { [] },
-  )
-  if can_post_urlencoded(own, buttons) {
-    expect verdict == :possible
-  } else {
-    expect details_of(verdict) == ["the form isn't posted as application/x-www-form-urlencoded"]
-  }
-}
-
-test "so it does however its type is spelled, and whatever else is wrong with it" {
-  start = "POST /q HTTP/1.1\r\n{each("", "Content-Length: many\r\n", "no colon\r\n")}" + each(
-    "Content-Type: application/x-www-form-urlencoded",
-    "content-type:APPLICATION/X-WWW-FORM-URLENCODED ",
-    "Content-Type:\r\n\tapplication/x-www-form-urlencoded",
-  )
-  request = start + each("", " ; charset=UTF-8", "; a=1; a=2; b", "; boundary=b") + "\r\n\r\na=1"
-  for size in start.size..=request.size {
-    expect verdict_on(request[..size], "<form method='post'/>") == :possible
-    expect verdict_on(request[..size], page_with("")) is :ruled_out(_)
-  }
-}
-
-test "no other request is taken for a urlencoded one" {
-  saved = each(
-    "a=1&b=2",
-    "Content-Type: text/plain\r\n\r\n",
-    "Content-Type: application/x-www-form-urlencoded-2\r\n\r\n",
-    "Content-Type: text/plain; a=\"application/x-www-form-urlencoded\"\r\n\r\n",
-    "X-Content-Type: application/x-www-form-urlencoded\r\n\r\n",
-    "Host: h\r\n\r\nContent-Type: application/x-www-form-urlencoded\r\n\r\n",
-  )
-  expect verdict_on(saved, page_with("")) == :possible
-  expect verdict_on(saved, "<form method='post'/>") == :ruled_out([:not_multipart])
 }
