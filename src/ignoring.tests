@@ -1,6 +1,8 @@
-import ./bodies { body_of, entries_of, entry, request_of, whole }
+import server/scenarios { CommandResult }
+import ./bodies { body_of, cut_off, entries_of, entry, request_of, whole }
 import ./browser { Item, pick_body, words }
-import ./pages { form_with, radios }
+import ./commands { expect_batch }
+import ./pages { cover, form_with, radios }
 import ./report { Version }
 import ./submission { Ending, Entry }
 
@@ -175,4 +177,175 @@ test "a whole body's block only has an ignored name for two answers" (
 fn block_on(entries: [Entry], versions: [Version]) -> Text {
   saved = request_of(body_of(entries), :absent, has_request_line: false)
   report.on_submission("s", submission.parse(saved), versions).block(versions)
+}
+
+const name_and_reg = "\n<input name='name' required='required'/>\n<input name='reg'/>"
+const details = name_and_reg + "\n<input name='dob' type='date'/>"
+
+test "--ignore passes over a field wherever it comes, and takes any name, even twice"
+    with scenarios {
+  bodies = [
+    whole("_ga=GA1.2 name=Ann reg=AB1 dob=1980-01-02"),
+    whole("name=Ann _ga@t.gif reg=AB1 dob=1980-01-02"),
+    request_of(whole("name=Ann reg=AB1 dob=1980-01-02 _ga=GA1.2")),
+    whole("name=Ann reg=AB1 dob=1980-01-02"),
+  ]
+  stdout = """
+    a.txt: complete
+      v1.xhtml: fits
+
+    b.txt: complete
+      v1.xhtml: fits
+
+    c.txt: complete
+      v1.xhtml: fits
+
+    d.txt: complete
+      v1.xhtml: fits
+
+    4 submissions: 4 complete
+
+    """
+  options = "--ignore _ga --ignore _ga --ignore nothing"
+  expect_batch(options, [details], bodies, CommandResult { stdout })
+}
+
+test "--ignore uncovers the real faults, and goes by the whole name and its case" with scenarios {
+  bodies = [
+    whole("name= reg=AB1 dob=1980-01-02 _ga=GA1.2"),
+    whole("name=Ann reg=AB1 _ga=GA1.2"),
+    whole("name=Ann reg=AB1 dob=1980-01-02 _GA=1 _ga=GA1.2 _ga_X1=1"),
+  ]
+  stdout = """
+    a.txt: customer mistake
+      v1.xhtml: fits, with customer mistakes
+        "name" (line 2) is required, and was left blank
+
+    b.txt: no version could have sent it
+      v1.xhtml: ruled out
+        "dob" is missing, but is always sent
+
+    c.txt: no version could have sent it
+      v1.xhtml: ruled out
+        "_GA" isn't a field that this version sends
+        "_ga_X1" isn't a field that this version sends
+
+    3 submissions: 1 with customer mistakes, 2 that no version could have sent
+
+    """
+  expect_batch("--ignore _ga", [details], bodies, CommandResult { exit_code: 1, stdout })
+}
+
+test "--ignore passes over a version's own controls, even those that vary" with scenarios {
+  marketing = "\n<input name='utm_source' type='hidden' value='site'/>"
+    + "\n<input name='promo' required='required' pattern='[A-Z]\{4}'/>"
+  bodies = [
+    whole("name=Ann reg=AB1 dob=1980-01-02"),
+    whole("promo=x name=Ann reg=AB1 dob=1980-01-02 utm_source=mail"),
+    whole("utm_source=site promo= name= reg=AB1 dob=1980-01-02"),
+  ]
+  stdout = """
+    a.txt: complete
+      v1.xhtml: fits
+      v2.xhtml: fits
+
+    b.txt: complete
+      v1.xhtml: fits
+      v2.xhtml: fits
+
+    c.txt: customer mistake
+      v1.xhtml: fits, with customer mistakes
+        "name" (line 2) is required, and was left blank
+      v2.xhtml: fits, with customer mistakes
+        "name" (line 4) is required, and was left blank
+
+    3 submissions: 2 complete, 1 with customer mistakes
+
+    """
+  options = "--ignore utm_source --ignore promo --varies utm_source"
+  forms: List<Text> = [details, marketing + details]
+  expect_batch(options, forms, bodies, CommandResult { exit_code: 1, stdout })
+}
+
+test "--ignore leaves the other fields' order to be judged" with scenarios {
+  bodies = [
+    whole("name=Ann _ga=GA1.2 dob=1980-01-02 reg=AB1"),
+    whole("_ga=GA1.2 reg=AB1 name=Ann dob=1980-01-02"),
+  ]
+  stdout = """
+    a.txt: no version could have sent it
+      v1.xhtml: ruled out
+        "dob" = "1980-01-02" can't come straight after "name" = "Ann"
+
+    b.txt: no version could have sent it
+      v1.xhtml: ruled out
+        "reg" = "AB1" can't come first
+
+    2 submissions: 2 that no version could have sent
+
+    """
+  expect_batch("--ignore _ga", [details], bodies, CommandResult { exit_code: 1, stdout })
+}
+
+test "--ignore doesn't change a cut-off or malformed body's headline" with scenarios {
+  bodies = [
+    cut_off("name=Ann reg=AB1 dob=1980-01-02 _ga=GA1"),
+    whole("_ga=GA1.2 name=Ann =1 reg=AB1 dob=1980-01-02").replace(`; name=""`, ""),
+  ]
+  stdout = """
+    a.txt: cut off inside "_ga"
+      v1.xhtml: no conflict in the fields that could be read
+
+    b.txt: malformed: part 3 has no form-data name
+      v1.xhtml: no conflict in the fields that could be read
+
+    2 submissions: 1 cut off, 1 malformed
+
+    """
+  expect_batch("--ignore _ga", [details], bodies, CommandResult { exit_code: 1, stdout })
+}
+
+test "--causes follows from what --ignore leaves" with scenarios {
+  bodies = [
+    whole("name=Ann reg=AB1 _ga=GA1.2"),
+    whole("name=Ann reg=AB1 dob=1980-01-02 _ga=GA1.2"),
+    whole("name= reg=AB1 dob=1980-01-02 _ga=GA1.2"),
+    whole("name=Ann dob=1980-01-02 _ga=GA1.2"),
+  ]
+  stdout = """
+    Couldn't have been sent:
+      "reg" is missing, but is always sent: 1 submission
+        v2.xhtml: 1 of 3
+        in d.txt
+
+    Customer mistakes:
+      "name" is required, and was left blank: 1 submission
+        v2.xhtml: 1 of 3
+        in c.txt
+
+    4 submissions: 2 complete, 1 with customer mistakes, 1 that no version could have sent
+
+    """
+  forms: List<Text> = [name_and_reg, details]
+  expect_batch("--causes --ignore _ga", forms, bodies, CommandResult { exit_code: 1, stdout })
+}
+
+test "--ignore stops the warning about a pattern, but not the flag on two answers" with scenarios {
+  fields = "<input name='promo' pattern='('/>\n<input name='reg' pattern='('/>" + cover
+  expected = CommandResult {
+    exit_code: 1,
+    stdout: """
+      a.txt: no version could have sent it
+        v1.xhtml: ruled out
+          "cover" has more than one answer from its radio group
+
+      1 submission: 1 that no version could have sent
+
+      """,
+    stderr: `quote-audit: v1.xhtml: "reg" (line 2): `
+      + "its pattern isn't checked, since it's invalid or unsupported\n",
+  }
+
+  bodies = [whole("reg=AB1 cover=basic cover=full")]
+  expect_batch("--ignore promo --ignore cover", [fields], bodies, expected)
 }

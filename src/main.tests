@@ -1,9 +1,8 @@
 // These tests run the real main on a simulated machine.
 import server/scenarios { CommandResult, run_command, write_file }
-import ./bodies { body_of, cut_off, request_of, whole }
+import ./bodies { cut_off, request_of, whole }
 import ./commands { expect_batch, with_tool }
 import ./pages { cover, page_with }
-import ./submission { Entry }
 
 fn refusal(message: Str) -> CommandResult {
   CommandResult { exit_code: 2, stderr: "quote-audit: {message}\n" }
@@ -120,102 +119,6 @@ test "the exit code is the worst submission's, whatever order they're in" with s
   })
 }
 
-// Puts one field on each line, from line 2.
-fn on_lines(fields: [Str]) -> Text { "\n{fields.join("\n")}\n" }
-
-fn photo(name: Str, media_type: Str) -> Entry {
-  Entry { name: "photo", value: :file(name, 4, media_type) }
-}
-
-test "a program sent as a photo is a customer mistake" with scenarios {
-  fields = ["<input type='file' name='photo' multiple='multiple' accept='image/*, .pdf'/>"]
-  bodies = [
-    body_of([
-      photo("car.jpg", "image/jpeg"),
-      photo("setup.exe", "application/x-msdownload"),
-      photo("notes.txt", "text/plain"),
-    ]),
-    body_of([photo("SCAN.PDF", "application/pdf"), photo("car.heic", "application/octet-stream")]),
-    whole("photo@"),
-  ]
-  stdout = """
-    a.txt: customer mistake
-      v1.xhtml: fits, with customer mistakes
-        "photo" (line 2) isn't an accepted kind of file: "setup.exe"
-
-    b.txt: complete
-      v1.xhtml: fits
-
-    c.txt: complete
-      v1.xhtml: fits
-
-    3 submissions: 2 complete, 1 with customer mistakes
-
-    """
-  expect_batch("", [on_lines(fields)], bodies, CommandResult { exit_code: 1, stdout })
-}
-
-test "an age of 17.5 is a customer mistake" with scenarios {
-  fields = [
-    "<input type='number' name='age' min='17'/>",
-    "<input type='number' name='price' step='0.01'/>",
-    "<input type='number' name='excess' value='50' step='100'/>",
-    "<input type='time' name='call'/>",
-    "<input type='date' name='start' min='2027-01-04' step='7'/>",
-  ]
-  bodies = [
-    whole("age=17.5 price=19.99 excess=200 call=09:30:15 start=2027-03-02"),
-    whole("age=18 price=0.07 excess=250 call=09:30 start=2028-01-03"),
-    whole("age=16.5 price= excess= call= start="),
-  ]
-  stdout = """
-    a.txt: customer mistake
-      v1.xhtml: fits, with customer mistakes
-        "age" (line 2) is between its steps: "17.5"
-        "excess" (line 4) is between its steps: "200"
-        "call" (line 5) is between its steps: "09:30:15"
-        "start" (line 6) is between its steps: "2027-03-02"
-
-    b.txt: complete
-      v1.xhtml: fits
-
-    c.txt: customer mistake
-      v1.xhtml: fits, with customer mistakes
-        "age" (line 2) is out of range: "16.5"
-
-    3 submissions: 1 complete, 2 with customer mistakes
-
-    """
-  expect_batch("", [on_lines(fields)], bodies, CommandResult { exit_code: 1, stdout })
-}
-
-test "a bad postcode is a customer mistake" with scenarios {
-  fields = [
-    `<input name="postcode" maxlength="8" pattern="\d{5}|[A-Z]\d\s\d[A-Z]{2}"/>`,
-    `<input name="ref" readonly="readonly" value="none" pattern="[0-9]+"/>`,
-  ]
-  bodies = ["123456", "N1\u{a0}9GU", "", "123456789"].map(code => whole("postcode={code} ref=none"))
-  stdout = """
-    a.txt: customer mistake
-      v1.xhtml: fits, with customer mistakes
-        "postcode" (line 2) doesn't match its pattern: "123456"
-
-    b.txt: complete
-      v1.xhtml: fits
-
-    c.txt: complete
-      v1.xhtml: fits
-
-    d.txt: customer mistake
-      v1.xhtml: fits, with customer mistakes
-        "postcode" (line 2) is longer than 8 characters
-
-    4 submissions: 2 complete, 2 with customer mistakes
-
-    """
-  expect_batch("", [on_lines(fields)], bodies, CommandResult { exit_code: 1, stdout })
-}
-
 test "an invalid pattern blames nobody, and is warned about once for each control" with scenarios {
   with_tool(() => {
     write_file("f", page_with("\n<input name='surname' pattern='[a-z-]+'/>"))
@@ -232,27 +135,6 @@ test "an invalid pattern blames nobody, and is warned about once for each contro
     }
 
     expect run_command("-f f -f g -f f s s").stderr == warnings.join("")
-  })
-}
-
-test "a pattern counts when the kindest reading and version are chosen" with scenarios {
-  with_tool(() => {
-    fields =
-      "\n<input type='checkbox' name='ref' value='none'/>\n<input name='ref' pattern='[a-z]+'/>"
-    write_file("f", page_with(fields + "\n<input type='checkbox' name='ref' value='7'/>"))
-    write_file("g", page_with(fields))
-    write_file("s", whole("ref=none ref=7"))
-    expect run_command("-f f -f g s") == CommandResult {
-      stdout: """
-        s: complete
-          f: fits
-          g: fits, with customer mistakes
-            "ref" (line 3) doesn't match its pattern: "7"
-
-        1 submission: 1 complete
-
-        """,
-    }
   })
 }
 
@@ -479,177 +361,6 @@ test "--examples needs --causes, and a whole number from 1 up" with scenarios {
   })
 }
 
-const name_and_reg = "\n<input name='name' required='required'/>\n<input name='reg'/>"
-const details = name_and_reg + "\n<input name='dob' type='date'/>"
-
-test "--ignore passes over a field wherever it comes, and takes any name, even twice"
-    with scenarios {
-  bodies = [
-    whole("_ga=GA1.2 name=Ann reg=AB1 dob=1980-01-02"),
-    whole("name=Ann _ga@t.gif reg=AB1 dob=1980-01-02"),
-    request_of(whole("name=Ann reg=AB1 dob=1980-01-02 _ga=GA1.2")),
-    whole("name=Ann reg=AB1 dob=1980-01-02"),
-  ]
-  stdout = """
-    a.txt: complete
-      v1.xhtml: fits
-
-    b.txt: complete
-      v1.xhtml: fits
-
-    c.txt: complete
-      v1.xhtml: fits
-
-    d.txt: complete
-      v1.xhtml: fits
-
-    4 submissions: 4 complete
-
-    """
-  options = "--ignore _ga --ignore _ga --ignore nothing"
-  expect_batch(options, [details], bodies, CommandResult { stdout })
-}
-
-test "--ignore uncovers the real faults, and goes by the whole name and its case" with scenarios {
-  bodies = [
-    whole("name= reg=AB1 dob=1980-01-02 _ga=GA1.2"),
-    whole("name=Ann reg=AB1 _ga=GA1.2"),
-    whole("name=Ann reg=AB1 dob=1980-01-02 _GA=1 _ga=GA1.2 _ga_X1=1"),
-  ]
-  stdout = """
-    a.txt: customer mistake
-      v1.xhtml: fits, with customer mistakes
-        "name" (line 2) is required, and was left blank
-
-    b.txt: no version could have sent it
-      v1.xhtml: ruled out
-        "dob" is missing, but is always sent
-
-    c.txt: no version could have sent it
-      v1.xhtml: ruled out
-        "_GA" isn't a field that this version sends
-        "_ga_X1" isn't a field that this version sends
-
-    3 submissions: 1 with customer mistakes, 2 that no version could have sent
-
-    """
-  expect_batch("--ignore _ga", [details], bodies, CommandResult { exit_code: 1, stdout })
-}
-
-test "--ignore passes over a version's own controls, even those that vary" with scenarios {
-  marketing = "\n<input name='utm_source' type='hidden' value='site'/>"
-    + "\n<input name='promo' required='required' pattern='[A-Z]\{4}'/>"
-  bodies = [
-    whole("name=Ann reg=AB1 dob=1980-01-02"),
-    whole("promo=x name=Ann reg=AB1 dob=1980-01-02 utm_source=mail"),
-    whole("utm_source=site promo= name= reg=AB1 dob=1980-01-02"),
-  ]
-  stdout = """
-    a.txt: complete
-      v1.xhtml: fits
-      v2.xhtml: fits
-
-    b.txt: complete
-      v1.xhtml: fits
-      v2.xhtml: fits
-
-    c.txt: customer mistake
-      v1.xhtml: fits, with customer mistakes
-        "name" (line 2) is required, and was left blank
-      v2.xhtml: fits, with customer mistakes
-        "name" (line 4) is required, and was left blank
-
-    3 submissions: 2 complete, 1 with customer mistakes
-
-    """
-  options = "--ignore utm_source --ignore promo --varies utm_source"
-  forms: List<Text> = [details, marketing + details]
-  expect_batch(options, forms, bodies, CommandResult { exit_code: 1, stdout })
-}
-
-test "--ignore leaves the other fields' order to be judged" with scenarios {
-  bodies = [
-    whole("name=Ann _ga=GA1.2 dob=1980-01-02 reg=AB1"),
-    whole("_ga=GA1.2 reg=AB1 name=Ann dob=1980-01-02"),
-  ]
-  stdout = """
-    a.txt: no version could have sent it
-      v1.xhtml: ruled out
-        "dob" = "1980-01-02" can't come straight after "name" = "Ann"
-
-    b.txt: no version could have sent it
-      v1.xhtml: ruled out
-        "reg" = "AB1" can't come first
-
-    2 submissions: 2 that no version could have sent
-
-    """
-  expect_batch("--ignore _ga", [details], bodies, CommandResult { exit_code: 1, stdout })
-}
-
-test "--ignore doesn't change a cut-off or malformed body's headline" with scenarios {
-  bodies = [
-    cut_off("name=Ann reg=AB1 dob=1980-01-02 _ga=GA1"),
-    whole("_ga=GA1.2 name=Ann =1 reg=AB1 dob=1980-01-02").replace(`; name=""`, ""),
-  ]
-  stdout = """
-    a.txt: cut off inside "_ga"
-      v1.xhtml: no conflict in the fields that could be read
-
-    b.txt: malformed: part 3 has no form-data name
-      v1.xhtml: no conflict in the fields that could be read
-
-    2 submissions: 1 cut off, 1 malformed
-
-    """
-  expect_batch("--ignore _ga", [details], bodies, CommandResult { exit_code: 1, stdout })
-}
-
-test "--causes follows from what --ignore leaves" with scenarios {
-  bodies = [
-    whole("name=Ann reg=AB1 _ga=GA1.2"),
-    whole("name=Ann reg=AB1 dob=1980-01-02 _ga=GA1.2"),
-    whole("name= reg=AB1 dob=1980-01-02 _ga=GA1.2"),
-    whole("name=Ann dob=1980-01-02 _ga=GA1.2"),
-  ]
-  stdout = """
-    Couldn't have been sent:
-      "reg" is missing, but is always sent: 1 submission
-        v2.xhtml: 1 of 3
-        in d.txt
-
-    Customer mistakes:
-      "name" is required, and was left blank: 1 submission
-        v2.xhtml: 1 of 3
-        in c.txt
-
-    4 submissions: 2 complete, 1 with customer mistakes, 1 that no version could have sent
-
-    """
-  forms: List<Text> = [name_and_reg, details]
-  expect_batch("--causes --ignore _ga", forms, bodies, CommandResult { exit_code: 1, stdout })
-}
-
-test "--ignore stops the warning about a pattern, but not the flag on two answers" with scenarios {
-  fields = "<input name='promo' pattern='('/>\n<input name='reg' pattern='('/>" + cover
-  expected = CommandResult {
-    exit_code: 1,
-    stdout: """
-      a.txt: no version could have sent it
-        v1.xhtml: ruled out
-          "cover" has more than one answer from its radio group
-
-      1 submission: 1 that no version could have sent
-
-      """,
-    stderr: `quote-audit: v1.xhtml: "reg" (line 2): `
-      + "its pattern isn't checked, since it's invalid or unsupported\n",
-  }
-
-  bodies = [whole("reg=AB1 cover=basic cover=full")]
-  expect_batch("--ignore promo --ignore cover", [fields], bodies, expected)
-}
-
 test "--causes doesn't show a file's name that has run into its field's" with scenarios {
   damaged = ["Ann", "Bo"].map(
     name => request_of(whole("name={name} licence@{name}.pdf")).replace(`"; filename="`, "")
@@ -714,26 +425,4 @@ test "--causes keeps a damaged body's names that any version has, or that are ig
 
     """
   expect_batch("--causes --ignore _ga", forms, bodies, CommandResult { exit_code: 1, stdout })
-}
-
-test "a folder's upload may send several files" with scenarios {
-  upload = "\n<input type='file' name='docs' required='required'/>"
-  stdout = """
-    a.txt: complete
-      v1.xhtml: ruled out
-        "docs" came twice, but is sent at most once
-      v2.xhtml: fits
-
-    b.txt: customer mistake
-      v1.xhtml: fits, with customer mistakes
-        "docs" (line 2) is required, and no file was chosen
-      v2.xhtml: fits, with customer mistakes
-        "docs" (line 2) is required, and no file was chosen
-
-    2 submissions: 1 complete, 1 with customer mistakes
-
-    """
-  forms: List<Text> = [upload, upload.replace("/>", " webkitdirectory=''/>")]
-  bodies = [whole("docs@car/a.pdf docs@car/b.pdf"), whole("docs@")]
-  expect_batch("", forms, bodies, CommandResult { exit_code: 1, stdout })
 }

@@ -1,3 +1,6 @@
+import server/scenarios { CommandResult }
+import ./bodies { whole }
+import ./commands { expect_batch }
 import ./pages { form_with }
 
 fn kinds_of(fields: Str) -> List<Kind> { form_with(fields).controls.map(control => control.kind) }
@@ -110,4 +113,26 @@ test "a pattern, an accept and a typed value's step change nothing but a control
   var plain = form_with("<input {attributes}/>", ["a"])
   plain.controls[0].constraint = none
   expect form == plain
+}
+
+test "a folder's upload may send several files" with scenarios {
+  upload = "\n<input type='file' name='docs' required='required'/>"
+  stdout = """
+    a.txt: complete
+      v1.xhtml: ruled out
+        "docs" came twice, but is sent at most once
+      v2.xhtml: fits
+
+    b.txt: customer mistake
+      v1.xhtml: fits, with customer mistakes
+        "docs" (line 2) is required, and no file was chosen
+      v2.xhtml: fits, with customer mistakes
+        "docs" (line 2) is required, and no file was chosen
+
+    2 submissions: 1 complete, 1 with customer mistakes
+
+    """
+  forms: List<Text> = [upload, upload.replace("/>", " webkitdirectory=''/>")]
+  bodies = [whole("docs@car/a.pdf docs@car/b.pdf"), whole("docs@")]
+  expect_batch("", forms, bodies, CommandResult { exit_code: 1, stdout })
 }

@@ -1,6 +1,8 @@
+import server/scenarios { CommandResult, run_command, write_file }
 import ./audit
-import ./bodies { entries_of }
-import ./pages { form_with }
+import ./bodies { body_of, entries_of, whole }
+import ./commands { expect_batch, with_tool }
+import ./pages { form_with, page_with }
 import ./submission { Submission }
 import ./typing { Keys, Textarea }
 
@@ -286,4 +288,121 @@ test "any other mistake comes before a pattern" {
   expect input_problems("pattern='x' required=''", "a=") == [:blank]
   expect input_problems("pattern='x' minlength='2'", "a=y") == [:too_short(2)]
   expect input_problems("pattern='x' type='email'", "a=y") == [:not_email("y")]
+}
+
+// Puts one field on each line, from line 2.
+fn on_lines(fields: [Str]) -> Text { "\n{fields.join("\n")}\n" }
+
+fn photo(name: Str, media_type: Str) -> Entry {
+  Entry { name: "photo", value: :file(name, 4, media_type) }
+}
+
+test "a program sent as a photo is a customer mistake" with scenarios {
+  fields = ["<input type='file' name='photo' multiple='multiple' accept='image/*, .pdf'/>"]
+  bodies = [
+    body_of([
+      photo("car.jpg", "image/jpeg"),
+      photo("setup.exe", "application/x-msdownload"),
+      photo("notes.txt", "text/plain"),
+    ]),
+    body_of([photo("SCAN.PDF", "application/pdf"), photo("car.heic", "application/octet-stream")]),
+    whole("photo@"),
+  ]
+  stdout = """
+    a.txt: customer mistake
+      v1.xhtml: fits, with customer mistakes
+        "photo" (line 2) isn't an accepted kind of file: "setup.exe"
+
+    b.txt: complete
+      v1.xhtml: fits
+
+    c.txt: complete
+      v1.xhtml: fits
+
+    3 submissions: 2 complete, 1 with customer mistakes
+
+    """
+  expect_batch("", [on_lines(fields)], bodies, CommandResult { exit_code: 1, stdout })
+}
+
+test "an age of 17.5 is a customer mistake" with scenarios {
+  fields = [
+    "<input type='number' name='age' min='17'/>",
+    "<input type='number' name='price' step='0.01'/>",
+    "<input type='number' name='excess' value='50' step='100'/>",
+    "<input type='time' name='call'/>",
+    "<input type='date' name='start' min='2027-01-04' step='7'/>",
+  ]
+  bodies = [
+    whole("age=17.5 price=19.99 excess=200 call=09:30:15 start=2027-03-02"),
+    whole("age=18 price=0.07 excess=250 call=09:30 start=2028-01-03"),
+    whole("age=16.5 price= excess= call= start="),
+  ]
+  stdout = """
+    a.txt: customer mistake
+      v1.xhtml: fits, with customer mistakes
+        "age" (line 2) is between its steps: "17.5"
+        "excess" (line 4) is between its steps: "200"
+        "call" (line 5) is between its steps: "09:30:15"
+        "start" (line 6) is between its steps: "2027-03-02"
+
+    b.txt: complete
+      v1.xhtml: fits
+
+    c.txt: customer mistake
+      v1.xhtml: fits, with customer mistakes
+        "age" (line 2) is out of range: "16.5"
+
+    3 submissions: 1 complete, 2 with customer mistakes
+
+    """
+  expect_batch("", [on_lines(fields)], bodies, CommandResult { exit_code: 1, stdout })
+}
+
+test "a bad postcode is a customer mistake" with scenarios {
+  fields = [
+    `<input name="postcode" maxlength="8" pattern="\d{5}|[A-Z]\d\s\d[A-Z]{2}"/>`,
+    `<input name="ref" readonly="readonly" value="none" pattern="[0-9]+"/>`,
+  ]
+  bodies = ["123456", "N1\u{a0}9GU", "", "123456789"].map(code => whole("postcode={code} ref=none"))
+  stdout = """
+    a.txt: customer mistake
+      v1.xhtml: fits, with customer mistakes
+        "postcode" (line 2) doesn't match its pattern: "123456"
+
+    b.txt: complete
+      v1.xhtml: fits
+
+    c.txt: complete
+      v1.xhtml: fits
+
+    d.txt: customer mistake
+      v1.xhtml: fits, with customer mistakes
+        "postcode" (line 2) is longer than 8 characters
+
+    4 submissions: 2 complete, 2 with customer mistakes
+
+    """
+  expect_batch("", [on_lines(fields)], bodies, CommandResult { exit_code: 1, stdout })
+}
+
+test "a pattern counts when the kindest reading and version are chosen" with scenarios {
+  with_tool(() => {
+    fields =
+      "\n<input type='checkbox' name='ref' value='none'/>\n<input name='ref' pattern='[a-z]+'/>"
+    write_file("f", page_with(fields + "\n<input type='checkbox' name='ref' value='7'/>"))
+    write_file("g", page_with(fields))
+    write_file("s", whole("ref=none ref=7"))
+    expect run_command("-f f -f g s") == CommandResult {
+      stdout: """
+        s: complete
+          f: fits
+          g: fits, with customer mistakes
+            "ref" (line 3) doesn't match its pattern: "7"
+
+        1 submission: 1 complete
+
+        """,
+    }
+  })
 }
