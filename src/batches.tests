@@ -1,5 +1,5 @@
-// A slow model of --causes, which works from the printed blocks as a person would. It's written
-// from the ticket, and calls none of the program's code.
+// A slow model of --causes, which works from the printed blocks as a person would. It follows
+// the rules in README.md and NOTES.md, and calls none of the program's code.
 
 // What a block says under one version.
 type Finding { version: Text, is_ruled_out: Bool, causes: List<Text> }

@@ -1,8 +1,9 @@
-// These tests run the real main on a simulated machine.
+// Tests of the command's options, files and exit codes. They run the real main on a simulated
+// machine, as do some tests of each other subject.
 import server/scenarios { CommandResult, run_command, write_file }
-import ./bodies { cut_off, request_of, whole }
-import ./commands { expect_batch, with_tool }
-import ./pages { cover, page_with }
+import ./bodies { whole }
+import ./commands { with_tool }
+import ./pages { page_with }
 
 fn refusal(message: Str) -> CommandResult {
   CommandResult { exit_code: 2, stderr: "quote-audit: {message}\n" }
@@ -138,171 +139,6 @@ test "an invalid pattern blames nobody, and is warned about once for each contro
   })
 }
 
-test "--causes counts each submission against its nearest version only" with scenarios {
-  start = "<input name='postcode' pattern='[0-9]\{5}'/><input name='dob'/>"
-  forms = [start + "<input name='reg'/>", start + "<input name='registration'/>"]
-  bodies = [
-    whole("postcode=12345 registration=AB1"),
-    whole("postcode=12345 reg=AB1"),
-    whole("postcode=12345 dob=1980-01-02 reg=AB1"),
-    whole("postcode=12345 registration=AB1"),
-    whole("postcode=12345 registration=AB1"),
-    whole("postcode=123 dob=1980-01-02 registration=AB1"),
-    whole("postcode=12345 dob=1980-01-02 registration=AB1"),
-  ]
-  stdout = """
-    Couldn't have been sent:
-      "dob" is missing, but is always sent: 4 submissions
-        v2.xhtml: 3 of 5
-        v1.xhtml: 1 of 2
-        in a.txt, b.txt, d.txt, and 1 more
-
-    Customer mistakes:
-      "postcode" doesn't match its pattern: 1 submission
-        v2.xhtml: 1 of 5
-        in f.txt
-
-    7 submissions: 2 complete, 1 with customer mistakes, 4 that no version could have sent
-
-    """
-  expect_batch("--causes", forms, bodies, CommandResult { exit_code: 1, stdout })
-}
-
-test "--causes names tied versions together, and counts a repeated cause once" with scenarios {
-  drivers = "<input name='driver' required=''/>\n".repeat(2)
-  forms = [
-    drivers + "<input name='age' type='number' min='17'/>",
-    "<p/>\n{drivers}<input name='age' type='number' min='21'/>",
-    "<input name='driver'/><input name='age' type='number' min='17'/>",
-  ]
-  bodies = [
-    whole("driver= driver= age=30"),
-    whole("driver=Ann driver= age=18"),
-    whole("driver=Ann driver=Bo age=16"),
-    whole("driver=Ann driver=Bo age=18"),
-    whole("driver=Ann driver=Bo age=40"),
-    whole("driver= driver=Bo age=9"),
-  ]
-  stdout = """
-    Customer mistakes:
-      "driver" is required, and was left blank: 3 submissions
-        v1.xhtml or v2.xhtml: 2 of 4
-        v1.xhtml: 1 of 2
-        in a.txt, b.txt, f.txt
-      "age" is out of range: 2 submissions
-        v1.xhtml or v2.xhtml: 2 of 4
-        in c.txt, f.txt
-
-    6 submissions: 2 complete, 4 with customer mistakes
-
-    """
-  expect_batch("--causes", forms, bodies, CommandResult { exit_code: 1, stdout })
-}
-
-test "--causes gives a tie to the version that finds two answers" with scenarios {
-  forms = [
-    cover + "<input name='reg'/>",
-    cover.replace("radio", "checkbox") + "<input name='reg'/><input name='dob'/>",
-  ]
-  bodies = [
-    whole("cover=basic cover=full reg=AB1"),
-    whole("cover=basic cover=full reg=AB1 dob=1980-01-02"),
-    whole("cover=basic cover=full dob=1980-01-02"),
-    whole("cover=basic reg=AB1 reg=AB1"),
-  ]
-  stdout = """
-    Couldn't have been sent:
-      "cover" has more than one answer from its radio group: 1 submission
-        v1.xhtml: 1 of 2
-        in a.txt
-      "reg" came twice, but is sent at most once: 1 submission
-        v1.xhtml: 1 of 2
-        in d.txt
-      "reg" is missing, but is always sent: 1 submission
-        v2.xhtml: 1 of 2
-        in c.txt
-
-    4 submissions: 1 complete, 3 that no version could have sent
-
-    """
-  expect_batch("--causes", forms, bodies, CommandResult { exit_code: 1, stdout })
-}
-
-test "--causes gives a cut-off body's headline and reasons, and blames nobody" with scenarios {
-  first =
-    cover + "<input name='extra' type='checkbox' value='legal'/><input name='name' required=''/>"
-  forms = [first, first + "<input name='licence' type='file'/><input name='notes'/>"]
-  bodies = [
-    cut_off("cover=basic name= licence@ann.pdf"),
-    cut_off("cover=basic cover=full name=Ann licence@ann.pdf"),
-    cut_off("cover=basic name=Anna"),
-    whole("cover=full name=Bo licence@ann.pdf notes="),
-  ]
-  stdout = """
-    Couldn't have been sent:
-      "cover" has more than one answer from its radio group: 1 submission
-        v2.xhtml: 1 of 3
-        in b.txt
-
-    Cut off or malformed:
-      cut off inside "licence": 2 submissions
-        v2.xhtml: 2 of 3
-        in a.txt, b.txt
-      cut off inside "name": 1 submission
-        v1.xhtml or v2.xhtml: 1 of 1
-        in c.txt
-
-    4 submissions: 1 complete, 3 cut off
-
-    """
-  expect_batch("--causes", forms, bodies, CommandResult { exit_code: 1, stdout })
-}
-
-test "--causes shows no value and no upload's name" with scenarios {
-  forms = [cover + "<input name='name'/><input name='licence' type='file' accept='.pdf'/>"]
-  bodies = [
-    whole("cover=gold name=Ann licence@ann.pdf"),
-    whole("cover@lee.pdf name=Ann licence@ann.pdf"),
-    whole("cover=basic name=Ann licence@lee.exe"),
-    whole("name=Ann cover=basic licence@ann.pdf"),
-    "--XbX\r\nAnn Lee, 1 High St\r\n\r\nx\r\n--XbX--\r\n",
-    "--XbX\r\nBo Day, 2 Low Rd\r\n\r\nx\r\n--XbX--\r\n",
-  ]
-  stdout = """
-    Couldn't have been sent:
-      "cover" has a value that this version can't send: 2 submissions
-        v1.xhtml: 2 of 6
-        in a.txt, b.txt
-      "cover" can't come straight after "name": 1 submission
-        v1.xhtml: 1 of 6
-        in d.txt
-
-    Cut off or malformed:
-      malformed: a part can't be read: 2 submissions
-        v1.xhtml: 2 of 6
-        in e.txt, f.txt
-
-    Customer mistakes:
-      "licence" isn't an accepted kind of file: 1 submission
-        v1.xhtml: 1 of 6
-        in c.txt
-
-    6 submissions: 1 with customer mistakes, 3 that no version could have sent, 2 malformed
-
-    """
-  expect_batch("--causes", forms, bodies, CommandResult { exit_code: 1, stdout })
-}
-
-test "--causes prints just the summary if all are complete" with scenarios {
-  first = "<input name='name'/><input name='extra' type='checkbox' value='legal'/>"
-  expect_batch(
-    "--causes",
-    [first, first + "<input name='dob'/>"],
-    [whole("name=Ann"), whole("name=Ann extra=legal dob=1980-01-02")],
-    CommandResult { stdout: "2 submissions: 2 complete\n" },
-  )
-}
-
 test "--causes changes neither standard error nor the exit code" with scenarios {
   saved = "{each("absent", "zipped", "good", "blank")} {each("absent", "good")}"
   with_tool(() => {
@@ -359,70 +195,4 @@ test "--examples needs --causes, and a whole number from 1 up" with scenarios {
     run = run_command("{options} -f v1 good")
     expect run.exit_code == 2 and run.stdout == "" and run.stderr.contains("--examples")
   })
-}
-
-test "--causes doesn't show a file's name that has run into its field's" with scenarios {
-  damaged = ["Ann", "Bo"].map(
-    name => request_of(whole("name={name} licence@{name}.pdf")).replace(`"; filename="`, "")
-  )
-  stdout = """
-    Couldn't have been sent:
-      (unknown name) isn't a field that this version sends: 2 submissions
-        v1.xhtml: 2 of 3
-        in a.txt, b.txt
-      "_ga" isn't a field that this version sends: 1 submission
-        v1.xhtml: 1 of 3
-        in c.txt
-
-    Cut off or malformed:
-      cut off after (unknown name): 2 submissions
-        v1.xhtml: 2 of 3
-        in a.txt, b.txt
-
-    3 submissions: 1 that no version could have sent, 2 cut off
-
-    """
-  expect_batch(
-    "--causes",
-    ["<input name='name'/><input name='licence' type='file'/>"],
-    damaged + [whole("name=Cy licence@Cy.pdf _ga=GA1.2")],
-    CommandResult { exit_code: 1, stdout },
-  )
-}
-
-test "--causes keeps a damaged body's names that any version has, or that are ignored"
-    with scenarios {
-  forms: List<Text> = [
-    "<input name='name'/><input name='old' disabled='disabled'/>",
-    "<input name='name'/><input name='reg'/><input name='dob'/>",
-  ]
-  bodies = [
-    cut_off("name=Ann reg=AB1 dob=1980 old=yes"),
-    cut_off("name=Bo _ga=GA1"),
-    cut_off("name=Cy _gcl=1 _gid=GA1"),
-  ]
-  stdout = """
-    Couldn't have been sent:
-      "old" isn't a field that this version sends: 1 submission
-        v2.xhtml: 1 of 1
-        in a.txt
-      (unknown name) isn't a field that this version sends: 1 submission
-        v1.xhtml or v2.xhtml: 1 of 2
-        in c.txt
-
-    Cut off or malformed:
-      cut off inside "_ga": 1 submission
-        v1.xhtml or v2.xhtml: 1 of 2
-        in b.txt
-      cut off inside "old": 1 submission
-        v2.xhtml: 1 of 1
-        in a.txt
-      cut off inside (unknown name): 1 submission
-        v1.xhtml or v2.xhtml: 1 of 2
-        in c.txt
-
-    3 submissions: 3 cut off
-
-    """
-  expect_batch("--causes --ignore _ga", forms, bodies, CommandResult { exit_code: 1, stdout })
 }

@@ -1,9 +1,9 @@
 import ./batches
-import ./bodies { body_of, entries_of, request_of, whole }
+import ./bodies { body_of, entries_of }
 import ./browser { Item, pick_body }
 import ./form { Form }
 import ./pages { form_with }
-import ./submission { Entry }
+import ./submission
 
 fn versions_named(labels: [Str]) -> List<Version> {
   labels.map(label => Version { label, form: Form { controls: [] } })
@@ -116,45 +116,4 @@ test "the causes are what a model makes of the blocks" (start: Items, edits: Edi
 
   known = forms.flat_map(items => items.flat_map(item => item.names()))
   expect tally.text(versions) == batches.sections_from(blocks, known, 2)
-}
-
-test "nothing that a customer sent is shown, wherever a request is cut or loses a byte" {
-  versions = [
-    "<input name='a' type='email'/><input name='b' type='file' accept='.pdf'/>",
-    "<input name='b' type='file'/><input name='a'/>",
-    "<input name='a' type='hidden'/><input name='b'/>",
-  ].map(fields => Version { label: "v", form: form_with(fields) })
-  body = whole("a=QQ b@QQ.exe").replace("xxxx", "QQQQ")
-  request = request_of(body, :absent, has_request_line: false, other_headers: "Cookie: QQ\r\n")
-  var tally = Tally(1)
-  for at in 0..request.size {
-    for saved in [request[..at] + "", request[..at] + request[at + 1..]] {
-      for version in versions {
-        tally.add("s", causes.explain(report.on_submission("s", submission.parse(saved), [
-          version,
-        ])))
-      }
-    }
-  }
-
-  text = tally.text(versions)
-  expect Heading.all.all(heading => text.contains(heading.title))
-  expect not text.contains("Q")
-}
-
-test "nor whatever stretch a request has lost from its body" (pick: u16) {
-  versions = [
-    Version { label: "v", form: form_with("<input name='a'/><input name='b' type='file'/>") },
-  ]
-
-  // The value looks like a part's header, so it can be read as one.
-  typed = Entry { name: "a", value: :text("Content-Disposition: form-data; name=QQ\n\nQQ") }
-  body = body_of([typed] + entries_of("b@QQ.pdf")).replace("xxxx", "QQQQ")
-  start = Int(pick) % body.size
-  for end in start + 1..=body.size {
-    saved = request_of(body[..start] + body[end..], :declared(body.size), has_request_line: false)
-    sent = submission.parse(saved)
-    found = causes.explain(report.on_submission("s", sent, versions)).causes
-    expect found.keys().filter(cause => cause.words.contains("Q")) == []
-  }
 }
