@@ -7,6 +7,8 @@ import ./commands { expect_batch }
 import ./pages { cover, form_with, radios }
 import ./submission { Entry, Submission, parse }
 
+const name_and_reg = "<input name='name'/><input name='reg'/>"
+
 type Samples = List<Sample> where it.size <= 3
 
 // Cut-off bodies
@@ -342,6 +344,38 @@ test "an upload with a control character in its name doesn't hide two answers" w
 
 // Line breaks, and other damage
 
+test "an editor's changes leave a body whole, unless they add text or mix the line breaks"
+    with scenarios {
+  body = whole("name=Ann reg=AB1")
+  bodies: List<Text> = [
+    body.replace("\r\n", "\n"),
+    body.trim_end(),
+    body.replace("--frontier\r\n", "--frontier \t\r\n"),
+    body + "more",
+    body.replace("Ann\r\n", "Ann\n"),
+  ]
+  stdout = """
+    a.txt: complete
+      v1.xhtml: fits
+
+    b.txt: complete
+      v1.xhtml: fits
+
+    c.txt: complete
+      v1.xhtml: fits
+
+    d.txt: malformed: there's more after the closing boundary
+      v1.xhtml: no conflict in the fields that could be read
+
+    e.txt: malformed: its boundaries have both CR LF and LF around them
+      v1.xhtml: no conflict in the fields that could be read
+
+    5 submissions: 3 complete, 2 malformed
+
+    """
+  expect_batch("", [name_and_reg], bodies, CommandResult { exit_code: 1, stdout })
+}
+
 test "a value isn't blamed for line breaks that change partway through the body" {
   body = whole("a=1 b=2")
   saved = each(
@@ -393,4 +427,33 @@ test "damage anywhere is read without a panic" (position: u16, byte: u8) {
   body[Int(position) % body.size] = byte
   found = parse(body)
   expect found.ending != :complete or found.entries.size >= Sample.all.size - 1
+}
+
+test "a request's headline goes by its headers, and a chunked one isn't audited" with scenarios {
+  body = whole("name=Ann reg=AB1")
+  bodies = [
+    request_of(body, :absent, has_request_line: false),
+    request_of(body, :declared(body.size + 1)),
+    request_of(body, :declared(body.size - 3)),
+    request_of("0\r\n\r\n", :absent, other_headers: "Transfer-Encoding: chunked\r\n"),
+    request_of(body.trim_prefix("--frontier")),
+  ]
+  stdout = """
+    a.txt: complete
+      v1.xhtml: fits
+
+    b.txt: cut off after "reg"
+      v1.xhtml: no conflict in the fields that could be read
+
+    c.txt: malformed: the body is longer than its Content-Length
+      v1.xhtml: no conflict in the fields that could be read
+
+    e.txt: malformed: the body doesn't start with its boundary
+      v1.xhtml: no conflict in the fields that could be read
+
+    4 submissions: 1 complete, 1 cut off, 2 malformed
+
+    """
+  stderr = "quote-audit: d.txt: the body is chunked or compressed. Save it decoded\n"
+  expect_batch("", [name_and_reg], bodies, CommandResult { exit_code: 2, stdout, stderr })
 }

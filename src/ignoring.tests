@@ -349,3 +349,32 @@ test "--ignore stops the warning about a pattern, but not the flag on two answer
   bodies = [whole("reg=AB1 cover=basic cover=full")]
   expect_batch("--ignore promo --ignore cover", [fields], bodies, expected)
 }
+
+test "--ignore lets a hidden default come with one answer, but not with two" with scenarios {
+  fields = "<input type='hidden' name='cover'/>{cover}<input name='name'/>"
+  bodies = [
+    whole("cover= cover=basic name=Ann"),
+    whole("cover=basic name=Ann cover=full"),
+    whole("name=Ann cover=gold"),
+    whole("cover=x cover=y cover=z name=Ann"),
+  ]
+  stdout = """
+    a.txt: complete
+      v1.xhtml: fits
+
+    b.txt: no version could have sent it
+      v1.xhtml: ruled out
+        "cover" has more than one answer from its radio group
+
+    c.txt: complete
+      v1.xhtml: fits
+
+    d.txt: no version could have sent it
+      v1.xhtml: ruled out
+        "cover" has more than one answer from its radio group
+
+    4 submissions: 2 complete, 2 that no version could have sent
+
+    """
+  expect_batch("--ignore cover", [fields], bodies, CommandResult { exit_code: 1, stdout })
+}

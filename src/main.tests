@@ -71,6 +71,37 @@ test "--varies and --form-id" with scenarios {
   })
 }
 
+test "a field that varies still has to be sent, and other hidden fields don't vary" with scenarios {
+  with_tool(() => {
+    claim_form = page_with("<input name='claim'/>")
+    quote_form = page_with(
+      "<input type='hidden' name='csrf' value='1'/><input type='hidden' name='product' value='car'/>"
+    )
+    write_file("f", "<body>{claim_form}{quote_form.replace("<form", "<form id='quote'")}</body>")
+    write_file("a", whole("csrf=9f product=car"))
+    write_file("b", whole("csrf=9f product=van"))
+    write_file("c", whole("product=car"))
+    expect run_command("--form-id quote --varies csrf --form f a b c") == CommandResult {
+      exit_code: 1,
+      stdout: """
+        a: complete
+          f: fits
+
+        b: no version could have sent it
+          f: ruled out
+            "product" = "van" isn't a value that this version can send
+
+        c: no version could have sent it
+          f: ruled out
+            "csrf" is missing, but is always sent
+
+        3 submissions: 1 complete, 2 that no version could have sent
+
+        """,
+    }
+  })
+}
+
 test "a form that can't be read stops the audit" with scenarios {
   with_tool(() => {
     write_file("broken", "<form>\n<input></form>")

@@ -136,3 +136,41 @@ test "a folder's upload may send several files" with scenarios {
   bodies = [whole("docs@car/a.pdf docs@car/b.pdf"), whole("docs@")]
   expect_batch("", forms, bodies, CommandResult { exit_code: 1, stdout })
 }
+
+test "a box in a disabled group's legend is sent, though the group's fields aren't" with scenarios {
+  disabled = """
+
+    <input name='driver' required='required'/>
+    <fieldset disabled='disabled'><legend><input type='checkbox' name='second' value='yes'/></legend>
+    <input name='driver' required='required'/></fieldset>
+    <input name='reg'/>
+    """
+  bodies = [
+    whole("driver=Ann second=yes reg=AB1"),
+    whole("driver=Ann driver= reg=AB1"),
+    whole("driver=Ann driver=Bo second=yes reg=AB1"),
+  ]
+  stdout = """
+    a.txt: complete
+      v1.xhtml: fits
+      v2.xhtml: ruled out
+        "driver" came once, but is sent at least twice
+
+    b.txt: customer mistake
+      v1.xhtml: ruled out
+        "driver" came twice, but is sent at most once
+      v2.xhtml: fits, with customer mistakes
+        "driver" (line 4) is required, and was left blank
+
+    c.txt: no version could have sent it
+      v1.xhtml: ruled out
+        "driver" came twice, but is sent at most once
+      v2.xhtml: ruled out
+        "second" = "yes" can't come straight after "driver" = "Bo"
+
+    3 submissions: 1 complete, 1 with customer mistakes, 1 that no version could have sent
+
+    """
+  forms: List<Text> = [disabled, disabled.replace(" disabled='disabled'", "")]
+  expect_batch("", forms, bodies, CommandResult { exit_code: 1, stdout })
+}

@@ -2,7 +2,7 @@
 import server/scenarios { CommandResult, run_command, write_file }
 import ./audit { Verdict }
 import ./bodies { request_of, whole }
-import ./commands { with_tool }
+import ./commands { expect_batch, with_tool }
 import ./ignoring
 import ./markup
 import ./page
@@ -64,6 +64,49 @@ test "a button can change whether the form sends multipart" {
 
   button = "<button formmethod='post' formenctype='multipart/form-data'/>"
   expect version_of("<form>{button}</form>").form.sends_multipart
+}
+
+test "a multipart body has one click, from a button that posts multipart" with scenarios {
+  fields = """
+
+    <input name='name'/>
+    <button name='go' value='1'/>
+    <input type='image' name='map'/>
+    <button name='back' formmethod='get'/>
+    """
+  bodies = [
+    whole("name=Ann map.x=3 map.y=4"),
+    whole("name=Ann go=1 map.x=3 map.y=4"),
+    whole("name=Ann map.x=3"),
+    whole("name=Ann back="),
+  ]
+  stdout = """
+    a.txt: complete
+      v1.xhtml: fits
+
+    b.txt: no version could have sent it
+      v1.xhtml: ruled out
+        "go" and "map.x" are submit buttons, and only one is sent
+
+    c.txt: no version could have sent it
+      v1.xhtml: ruled out
+        "map.y" (line 4) is missing, but is always sent
+
+    d.txt: no version could have sent it
+      v1.xhtml: ruled out
+        "back" isn't a field that this version sends
+        the submit button is missing: "go" or "map.x"
+
+    4 submissions: 1 complete, 3 that no version could have sent
+
+    """
+  expect_batch("", [fields], bodies, CommandResult { exit_code: 1, stdout })
+}
+
+test "if no button posts multipart, that's the only reason given against a click" {
+  form = form_with("<button name='a' formmethod='get'/>")
+  sent = submission.parse(request_of(whole(each("", "a="))))
+  expect ignoring.judge(form, sent) == :ruled_out([:not_multipart])
 }
 
 test "a urlencoded request rules out just the versions that can't post one" (
@@ -159,6 +202,31 @@ test "a block says which encoding a version isn't posted in" with scenarios {
             the form isn't posted as multipart/form-data
 
         2 submissions: 1 complete, 1 malformed
+
+        """,
+    }
+  })
+}
+
+test "a request that's cut off in its headers may be urlencoded, and plain text isn't"
+    with scenarios {
+  with_encodings(() => {
+    write_file("a", request_of("", content_type: urlencoded).cut_text("ngth").0)
+    write_file("b", request_of("name=Ann\r\nreg=AB1\r\n", :absent, "text/plain"))
+    expect run_command("-f v1 -f v2 a b") == CommandResult {
+      exit_code: 1,
+      stdout: """
+        a: cut off before its first field
+          v1: ruled out
+            the form isn't posted as application/x-www-form-urlencoded
+          v2: no conflict in the fields that could be read
+
+        b: malformed: it isn't multipart/form-data with a boundary
+          v1: no conflict in the fields that could be read
+          v2: ruled out
+            the form isn't posted as multipart/form-data
+
+        2 submissions: 1 cut off, 1 malformed
 
         """,
     }

@@ -149,3 +149,21 @@ test "nor whatever stretch a request has lost from its body" (pick: u16) {
     expect found.keys().filter(cause => cause.words.contains("Q")) == []
   }
 }
+
+test "a block shows the names that --causes withholds" with scenarios {
+  bodies = [cut_off("name=Ann _gid=GA1"), whole("name=Ann _gid=GA1 reg=AB1") + "more"]
+  stdout = """
+    a.txt: cut off inside "_gid"
+      v1.xhtml: ruled out
+        "_gid" isn't a field that this version sends
+
+    b.txt: malformed: there's more after the closing boundary
+      v1.xhtml: ruled out
+        "_gid" isn't a field that this version sends
+
+    2 submissions: 1 cut off, 1 malformed
+
+    """
+  fields = "<input name='name'/><input name='reg'/>"
+  expect_batch("", [fields], bodies, CommandResult { exit_code: 1, stdout })
+}
