@@ -11,22 +11,22 @@ pub data Fit { bounds: List<Int>, mistakes: List<Mistake> }
 
 pub type Verdict =
   | fits(Fit)
-  | possible  // The body is incomplete, and what there is of it doesn't rule the version out.
+  | possible  // The body isn't whole, and what there is of it doesn't rule the version out.
   | ruled_out(List<Conflict>)
 
 pub fn judge(form: Form, submission: Submission) -> Verdict {
-  // Only a complete body fits, and a complete body always gets a definite answer.
-  claim if result is :fits(_) { submission.ending is :complete }
-  claim if result is :possible { submission.ending is not :complete }
+  // Only a whole body fits, and a whole body always gets a definite answer.
+  claim if result is :fits(_) { submission.ending is :whole }
+  claim if result is :possible { submission.ending is not :whole }
 
   // Each entry of a body that fits is from one control, in the form's order, and no two radios of
   // a group, or two buttons, both sent something.
   claim if result is :fits(fit) { readings.is_reading(form, submission.entries, fit.bounds) }
 
-  // A version that could have sent a complete body fits it.
+  // A version that could have sent a whole body fits it.
   claim if result is :fits(_) { form.sends_multipart }
   claim every bounds: List<Int> {
-    if submission.ending is :complete
+    if submission.ending is :whole
         and form.sends_multipart
         and readings.is_reading(form, submission.entries, bounds) {
       result is :fits(_)
@@ -50,7 +50,7 @@ pub fn judge(form: Form, submission: Submission) -> Verdict {
     every mistake in fit.mistakes { mistakes.is_fair(mistake) }
   }
 
-  // Two answers from one radio group are flagged, even in an incomplete body.
+  // Two answers from one radio group are flagged, even in a damaged body.
   claim every name: Text {
     if conflicts.is_answered_twice(form, submission.entries, name) {
       result is :ruled_out(found) and found.has(:two_answers(name))
@@ -73,7 +73,7 @@ pub fn judge(form: Form, submission: Submission) -> Verdict {
   }
 
   // Nothing is called missing from a body that isn't all there.
-  claim if result is :ruled_out(found) and submission.ending is not :complete {
+  claim if result is :ruled_out(found) and submission.ending is not :whole {
     not found.any(conflicts.is_about_loss)
   }
 
@@ -91,13 +91,13 @@ pub fn judge(form: Form, submission: Submission) -> Verdict {
   }
 
   entries = submission.entries
-  is_complete = submission.ending is :complete
-  found = conflicts.find(form, entries, is_complete)
+  is_whole = submission.ending is :whole
+  found = conflicts.find(form, entries, is_whole)
   if not found.is_empty() { return :ruled_out(found) }
 
   // What follows a gap could have come from anywhere in the rest of the form.
   unbroken = entries.first_items(submission.gap_at else entries.size)
-  match placement.place(form, unbroken, is_complete) {
+  match placement.place(form, unbroken, is_whole) {
     :placed(bounds) => :fits(Fit { bounds, mistakes: mistakes.find(form, entries, bounds) })
     :started => :possible
     :stuck_at_entry(at) => :ruled_out([:out_of_order(unbroken[at], unbroken.get(at - 1))])

@@ -5,11 +5,11 @@ import ./reasons { Case }
 import ./submission { Ending, Entry }
 import ./typing { Keys, Textarea }
 
-fn verdict_on(fields: Str, short: Str, take ending: Ending = :complete) -> Verdict {
+fn verdict_on(fields: Str, short: Str, take ending: Ending = :whole) -> Verdict {
   judge(form_with(fields), Submission { entries: entries_of(short), ending })
 }
 
-fn conflicts_in(fields: Str, short: Str, take ending: Ending = :complete) -> List<Conflict> {
+fn conflicts_in(fields: Str, short: Str, take ending: Ending = :whole) -> List<Conflict> {
   if verdict_on(fields, short, ending) is :ruled_out(found) { found } else { [] }
 }
 
@@ -38,7 +38,7 @@ test "repeated fields keep their order and count" {
 
 test "two answers from a radio group are flagged, whatever they are and however the body ends" {
   short = each("r=1 r=2", "r=1 r=1", "r=8 r=9", "r=1 r@file")
-  expect conflicts_in(radios, short, each(Ending.complete, :cut_off)) == [:two_answers("r")]
+  expect conflicts_in(radios, short, each(Ending.whole, :cut_off)) == [:two_answers("r")]
 }
 
 test "a field that shares a radio group's name isn't a second answer, and doesn't hide one" {
@@ -55,7 +55,7 @@ test "a hidden default hides no second answer, even one with its own value" {
   fields = "<input type='hidden' name='r' value='1'/>" + radios
   expect verdict_on(fields, each("r=1", "r=1 r=1", "r=1 r=2")) is :fits(_)
   short = each("r=1 r=1 r=2", "r=1 r=1 r=1", "r=1 r=8 r=9")
-  expect conflicts_in(fields, short, each(Ending.complete, :cut_off)) == [:two_answers("r")]
+  expect conflicts_in(fields, short, each(Ending.whole, :cut_off)) == [:two_answers("r")]
 }
 
 test "every field at fault is named" {
@@ -103,7 +103,7 @@ test "a script is no part of an option's text" {
 test "no control sends a garbled value" {
   form = form_with(each("<input name='a'/>", "<input name='a' type='file'/>"))
   garbled = Entry { name: "a", value: :garbled }
-  expect judge(form, Submission { entries: [garbled], ending: :complete })
+  expect judge(form, Submission { entries: [garbled], ending: :whole })
     == :ruled_out([:not_offered(garbled)])
 }
 
@@ -133,7 +133,7 @@ test "a form that isn't sent as multipart sent none of these bodies" {
   expect conflicts_in("<button formmethod='get'/>", "") == [:not_multipart]
 }
 
-test "an incomplete body never fits, even with every field, and nothing is lost from it" {
+test "a damaged body never fits, even with every field, and nothing is lost from it" {
   ending = each(Ending.cut_off, :malformed(:data_after_end))
   fields = "<input name='a'/><input name='b'/>"
   expect verdict_on(fields, each("", "a=1", "a=1 b=2"), ending) == :possible
@@ -142,7 +142,7 @@ test "an incomplete body never fits, even with every field, and nothing is lost 
 
 fn fits_text(form: Form, take text: Text) -> Bool {
   entries: List<Entry> = [Entry { name: "a", value: :text(text) }]
-  judge(form, Submission { entries, ending: :complete }) is :fits(_)
+  judge(form, Submission { entries, ending: :whole }) is :fits(_)
 }
 
 test "a read-only textarea sends its own text, wrapped anywhere, and no other" (
@@ -238,7 +238,7 @@ fn neighbors_of(body: Str) -> List<Text> {
 fn check_visits(items: [Item]) {
   form = form_with(browser.markup_of(items))
   for body in browser.bodies_of(items, 2) {
-    verdict = judge(form, Submission { entries: entries_of(body), ending: :complete })
+    verdict = judge(form, Submission { entries: entries_of(body), ending: :whole })
     :fits(fit) = verdict else panic("{body} should fit")
     lines = fit.mistakes.map(mistake => Int(mistake.control.line))
     visits = browser.visits_sending(items, body)
@@ -261,8 +261,7 @@ test "a changed body fits only if the model browser could send it too" (items: I
   sendable = browser.bodies_of(items, body.count("@f") + 1)
   for short in neighbors_of(body) {
     entries = entries_of(short)
-    expect (judge(form, Submission { entries, ending: :complete }) is :fits(_))
-      == sendable.has(short)
+    expect (judge(form, Submission { entries, ending: :whole }) is :fits(_)) == sendable.has(short)
     expect (judge(form, Submission { entries, ending: :cut_off }) is :possible)
       == sendable.any(other => other.starts_with(short))
   }
@@ -278,8 +277,8 @@ fn check_reasons(items: [Item], bodies: [Text]) {
   form = form_with(browser.markup_of(items))
   for body in bodies {
     case.entries = entries_of(body)
-    for ending in [Ending.complete, :cut_off] {
-      case.is_complete = ending == :complete
+    for ending in [Ending.whole, :cut_off] {
+      case.is_whole = ending == :whole
       :ruled_out(found) = judge(form, Submission { entries: case.entries, ending }) else continue
       expect (body, found.filter(reason => not case.bears_out(reason))) == (body, [])
     }

@@ -20,7 +20,7 @@ pub fn explain(found: Report) -> Explanation {
   require not found.verdicts.is_empty()
 
   // Only a complete submission has no cause, and only a "customer mistake" blames the customer.
-  claim result.causes.is_empty() == (found.outcome is :sound)
+  claim result.causes.is_empty() == (found.outcome is :complete)
   claim (any cause in result.causes { cause.heading is :mistaken }) == (found.outcome is :mistaken)
 
   // The causes are the nearest version's, and the headline of a body that's cut off or malformed.

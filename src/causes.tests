@@ -5,7 +5,7 @@ import ./pages { cover, form_with, radios }
 import ./report { Version }
 import ./submission { Ending, Submission }
 
-fn explained(short: Str, forms: [Str], ending: Ending = :complete) -> Explanation {
+fn explained(short: Str, forms: [Str], ending: Ending = :whole) -> Explanation {
   versions = forms.map(fields => Version { label: "v", form: form_with(fields) })
   explain(report.on_submission("s", Submission { entries: entries_of(short), ending }, versions))
 }

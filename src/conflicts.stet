@@ -20,8 +20,8 @@ pub type Conflict =
   | no_button(names: List<Text>)
   | out_of_order(Entry, after: Entry?)
 
-// Nothing counts as missing from an incomplete body, since it may have been in the rest.
-pub fn find(form: Form, entries: [Entry], is_complete: Bool) -> List<Conflict> {
+// Nothing counts as missing from a damaged body, since it may have been in the rest.
+pub fn find(form: Form, entries: [Entry], is_whole: Bool) -> List<Conflict> {
   claim every conflict in result { is_true(form, entries, conflict) }
   claim every bounds: List<Int> {
     if form.sends_multipart and is_reading(form, entries, bounds) { result.is_empty() }
@@ -30,7 +30,7 @@ pub fn find(form: Form, entries: [Entry], is_complete: Bool) -> List<Conflict> {
   }
 
   claim form.sends_multipart or result.has(:not_multipart)
-  claim is_complete or not result.any(is_about_loss)
+  claim is_whole or not result.any(is_about_loss)
   claim spares_boxes(form, result)
   claim every name: Text {
     if is_answered_twice(form, entries, name) { result.has(:two_answers(name)) }
@@ -53,7 +53,7 @@ pub fn find(form: Form, entries: [Entry], is_complete: Bool) -> List<Conflict> {
   }
 
   if extra_buttons(form, entries) is some(conflict) { conflicts.push(conflict) }
-  if not is_complete { return conflicts }
+  if not is_whole { return conflicts }
 
   for name in Set.of(form.controls.flat_map(control => control.names())) {
     sent = if by_name.get(name) is some(found) { found[..] } else { [] }

@@ -117,7 +117,7 @@ test "wherever a bare body stops within a line, a retry after it doesn't make it
     if body[size - 1] == '\n' { continue }
     alone = parse(body[..size])
     retried = parse(concat([body[..size], body]))
-    expect retried.ending != :complete
+    expect retried.ending != :whole
 
     // In a value or an upload, the retry makes no difference at all.
     part = body[..size].split_bytes("--frontier{line_break}").last() else panic("there's one")
@@ -139,7 +139,7 @@ test "only a line that ends with the boundary is taken for a cut, and only in a 
   text = pieces.map(piece => piece.text).join("")
   entries = entries_of("a=1") + [Entry { name: "b", value: :text(text) }] + entries_of("c=3")
   body = body_of(entries).replace("\r\n", each("\r\n", "\n"))
-  uncut = Submission { entries, ending: :complete }
+  uncut = Submission { entries, ending: :whole }
   cut = Submission { entries: [entries[0], Entry { name: "b", value: :cut }], ending: :cut_off }
   has_cut = text.lines().any(line => line.ends_with("--frontier"))
   expect parse(body) == if has_cut { cut } else { uncut }
@@ -148,14 +148,14 @@ test "only a line that ends with the boundary is taken for a cut, and only in a 
 
 test "nor is a header's line, a closing boundary of dashes or what follows the body" {
   body = whole("a=1 b=2")
-  expect parse(body.replace("\r\n\r\n", "\r\nX-Note: a--frontier\r\n\r\n")).ending == :complete
-  expect parse(body.replace("frontier", "---")).ending == :complete
+  expect parse(body.replace("\r\n\r\n", "\r\nX-Note: a--frontier\r\n\r\n")).ending == :whole
+  expect parse(body.replace("frontier", "---")).ending == :whole
   expect parse(body + "\r\na--frontier\r\n").ending == :malformed(:data_after_end)
 }
 
 // Damage at the start
 
-test "a body that lost its start isn't complete, though Go would skip to the next boundary" {
+test "a body that lost its start isn't whole, though Go would skip to the next boundary" {
   body = whole("a=1 b=2")[5..]
   expect parse(request_of(body)).ending == :malformed(:data_before_start)
 }
@@ -282,7 +282,7 @@ test "a model browser's body isn't ruled out for the parts that can't be read" (
   rest = body.cut('\n').1 else ""
   start = each("--frontier", "--frontier{first_line}", first_line)
   found = parse(request_of("{start}\r\n{rest}", :absent, has_request_line: false))
-  expect found.ending == :complete or judge(form_with(browser.markup_of(items)), found) == :possible
+  expect found.ending == :whole or judge(form_with(browser.markup_of(items)), found) == :possible
 }
 
 // Parts that give no field, as they're saved.
@@ -402,7 +402,7 @@ test "a model browser's body isn't ruled out for which of its lines have lost th
   }
 
   found = parse(each(saved, copy saved.trim_end()))
-  if found.ending == :complete {
+  if found.ending == :whole {
     expect found.entries == entries
   } else {
     expect judge(form_with(browser.markup_of(items)), found) == :possible
@@ -426,7 +426,7 @@ test "damage anywhere is read without a panic" (position: u16, byte: u8) {
   var body = body_of(Sample.all.map(sample => sample.entry)).into_bytes()
   body[Int(position) % body.size] = byte
   found = parse(body)
-  expect found.ending != :complete or found.entries.size >= Sample.all.size - 1
+  expect found.ending != :whole or found.entries.size >= Sample.all.size - 1
 }
 
 test "a request's headline goes by its headers, and a chunked one isn't audited" with scenarios {

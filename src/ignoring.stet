@@ -111,7 +111,7 @@ pub proof fn strangers_change_nothing(
   tag: Entry,
 ) {
   require form.ignored.get(tag.name) is some(own) and own.is_empty()
-  require plain.ending is :complete, tagged.ending is :complete, 0 <= at <= plain.entries.size
+  require plain.ending is :whole, tagged.ending is :whole, 0 <= at <= plain.entries.size
   require identical(tagged.entries[..], plain.entries[..at] + [tag] + plain.entries[at..])
 
   claim if judge(form, tagged) returns verdict and judge(form, plain) returns before {
@@ -135,20 +135,23 @@ proof fn filter_skips(entries: [Entry], at: Int, added: Entry, is_kept: fn(Entry
 }
 
 // Ignoring a radio group doesn't hide two answers from it.
-pub proof fn two_answers_stay_flagged(whole: Form, names: [Text], sent: Submission, name: Text) {
-  require whole.ignored.is_empty(), names.has(name)
-  require conflicts.is_answered_twice(whole, sent.entries, name)
+pub proof fn two_answers_stay_flagged(original: Form, names: [Text], sent: Submission, name: Text) {
+  require original.ignored.is_empty(), names.has(name)
+  require conflicts.is_answered_twice(original, sent.entries, name)
 
-  claim if form_without(whole, names) returns form and judge(form, sent) returns verdict {
+  claim if form_without(original, names) returns form and judge(form, sent) returns verdict {
     verdict is :ruled_out(found) and found.has(:two_answers(name))
   }
 
   count_same(
     sent.entries.filter(entry => entry.name == name),
-    entry => conflicts.is_answer(whole.controls, entry),
-    entry => conflicts.is_answer(whole.controls.filter(control => control.has_name(name)), entry),
+    entry => conflicts.is_answer(original.controls, entry),
+    entry => conflicts.is_answer(
+      original.controls.filter(control => control.has_name(name)),
+      entry,
+    ),
   )
-  if form_without(whole, names) returns form and remainder(form, sent) returns rest {
+  if form_without(original, names) returns form and remainder(form, sent) returns rest {
     prove conflicts.is_ignored_group_answered_twice(form, sent.entries, name)
     filter_narrower(
       sent.entries,

@@ -6,11 +6,11 @@ import ./pages { cover, form_with, radios }
 import ./report { Version }
 import ./submission { Ending, Entry }
 
-fn verdict_on(fields: Str, names: [Text], short: Str, take ending: Ending = :complete) -> Verdict {
+fn verdict_on(fields: Str, names: [Text], short: Str, take ending: Ending = :whole) -> Verdict {
   judge(form_without(form_with(fields), names), Submission { entries: entries_of(short), ending })
 }
 
-fn is_sound(verdict: Verdict) -> Bool { verdict is :fits(fit) and fit.mistakes.is_empty() }
+fn is_complete(verdict: Verdict) -> Bool { verdict is :fits(fit) and fit.mistakes.is_empty() }
 
 test "an ignored control is neither missing nor a mistake" {
   field = each(
@@ -23,13 +23,13 @@ test "an ignored control is neither missing nor a mistake" {
     "button",
   )
   fields = "<{field} name='a' required=''/>".repeat(2)
-  expect is_sound(verdict_on(fields, ["a"], ""))
-  expect not is_sound(verdict_on(fields, ["A", "aa", ""], ""))
+  expect is_complete(verdict_on(fields, ["a"], ""))
+  expect not is_complete(verdict_on(fields, ["A", "aa", ""], ""))
 }
 
 test "an ignored button may have been the one that was clicked, unless it's disabled" {
   fields = "<button name='go'/><button name='save'/><button name='off' disabled=''/>"
-  expect is_sound(verdict_on(fields, ["save"], each("", "go=")))
+  expect is_complete(verdict_on(fields, ["save"], each("", "go=")))
   expect verdict_on(fields, ["off"], "") == :ruled_out([:no_button(["go", "save"])])
   expect verdict_on(fields + "<button name='ad'/>", ["ad"], "go= save=")
     == :ruled_out([:two_buttons(["go", "save"])])
@@ -38,13 +38,13 @@ test "an ignored button may have been the one that was clicked, unless it's disa
 test "an image button is ignored by the names that it sends" {
   fields = "<button name='go'/><input type='image' name='map'/>"
   expect verdict_on(fields, ["map"], "") == :ruled_out([:no_button(["go", "map.x"])])
-  expect is_sound(verdict_on(fields, ["map.x", "map.y"], each("", "go=")))
+  expect is_complete(verdict_on(fields, ["map.x", "map.y"], each("", "go=")))
 }
 
 test "if one coordinate is ignored, the other is still a click" {
   fields = "<button name='go'/><input type='image'/>"
   (ignored, kept) = each(("x", "y"), ("y", "x"))
-  expect is_sound(verdict_on(fields, [ignored], each("go=", "{kept}=1")))
+  expect is_complete(verdict_on(fields, [ignored], each("go=", "{kept}=1")))
   expect verdict_on(fields, [ignored], "") == :ruled_out([:no_button(["go", kept])])
   expect verdict_on(fields, [ignored], "go= {kept}=1") == :ruled_out([:two_buttons(["go", kept])])
   expect verdict_on(fields, [ignored], "{kept}=up")
@@ -61,7 +61,7 @@ test "an ignored field may come anywhere, any number of times, with anything in 
   own = each("", "<input name='g' type='hidden'/>", "<input name='g' disabled=''/>")
   form = form_without(form_with("<input name='a'/>{own}<input name='b'/>"), ["g"])
   entries = entries_of("g=1 a= g@f g@ b= g=1") + [Entry { name: "g", value: :garbled }]
-  expect is_sound(judge(form, Submission { entries, ending: :complete }))
+  expect is_complete(judge(form, Submission { entries, ending: :whole }))
 }
 
 test "a part that can't be read keeps its place among the fields that remain" {
@@ -74,10 +74,10 @@ test "a part that can't be read keeps its place among the fields that remain" {
 test "two answers from an ignored radio group are flagged, and nothing else about it is" {
   fields = "<input type='hidden' name='r'/>" + radios
   short = each("r=1 r=2", "r= r=1 r=1", "r=7 r=8 r@f")
-  expect verdict_on(each(fields, copy radios), ["r"], short, each(Ending.complete, :cut_off))
+  expect verdict_on(each(fields, copy radios), ["r"], short, each(Ending.whole, :cut_off))
     == :ruled_out([:two_answers("r")])
-  expect is_sound(verdict_on(fields, ["r"], each("", "r=9", "r=1 r=", "r=9 r=1")))
-  expect is_sound(verdict_on(radios.replace("radio", "checkbox"), ["r"], short))
+  expect is_complete(verdict_on(fields, ["r"], each("", "r=9", "r=1 r=", "r=9 r=1")))
+  expect is_complete(verdict_on(radios.replace("radio", "checkbox"), ["r"], short))
 }
 
 test "they keep their place among the reasons" {
@@ -116,7 +116,7 @@ test "a body fits if the model browser sends one that's the same but for ignored
   form = form_with(browser.markup_of(items))
   most_files = entries.count(sent => sent.value is :file(_, _, _))
   sendable = browser.bodies_of(items, most_files).map(body => entries_of(body))
-  submission = Submission { entries, ending: :complete }
+  submission = Submission { entries, ending: :whole }
   for names in name_lists {
     is_flagged = audit.judge(form, submission) is :ruled_out(found)
       and names.any(name => found.has(:two_answers(name)))
@@ -134,7 +134,7 @@ test "ignoring a name rules out no body that fitted, and takes away just that na
   pick: u16,
 ) {
   form = form_with(browser.markup_of(items))
-  sent = Submission { entries: entries_of(pick_body(items, 1, pick)), ending: :complete }
+  sent = Submission { entries: entries_of(pick_body(items, 1, pick)), ending: :whole }
   :fits(before) = audit.judge(form, sent) else panic("the browser sent it")
   for names in name_lists {
     :fits(after) = judge(form_without(form, names), sent) else panic("{names} ruled it out")

@@ -97,7 +97,7 @@ fn warn_about(versions: [Version]) {
 spec fn earned_code() -> Int {
   if audit_file failed {
     2
-  } else if any audit_file returned found { found.outcome is not :sound } {
+  } else if any audit_file returned found { found.outcome is not :complete } {
     1
   } else {
     0
@@ -136,7 +136,7 @@ fn audit_files(files: [cli.File], versions: [Version], take tally: Tally?) -> u8
     }
 
     outcomes.push(found.outcome)
-    if found.outcome != :sound { exit_code = max(exit_code, 1) }
+    if found.outcome != :complete { exit_code = max(exit_code, 1) }
   }
 
   sections = if tally is some(counts) { counts.text(versions) } else { "" }

@@ -18,7 +18,7 @@ pub data Split {
   parts: List<Part>,
   // How many of them came before the first damage, if Go had to pass over some.
   gap_at: Size?,
-  // This is the first error. Having none doesn't show that the body is complete: Go reports a clean
+  // This is the first error. Having none doesn't show that the body is whole: Go reports a clean
   // end for one that stops in a header.
   error: Text?,
 }

@@ -8,9 +8,9 @@ import ./readings { are_rivals, has_sent, is_answered_before, is_in, is_reading,
 import ./submission { Entry }
 
 pub type Placement =
-  | placed(bounds: List<Int>)  // Control i sent the entries from bounds[i] to bounds[i + 1].
-  | started  // The entries of an incomplete body are how some complete one starts.
-  | stuck_at_entry(position: Int)  // The form can send the entries before this one, but not it.
+  | placed(bounds: List<Int>)        // Control i sent the entries from bounds[i] to bounds[i + 1].
+  | started                          // The entries of a damaged body are how some whole one starts.
+  | stuck_at_entry(position: Int)    // The form can send the entries before this one, but not it.
   | stuck_at_control(position: Int)  // The entries ran out, and this control had to send one.
   | stuck_in_control(position: Int)  // They ran out partway through this control's run.
 
@@ -29,9 +29,9 @@ data Step { end: Int, previous: Int? }
 
 // Takes every reading forward together, one control at a time. If the entries can be placed in
 // several ways, this takes the one that's kindest to the customer.
-pub fn place(form: Form, entries: [Entry], is_complete: Bool) -> Placement {
-  claim if result is :placed(bounds) { is_complete and is_reading(form, entries, bounds) }
-  claim if is_complete {
+pub fn place(form: Form, entries: [Entry], is_whole: Bool) -> Placement {
+  claim if result is :placed(bounds) { is_whole and is_reading(form, entries, bounds) }
+  claim if is_whole {
     every rival: List<Int> {
       if is_reading(form, entries, rival) {
         result is :placed(bounds)
@@ -40,8 +40,8 @@ pub fn place(form: Form, entries: [Entry], is_complete: Bool) -> Placement {
     }
   }
 
-  claim if result is :started { not is_complete }
-  claim is_complete or result is :started | :stuck_at_entry(_)
+  claim if result is :started { not is_whole }
+  claim is_whole or result is :started | :stuck_at_entry(_)
   claim is_owed(form, result)
 
   search = Search.new(form, entries)
@@ -59,7 +59,7 @@ pub fn place(form: Form, entries: [Entry], is_complete: Bool) -> Placement {
 
     // Only a control that had to send more is ever blamed.
     invariant if unmet is some(stuck) {
-      is_complete and stuck is :stuck_at_control(_) | :stuck_in_control(_) and is_owed(form, stuck)
+      is_whole and stuck is :stuck_at_control(_) | :stuck_in_control(_) and is_owed(form, stuck)
     }
 
     turn = turn_of(form, index)
@@ -73,7 +73,7 @@ pub fn place(form: Form, entries: [Entry], is_complete: Bool) -> Placement {
       longest = search.try_runs(edit advanced, edit steps, turn, progress, trail)
       furthest = max(furthest, progress.next + longest)
       if progress.next + longest < entries.size { continue }
-      if not is_complete { return :started }
+      if not is_whole { return :started }
       if not turn.can_stop_after(control, progress, longest) {
         unmet = if longest == 0 { :stuck_at_control(index) } else { :stuck_in_control(index) }
       }
@@ -86,7 +86,7 @@ pub fn place(form: Form, entries: [Entry], is_complete: Bool) -> Placement {
   finish = Progress { next: entries.size, answered: [] }
   proof leads_at_last(trails, form, entries, finish)
   best = trails.get(finish) else return unmet else :stuck_at_entry(furthest)
-  if not is_complete { return :started }
+  if not is_whole { return :started }
 
   bounds = bounds_of(steps, best.step)
   if not is_valid(form, entries, bounds)

@@ -1,8 +1,8 @@
 import ./bodies { entries_of }
 import ./pages { form_with }
 
-fn placed(fields: Str, short: Str, is_complete: Bool = true) -> Placement {
-  place(form_with(fields), entries_of(short), is_complete)
+fn placed(fields: Str, short: Str, is_whole: Bool = true) -> Placement {
+  place(form_with(fields), entries_of(short), is_whole)
 }
 
 const box_then_text = "<input type='checkbox' name='a' value='1'/><input name='a'/>"
@@ -29,7 +29,7 @@ test "a radio group is answered once, however far apart its radios are" {
   expect placed(fields, "t=") == :stuck_at_control(2)
 }
 
-test "an incomplete body only has to start well" {
+test "a damaged body only has to start well" {
   fields = "<input name='a'/><input type='image'/>"
   expect placed(fields, each("", "a=", "a= x=1", "a= x=1 y=1"), false) == :started
   expect placed(fields, "x=1", false) == :stuck_at_entry(0)

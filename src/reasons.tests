@@ -8,7 +8,7 @@ pub data Case {
   items: List<Item>,
   sendable: List<List<Entry>>,
   entries: List<Entry> = [],
-  is_complete: Bool = true,
+  is_whole: Bool = true,
 }
 
 pub fn Case.bears_out(self, reason: Conflict) -> Bool {
@@ -24,15 +24,15 @@ pub fn Case.bears_out(self, reason: Conflict) -> Bool {
     :not_offered(entry) => @entries.has(entry) and not @sendable.any(body => body.has(entry))
     :too_many(name, count, most) =>
       count == @count(name) and @sendable.all(body => count_in(body, name) <= most < count)
-    :too_few(name, count, least) => @is_complete
+    :too_few(name, count, least) => @is_whole
       and count == @count(name)
       and @sendable.all(body => count < least <= count_in(body, name))
-    :lost(name, line) => @is_complete and @is_lost(name, @items[line - 1])
+    :lost(name, line) => @is_whole and @is_lost(name, @items[line - 1])
     :two_buttons(names) => names.size >= 2
       and @button_names().has_all(Set.of(names))
       and names.all(name => names.count(other => other == name) <= @count(name))
       and not @sendable.any(body => names.all(name => @is_among(name, body)))
-    :no_button(names) => @is_complete
+    :no_button(names) => @is_whole
       and Set.of(names) == @button_names()
       and @sendable.all(body => body.any(entry => names.has(entry.name)))
       and (names.all(name => @count(name) == 0) or names.any(name => @stops_before(name)))

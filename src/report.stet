@@ -11,8 +11,9 @@ import ./submission { Ending, Entry, Flaw, Submission, Value }
 
 pub data Version { label: Text, form: Form }
 
+// A submission is complete if its body is whole, and fits some version with no mistakes.
 pub table Outcome | summary: Str {
-  sound           | "complete"
+  complete        | "complete"
   mistaken        | "with customer mistakes"
   impossible      | "that no version could have sent"
   cut_off         | "cut off"
@@ -27,10 +28,10 @@ pub type Report {
   pub readonly outcome: Outcome,
   pub readonly withheld: Set<Text>,  // the names that its causes mustn't show
 }
-  claim (@outcome is :sound)
+  claim (@outcome is :complete)
     == any verdict in @verdicts { verdict is :fits(fit) and fit.mistakes.is_empty() }
 
-  claim (@outcome is :sound | :mistaken) == any verdict in @verdicts { verdict is :fits(_) }
+  claim (@outcome is :complete | :mistaken) == any verdict in @verdicts { verdict is :fits(_) }
   claim every verdict in @verdicts {
     match verdict {
       :fits(_) => true
@@ -47,11 +48,11 @@ pub fn on_submission(label: Str, take submission: Submission, versions: [Version
   // A cut-off body is always reported as one.
   claim (result.outcome is :cut_off) == (submission.ending is :cut_off)
   claim (result.outcome is :malformed) == (submission.ending is :malformed(_))
-  claim if result.outcome is :sound | :mistaken { submission.ending is :complete }
+  claim if result.outcome is :complete | :mistaken { submission.ending is :whole }
 
   // It's "complete" just if a version fits with no mistakes, and a "customer mistake" just if one
   // fits and all that fit have mistakes.
-  claim (result.outcome is :sound) == any version in versions {
+  claim (result.outcome is :complete) == any version in versions {
     ignoring.judge(version.form, submission) is :fits(fit) and fit.mistakes.is_empty()
   }
 
@@ -64,12 +65,12 @@ pub fn on_submission(label: Str, take submission: Submission, versions: [Version
   // Nobody is blamed for a whole body that some version could have sent with no mistakes.
   claim every version in versions {
     every bounds: List<Int> {
-      if submission.ending is :complete
+      if submission.ending is :whole
           and version.form.sends_multipart
           and ignoring.remainder(version.form, submission) returns rest
           and readings.is_reading(version.form, rest.entries, bounds)
           and mistakes.count_in(version.form, rest.entries, bounds) == 0 {
-        result.outcome is :sound
+        result.outcome is :complete
       }
     }
   }
@@ -84,7 +85,7 @@ pub fn on_submission(label: Str, take submission: Submission, versions: [Version
   // A name is withheld just if a damaged body has it, and no version has it or ignores it.
   claim every name: Text {
     result.withheld.has(name)
-      == (submission.ending is not :complete
+      == (submission.ending is not :whole
         and (any entry in submission.entries { entry.name == name })
         and every version in versions {
           not version.form.all_names.has(name) and not version.form.ignored.has(name)
@@ -99,7 +100,7 @@ pub fn on_submission(label: Str, take submission: Submission, versions: [Version
 
 // If bytes were lost, a file's name or some of a value may have been read as a field's name.
 fn names_to_withhold(submission: Submission, versions: [Version]) -> Set<Text> {
-  if submission.ending is :complete { return Set() }
+  if submission.ending is :whole { return Set() }
   names = submission.entries.map(entry => entry.name)
   Set.of(names.filter(name => not versions.any(version => version.knows(name))))
 }
@@ -121,10 +122,10 @@ fn outcome_of(submission: Submission, verdicts: [Verdict]) -> Outcome {
   match submission.ending {
     :cut_off => :cut_off
     :malformed(_) => :malformed
-    :complete if verdicts.any(verdict => verdict is :fits(fit) and fit.mistakes.is_empty()) =>
-      :sound
-    :complete if verdicts.any(verdict => verdict is :fits(_)) => :mistaken
-    :complete => :impossible
+    :whole if verdicts.any(verdict => verdict is :fits(fit) and fit.mistakes.is_empty()) =>
+      :complete
+    :whole if verdicts.any(verdict => verdict is :fits(_)) => :mistaken
+    :whole => :impossible
   }
 }
 
@@ -146,7 +147,7 @@ pub fn summary(outcomes: [Outcome]) -> Text {
 pub fn headline(outcome: Outcome, submission: Submission, withheld: Set<Text>) -> Text {
   if submission.ending is :malformed(flaw) { return "malformed: {flaw_text(flaw)}" }
   match outcome {
-    :sound => "complete"
+    :complete => "complete"
     :mistaken => "customer mistake"
     :impossible => "no version could have sent it"
     :cut_off | :malformed => match submission.entries.last() {

@@ -6,7 +6,7 @@ fn versions_with(forms: [Str]) -> List<Version> {
 }
 
 fn report_on(short: Str, forms: [Str]) -> Report {
-  sent = Submission { entries: entries_of(short), ending: :complete }
+  sent = Submission { entries: entries_of(short), ending: :whole }
   on_submission("s", sent, versions_with(forms))
 }
 
@@ -16,7 +16,7 @@ fn block_on(short: Str, forms: [Str]) -> Text {
 
 test "the outcome is the best that any version gives" {
   (optional, required, other) = ("<input name='a'/>", "<input name='a' required=''/>", "")
-  expect report_on("a=", [other, required, optional]).outcome == :sound
+  expect report_on("a=", [other, required, optional]).outcome == :complete
   expect report_on("a=", [other, required]).outcome == :mistaken
   expect report_on("a=", [other]).outcome == :impossible
 }
@@ -148,7 +148,7 @@ test "a submission can't add a line to the report" (name: Text, value: Text) {
 }
 
 expect excerpt("é".repeat(41)) == "\"{"é".repeat(40)}\"…"
-expect summary([:cut_off, :sound, :cut_off]) == "3 submissions: 1 complete, 2 cut off\n"
+expect summary([:cut_off, :complete, :cut_off]) == "3 submissions: 1 complete, 2 cut off\n"
 
 test "an unchecked pattern is only warned about where it would apply" {
   field = each(

@@ -22,9 +22,10 @@ pub type Flaw =
   | unnamed_part(number: Int)
   | unreadable_part(reason: Text)
 
-pub type Ending = complete | cut_off | malformed(Flaw)
+// A whole body is all there and well-formed, whatever its fields are.
+pub type Ending = whole | cut_off | malformed(Flaw)
 
-// The entries are in the order that they were sent. If the body isn't complete, they're those that
+// The entries are in the order that they were sent. If the body isn't whole, they're those that
 // could be read.
 pub data Submission {
   entries: List<Entry>,
@@ -35,8 +36,8 @@ pub data Submission {
   // aren't read.
   is_urlencoded: Bool = false,
 }
-  where (gap_at is none or ending is not :complete)
-    and (not is_urlencoded or (entries.is_empty() and ending is not :complete))
+  where (gap_at is none or ending is not :whole)
+    and (not is_urlencoded or (entries.is_empty() and ending is not :whole))
 
 pub fn Submission.without(self, names: Set<Text>) -> Submission {
   // A part that can't be read keeps its place among the entries that remain.
@@ -68,9 +69,9 @@ const after_media_type = ascii_set(";\n")
 
 // Reads a bare body, whose first line gives its boundary, or one that follows HTTP headers.
 pub fn parse(saved: [u8]) -> Submission {
-  // Whatever Go says of its parts, a complete submission is a whole bare body, or a whole request
-  // with or without its first line.
-  claim if succeeds and result.ending is :complete {
+  // Whatever Go says of its parts, a submission is only called whole if it's a whole bare body, or
+  // a whole request with or without its first line.
+  claim if succeeds and result.ending is :whole {
     (first_line, rest) = saved.cut('\n')
     if first_line.trim_end().strip_prefix("--") is some(boundary) {
       is_whole(saved, boundary, none)
@@ -189,7 +190,7 @@ fn body_start(request: [u8]) -> Int? {
 }
 
 fn parse_body(body: [u8], boundary: [u8], declared_size: Size?) -> Submission {
-  claim if result.ending is :complete { is_whole(body, boundary, declared_size) }
+  claim if result.ending is :whole { is_whole(body, boundary, declared_size) }
   claim if declared_size is some(size) and body.size < size { result.ending is :cut_off }
 
   split = Multipart.split_body(readable_start(body, boundary), boundary)
@@ -232,7 +233,7 @@ fn first_unnamed(split: multipart.Split) -> Size? {
   split.parts.find_where(part => part.name is none)
 }
 
-// Go's reader takes some cut-off bodies for complete ones, so this looks at the bytes itself.
+// Go's reader takes some cut-off bodies for whole ones, so this looks at the bytes itself.
 fn ending_of(body: [u8], boundary: [u8], declared_size: Size?, split: multipart.Split) -> Ending {
   content = body.trim_end()
   if declared_size is some(size) {
@@ -259,7 +260,7 @@ fn ending_of(body: [u8], boundary: [u8], declared_size: Size?, split: multipart.
   }
 
   if first_unnamed(split) is some(index) { return :malformed(:unnamed_part(index + 1)) }
-  :complete
+  :whole
 }
 
 fn entry_of(part: Part) -> Entry? {

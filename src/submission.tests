@@ -3,14 +3,14 @@ import ./bodies { Sample, body_of, body_with, entries_of, request_of }
 
 test "fields keep their order and count" (first: Sample, rest: List<Sample>) {
   entries = [first.entry] + rest.map(sample => sample.entry)
-  expect parse(body_of(entries)) == Submission { entries, ending: :complete }
+  expect parse(body_of(entries)) == Submission { entries, ending: :whole }
 }
 
 test "an editor may have changed the line breaks, or dropped the last" {
   entries = Sample.all.map(sample => sample.entry)
   body = body_of(entries)
   saved = each(body.replace("\r\n", "\n"), copy body.trim_end())
-  expect parse(saved) == Submission { entries, ending: :complete }
+  expect parse(saved) == Submission { entries, ending: :whole }
 }
 
 table Space       | text: Str {
@@ -23,7 +23,7 @@ test "any white space may follow the closing boundary" (spaces: List<Space>) {
   entries = Sample.all.map(sample => sample.entry)
   body = body_of(entries).replace("\r\n", each("\r\n", "\n"))
   saved = body.trim_end() + spaces.map(space => space.text).join("")
-  expect parse(saved) == Submission { entries, ending: :complete }
+  expect parse(saved) == Submission { entries, ending: :whole }
 }
 
 test "a backslash in a name is an ordinary character" {
@@ -45,7 +45,7 @@ test "a body may follow headers, with or without a request line" {
     request_of(body + "\n", :declared(body.size)),
     "content-type: multipart/form-data; boundary=frontier\n\n{body}",
   )
-  expect parse(saved) == Submission { entries, ending: :complete }
+  expect parse(saved) == Submission { entries, ending: :whole }
 }
 
 test "other kinds of request aren't read as multipart" {
