@@ -57,7 +57,8 @@ pub fn judge(form: Form, submission: Submission) -> Verdict {
     }
   }
 
-  // A version is only ruled out with a reason, and each names a field that's at fault.
+  // A version is only ruled out with a reason. Each reason is true, and names a field that's at
+  // fault, except for the two that say that the form isn't posted in the submission's encoding.
   claim if result is :ruled_out(found) { not found.is_empty() }
   claim if result is :ruled_out(found) and not submission.is_urlencoded {
     (every conflict in found { conflicts.is_true(form, submission.entries, conflict) })
@@ -82,12 +83,12 @@ pub fn judge(form: Form, submission: Submission) -> Verdict {
     match result {
       :fits(_) => false
       :possible => form.sends_urlencoded
-      :ruled_out(found) => not form.sends_urlencoded and found == [:not_urlencoded]
+      :ruled_out(found) => not form.sends_urlencoded and found == [:never_posts_urlencoded]
     }
   }
 
   if submission.is_urlencoded {
-    return if form.sends_urlencoded { :possible } else { :ruled_out([:not_urlencoded]) }
+    return if form.sends_urlencoded { :possible } else { :ruled_out([:never_posts_urlencoded]) }
   }
 
   entries = submission.entries

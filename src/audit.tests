@@ -130,7 +130,7 @@ test "a click's first coordinate isn't blamed for what happens to its second" {
 }
 
 test "a form that isn't sent as multipart sent none of these bodies" {
-  expect conflicts_in("<button formmethod='get'/>", "") == [:not_multipart]
+  expect conflicts_in("<button formmethod='get'/>", "") == [:never_posts_multipart]
 }
 
 test "a damaged body never fits, even with every field, and nothing is lost from it" {

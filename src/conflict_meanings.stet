@@ -4,7 +4,7 @@ part of conflicts
 // What the report says of this reason is so, of this form and these entries.
 pub spec fn is_true(form: Form, entries: [Entry], conflict: Conflict) -> Bool {
   match conflict {
-    :not_multipart => not form.sends_multipart
+    :never_posts_multipart => not form.sends_multipart
     :unknown(name) => is_stray(form, entries, name) and not form.disabled_names.has(name)
     :disabled(name) => is_stray(form, entries, name) and form.disabled_names.has(name)
     :two_answers(name) => is_answered_twice(form, entries, name)
@@ -26,7 +26,7 @@ pub spec fn is_true(form: Form, entries: [Entry], conflict: Conflict) -> Bool {
         every entry in entries { not control.has_name(entry.name) }
       }
     }
-    :not_urlencoded | :out_of_order(_, _) => false  // The entries alone don't show these.
+    :never_posts_urlencoded | :out_of_order(_, _) => false  // The entries alone don't show these.
   }
 }
 

@@ -7,8 +7,8 @@ import ./readings { has_sent, is_answered_before, is_in, is_reading, splits }
 import ./submission { Entry }
 
 pub type Conflict =
-  | not_multipart
-  | not_urlencoded
+  | never_posts_multipart
+  | never_posts_urlencoded
   | unknown(name: Text)
   | disabled(name: Text)
   | two_answers(name: Text)
@@ -29,7 +29,7 @@ pub fn find(form: Form, entries: [Entry], is_whole: Bool) -> List<Conflict> {
     if not result.is_empty() { reading_refutes(form, entries, bounds, result[0]) }
   }
 
-  claim form.sends_multipart or result.has(:not_multipart)
+  claim form.sends_multipart or result.has(:never_posts_multipart)
   claim is_whole or not result.any(is_about_loss)
   claim spares_boxes(form, result)
   claim every name: Text {
@@ -37,7 +37,7 @@ pub fn find(form: Form, entries: [Entry], is_whole: Bool) -> List<Conflict> {
   }
 
   var conflicts = List<Conflict>()
-  if not form.sends_multipart { conflicts.push(:not_multipart) }
+  if not form.sends_multipart { conflicts.push(:never_posts_multipart) }
 
   by_name = entries.group_by(entry => entry.name)
   for name, sent in by_name {

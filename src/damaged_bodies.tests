@@ -277,7 +277,7 @@ test "a model browser's body isn't ruled out for the parts that can't be read" (
     })
   }
 
-  // Go passes over the first part too, if the line before it isn't the boundary.
+  // Go skips the first part too, if the line before it isn't the boundary.
   body.add("--frontier--\r\n")
   rest = body.cut('\n').1 else ""
   start = each("--frontier", "--frontier{first_line}", first_line)

@@ -16,7 +16,7 @@ pub data Part {
 pub data Split {
   // These are the parts that Go could read, in the order that they were sent.
   parts: List<Part>,
-  // How many of them came before the first damage, if Go had to pass over some.
+  // How many of them came before the first damage, if Go had to skip some.
   gap_at: Size?,
   // This is the first error. Having none doesn't show that the body is whole: Go reports a clean
   // end for one that stops in a header.

@@ -106,7 +106,7 @@ test "a multipart body has one click, from a button that posts multipart" with s
 test "if no button posts multipart, that's the only reason given against a click" {
   form = form_with("<button name='a' formmethod='get'/>")
   sent = submission.parse(request_of(whole(each("", "a="))))
-  expect ignoring.judge(form, sent) == :ruled_out([:not_multipart])
+  expect ignoring.judge(form, sent) == :ruled_out([:never_posts_multipart])
 }
 
 test "a urlencoded request rules out just the versions that can't post one" (
@@ -156,7 +156,7 @@ test "no other request is taken for a urlencoded one" {
     "Host: h\r\n\r\nContent-Type: application/x-www-form-urlencoded\r\n\r\n",
   )
   expect verdict_on(saved, page_with("")) == :possible
-  expect verdict_on(saved, "<form method='post'/>") == :ruled_out([:not_multipart])
+  expect verdict_on(saved, "<form method='post'/>") == :ruled_out([:never_posts_multipart])
 }
 
 // v2 has lost its enctype, v3 can be posted either way, and v4 isn't posted at all.

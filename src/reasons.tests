@@ -13,7 +13,7 @@ pub data Case {
 
 pub fn Case.bears_out(self, reason: Conflict) -> Bool {
   match reason {
-    :not_multipart | :not_urlencoded => false
+    :never_posts_multipart | :never_posts_urlencoded => false
     :unknown(name) => @count(name) > 0 and not @items.any(item => item.names().has(name))
     :disabled(name) => @count(name) > 0
       and @items.any(item => item.is_disabled and item.names().has(name))

@@ -210,8 +210,8 @@ fn conflict_text(conflict: Conflict) -> Text {
 // Only an unknown field's name can be withheld, since every other reason is about a control.
 pub fn conflict_cause(conflict: Conflict, withheld: Set<Text>) -> Text {
   match conflict {
-    :not_multipart => "the form isn't posted as multipart/form-data"
-    :not_urlencoded => "the form isn't posted as application/x-www-form-urlencoded"
+    :never_posts_multipart => "the form isn't posted as multipart/form-data"
+    :never_posts_urlencoded => "the form isn't posted as application/x-www-form-urlencoded"
     :unknown(name) => "{name_text(name, withheld)} isn't a field that this version sends"
     :disabled(name) => "{quoted(name)} was sent, but is disabled"
     :two_answers(name) => "{quoted(name)} has more than one answer from its radio group"

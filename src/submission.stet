@@ -30,7 +30,7 @@ pub type Ending = whole | cut_off | malformed(Flaw)
 pub data Submission {
   entries: List<Entry>,
   ending: Ending,
-  // How many entries came before the first part that was passed over, if any was.
+  // How many entries came before the first part that was skipped, if any was.
   gap_at: Size? = none,
   // Whether it's a request whose Content-Type is application/x-www-form-urlencoded. Its fields
   // aren't read.
@@ -117,7 +117,7 @@ fn with_no_fields(take ending: Ending) -> Submission { Submission { entries: [],
 
 fn bare_boundary(body: [u8]) -> [u8]? { body.cut('\n').0.trim_end().strip_prefix("--") }
 
-// Passes over the byte order marks and blank lines that an editor may have put first.
+// Skips the byte order marks and blank lines that an editor may have put first.
 fn without_lead_in(saved: [u8]) -> [u8] {
   var rest = saved
   loop {
@@ -219,7 +219,7 @@ fn first_odd_boundary(body: [u8], boundary: [u8]) -> Int? {
   })
 }
 
-// Go passes over whatever comes before the first line that's a boundary, and a part that it can't
+// Go skips whatever comes before the first line that's a boundary, and a part that it can't
 // read. A part with no name gives no entry either.
 fn first_gap(body: [u8], boundary: [u8], split: multipart.Split) -> Size? {
   if split.parts.is_empty() { return none }

@@ -6,7 +6,7 @@ proof fn reading_refutes(form: Form, entries: [Entry], bounds: [Int], conflict: 
   claim not is_true(form, entries, conflict)
 
   match conflict {
-    :not_multipart | :not_urlencoded | :out_of_order(_, _) => {}
+    :never_posts_multipart | :never_posts_urlencoded | :out_of_order(_, _) => {}
     :unknown(_) | :disabled(_) | :not_offered(_) => all_are_offered(form, entries, bounds)
     :two_answers(name) => {
       has_one_answer(form, entries, bounds, name)
