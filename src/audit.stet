@@ -14,7 +14,9 @@ pub type Verdict =
   | possible  // The body isn't whole, and what there is of it doesn't rule the version out.
   | ruled_out(List<Conflict>)
 
-pub fn judge(form: Form, submission: Submission) -> Verdict {
+// This judges every field that it's given, so by itself it's wrong for a form with ignored names:
+// it would call their fields unknown. Call ignoring.judge, which takes those out first.
+pub fn judge_all_fields(form: Form, submission: Submission) -> Verdict {
   // Only a whole body fits, and a whole body always gets a definite answer.
   claim if result is :fits(_) { submission.ending is :whole }
   claim if result is :possible { submission.ending is not :whole }
@@ -115,16 +117,16 @@ pub proof fn constraints_keep_fits(form: Form, other: Form, submission: Submissi
     identical(control, Control { ..form.controls[at], constraint: control.constraint })
   }
 
-  claim if judge(form, submission) returns verdict
-      and judge(other, submission) returns its_verdict {
+  claim if judge_all_fields(form, submission) returns verdict
+      and judge_all_fields(other, submission) returns its_verdict {
     (verdict is :fits(_)) == (its_verdict is :fits(_))
   }
 
-  prove if judge(form, submission) returns verdict and verdict is :fits(fit) {
+  prove if judge_all_fields(form, submission) returns verdict and verdict is :fits(fit) {
     readings.is_reading(other, submission.entries, fit.bounds)
   }
 
-  prove if judge(other, submission) returns verdict and verdict is :fits(fit) {
+  prove if judge_all_fields(other, submission) returns verdict and verdict is :fits(fit) {
     readings.is_reading(form, submission.entries, fit.bounds)
   }
 }

@@ -6,7 +6,7 @@ import ./submission { Ending, Entry }
 import ./typing { Keys, Textarea }
 
 fn verdict_on(fields: Str, short: Str, take ending: Ending = :whole) -> Verdict {
-  judge(form_with(fields), Submission { entries: entries_of(short), ending })
+  judge_all_fields(form_with(fields), Submission { entries: entries_of(short), ending })
 }
 
 fn conflicts_in(fields: Str, short: Str, take ending: Ending = :whole) -> List<Conflict> {
@@ -103,7 +103,7 @@ test "a script is no part of an option's text" {
 test "no control sends a garbled value" {
   form = form_with(each("<input name='a'/>", "<input name='a' type='file'/>"))
   garbled = Entry { name: "a", value: :garbled }
-  expect judge(form, Submission { entries: [garbled], ending: :whole })
+  expect judge_all_fields(form, Submission { entries: [garbled], ending: :whole })
     == :ruled_out([:not_offered(garbled)])
 }
 
@@ -142,7 +142,7 @@ test "a damaged body never fits, even with every field, and nothing is lost from
 
 fn fits_text(form: Form, take text: Text) -> Bool {
   entries: List<Entry> = [Entry { name: "a", value: :text(text) }]
-  judge(form, Submission { entries, ending: :whole }) is :fits(_)
+  judge_all_fields(form, Submission { entries, ending: :whole }) is :fits(_)
 }
 
 test "a read-only textarea sends its own text, wrapped anywhere, and no other" (
@@ -238,7 +238,7 @@ fn neighbors_of(body: Str) -> List<Text> {
 fn check_visits(items: [Item]) {
   form = form_with(browser.markup_of(items))
   for body in browser.bodies_of(items, 2) {
-    verdict = judge(form, Submission { entries: entries_of(body), ending: :whole })
+    verdict = judge_all_fields(form, Submission { entries: entries_of(body), ending: :whole })
     :fits(fit) = verdict else panic("{body} should fit")
     lines = fit.mistakes.map(mistake => Int(mistake.control.line))
     visits = browser.visits_sending(items, body)
@@ -261,8 +261,9 @@ test "a changed body fits only if the model browser could send it too" (items: I
   sendable = browser.bodies_of(items, body.count("@f") + 1)
   for short in neighbors_of(body) {
     entries = entries_of(short)
-    expect (judge(form, Submission { entries, ending: :whole }) is :fits(_)) == sendable.has(short)
-    expect (judge(form, Submission { entries, ending: :cut_off }) is :possible)
+    expect (judge_all_fields(form, Submission { entries, ending: :whole }) is :fits(_))
+      == sendable.has(short)
+    expect (judge_all_fields(form, Submission { entries, ending: :cut_off }) is :possible)
       == sendable.any(other => other.starts_with(short))
   }
 }
@@ -279,7 +280,8 @@ fn check_reasons(items: [Item], bodies: [Text]) {
     case.entries = entries_of(body)
     for ending in [Ending.whole, :cut_off] {
       case.is_whole = ending == :whole
-      :ruled_out(found) = judge(form, Submission { entries: case.entries, ending }) else continue
+      :ruled_out(found) =
+        judge_all_fields(form, Submission { entries: case.entries, ending }) else continue
       expect (body, found.filter(reason => not case.bears_out(reason))) == (body, [])
     }
   }

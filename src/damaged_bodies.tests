@@ -1,6 +1,6 @@
 // Tests of submissions that are cut off or malformed: how they're read, and what they rule out.
 import server/scenarios { CommandResult }
-import ./audit { judge }
+import ./audit { judge_all_fields }
 import ./bodies { Sample, body_of, body_with, entries_of, entry, part_of, request_of, whole }
 import ./browser { Items, pick_body }
 import ./commands { expect_batch }
@@ -71,7 +71,7 @@ test "a model browser's body that stops at any byte neither fits nor is ruled ou
   body = whole(pick_body(items, 2, pick)).trim_end().bytes
   found = parse(body[..Int(stop) % body.size])
   expect found.ending == :cut_off
-  expect judge(form_with(browser.markup_of(items)), found) == :possible
+  expect judge_all_fields(form_with(browser.markup_of(items)), found) == :possible
 }
 
 // Retries
@@ -241,13 +241,13 @@ test "a field isn't out of order because the one before it can't be read" {
     whole(`a=1 b@5"dent.jpg c=3`),
     request_of(whole("a=1 b@f c=3")[5..], :absent, has_request_line: false),
   )
-  expect judge(form, parse(saved)) == :possible
+  expect judge_all_fields(form, parse(saved)) == :possible
 }
 
 test "the fields before one that can't be read still have to be in order" {
   form = form_with("<input name='a'/><input name='b' type='file'/><input name='c'/>")
   found = parse(whole(`c=3 b@5"dent.jpg a=1`))
-  expect judge(form, found) == :ruled_out([:out_of_order(entry("c=3"), none)])
+  expect judge_all_fields(form, found) == :ruled_out([:out_of_order(entry("c=3"), none)])
 }
 
 // Ways to spoil a part's header so that it has no name, or can't be read at all.
@@ -282,7 +282,8 @@ test "a model browser's body isn't ruled out for the parts that can't be read" (
   rest = body.cut('\n').1 else ""
   start = each("--frontier", "--frontier{first_line}", first_line)
   found = parse(request_of("{start}\r\n{rest}", :absent, has_request_line: false))
-  expect found.ending == :whole or judge(form_with(browser.markup_of(items)), found) == :possible
+  expect found.ending == :whole
+    or judge_all_fields(form_with(browser.markup_of(items)), found) == :possible
 }
 
 // Parts that give no field, as they're saved.
@@ -314,7 +315,7 @@ test "parts that can't be read hide no other field, and so never two answers" (
   found = parse(saved)
   expect found.entries == entries
   expect (found.ending is :malformed(_)) == rubble.any(text => not text.is_empty())
-  expect judge(form_with(radios), found) == :ruled_out([:two_answers("r")])
+  expect judge_all_fields(form_with(radios), found) == :ruled_out([:two_answers("r")])
 }
 
 test "an upload with a control character in its name doesn't hide two answers" with scenarios {
@@ -387,7 +388,8 @@ test "a value isn't blamed for line breaks that change partway through the body"
       has_request_line: false,
     ),
   )
-  expect judge(form_with("<input name='a'/><input name='b'/>"), parse(saved)) == :possible
+  expect judge_all_fields(form_with("<input name='a'/><input name='b'/>"), parse(saved))
+    == :possible
 }
 
 test "a model browser's body isn't ruled out for which of its lines have lost their CR" (
@@ -405,7 +407,7 @@ test "a model browser's body isn't ruled out for which of its lines have lost th
   if found.ending == :whole {
     expect found.entries == entries
   } else {
-    expect judge(form_with(browser.markup_of(items)), found) == :possible
+    expect judge_all_fields(form_with(browser.markup_of(items)), found) == :possible
   }
 }
 

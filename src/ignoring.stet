@@ -61,11 +61,15 @@ fn control_without(control: Control, names: [Text]) -> Control? {
   if names.has(control.name) { none } else { control }
 }
 
+// Gives a version's verdict on a submission, whether or not any names are ignored.
 pub fn judge(form: Form, submission: Submission) -> Verdict {
-  claim if remainder(form, submission) returns rest { identical(result, audit.judge(form, rest)) }
+  claim if remainder(form, submission) returns rest {
+    identical(result, audit.judge_all_fields(form, rest))
+  }
 
-  if form.ignored.is_empty() { return audit.judge(form, submission) }  // This saves a copy.
-  audit.judge(form, remainder(form, submission))
+  // This saves a copy.
+  if form.ignored.is_empty() { return audit.judge_all_fields(form, submission) }
+  audit.judge_all_fields(form, remainder(form, submission))
 }
 
 // Two answers from a radio group are always flagged, so those remain even if their name is ignored.

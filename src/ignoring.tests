@@ -118,7 +118,7 @@ test "a body fits if the model browser sends one that's the same but for ignored
   sendable = browser.bodies_of(items, most_files).map(body => entries_of(body))
   submission = Submission { entries, ending: :whole }
   for names in name_lists {
-    is_flagged = audit.judge(form, submission) is :ruled_out(found)
+    is_flagged = audit.judge_all_fields(form, submission) is :ruled_out(found)
       and names.any(name => found.has(:two_answers(name)))
     rest = stripped(entries, names)
     rests = sendable.map(body => stripped(body, names))
@@ -135,7 +135,7 @@ test "ignoring a name rules out no body that fitted, and takes away just that na
 ) {
   form = form_with(browser.markup_of(items))
   sent = Submission { entries: entries_of(pick_body(items, 1, pick)), ending: :whole }
-  :fits(before) = audit.judge(form, sent) else panic("the browser sent it")
+  :fits(before) = audit.judge_all_fields(form, sent) else panic("the browser sent it")
   for names in name_lists {
     :fits(after) = judge(form_without(form, names), sent) else panic("{names} ruled it out")
     expect after.mistakes == before.mistakes.filter(mistake => not names.has(mistake.control.name))

@@ -8,7 +8,8 @@ import ./typing { Keys, Textarea }
 
 fn mistakes_in(fields: Str, short: Str) -> List<Mistake> {
   submission = Submission { entries: entries_of(short), ending: :whole }
-  :fits(fit) = audit.judge(form_with(fields), submission) else panic("the form should fit")
+  :fits(fit) =
+    audit.judge_all_fields(form_with(fields), submission) else panic("the form should fit")
   fit.mistakes
 }
 
@@ -23,7 +24,8 @@ fn input_problems(attributes: Str, short: Str) -> List<Problem> {
 // The short form has no way to write white space.
 fn text_problems(field: Str, take text: Text) -> List<Problem> {
   submission = Submission { entries: [Entry { name: "a", value: :text(text) }], ending: :whole }
-  :fits(fit) = audit.judge(form_with(field), submission) else panic("the form should fit")
+  :fits(fit) =
+    audit.judge_all_fields(form_with(field), submission) else panic("the form should fit")
   fit.mistakes.map(mistake => mistake.problem)
 }
 
@@ -91,7 +93,7 @@ test "the customer isn't blamed for a read-only field that varies" {
     "<input name='a' readonly='' {each("type='email'", "type='email' multiple=''", "type='url'")}/>",
     ["a"],
   )
-  verdict = audit.judge(form, Submission { entries: entries_of("a=x"), ending: :whole })
+  verdict = audit.judge_all_fields(form, Submission { entries: entries_of("a=x"), ending: :whole })
   expect verdict is :fits(fit) and fit.mistakes == []
 }
 
