@@ -5,7 +5,8 @@ import ./bodies { Sample, body_of, body_with, entries_of, entry, part_of, reques
 import ./browser { Items, pick_body }
 import ./commands { expect_batch }
 import ./pages { cover, form_with, radios }
-import ./submission { Entry, Submission, parse }
+import ./parsing { parse }
+import ./submission { Entry, Submission }
 
 const name_and_reg = "<input name='name'/><input name='reg'/>"
 

@@ -3,6 +3,7 @@ import ./bodies { body_of, cut_off, entries_of, entry, request_of, whole }
 import ./browser { Item, pick_body, words }
 import ./commands { expect_batch }
 import ./pages { cover, form_with, radios }
+import ./parsing
 import ./report { Version }
 import ./submission { Ending, Entry }
 
@@ -66,8 +67,8 @@ test "an ignored field may come anywhere, any number of times, with anything in 
 
 test "a part that can't be read keeps its place among the fields that remain" {
   form = form_without(form_with("<input name='a'/><input name='b'/><input name='c'/>"), ["g"])
-  expect judge(form, submission.parse(whole(`g= g= a= b"= c=`))) == :possible
-  expect judge(form, submission.parse(whole(`g= a= c= b"= g=`)))
+  expect judge(form, parsing.parse(whole(`g= g= a= b"= c=`))) == :possible
+  expect judge(form, parsing.parse(whole(`g= a= c= b"= g=`)))
     == :ruled_out([:out_of_order(entry("c="), entry("a="))])
 }
 
@@ -176,7 +177,7 @@ test "a whole body's block only has an ignored name for two answers" (
 // Without its headers, a body that has no fields is cut off.
 fn block_on(entries: [Entry], versions: [Version]) -> Text {
   saved = request_of(body_of(entries), :absent, has_request_line: false)
-  report.on_submission("s", submission.parse(saved), versions).block(versions)
+  report.on_submission("s", parsing.parse(saved), versions).block(versions)
 }
 
 const name_and_reg = "\n<input name='name' required='required'/>\n<input name='reg'/>"

@@ -9,8 +9,8 @@ import ./causes
 import ./ignoring
 import ./markup
 import ./page
+import ./parsing
 import ./report { Outcome, Version }
-import ./submission
 import ./tally { Tally }
 
 type Files = List<cli.File> where it.size > 0, "is required"
@@ -67,14 +67,14 @@ fn read_version(file: cli.File, options: Options) -> Version {
 fn audit_file(file: cli.File, versions: [Version]) -> report.Report {
   // The report is on this file's own bytes, and on every version.
   claim before read_file(opened) { identical(opened, file) }
-  claim before submission.parse(saved) { last read_file returned bytes and saved == bytes }
+  claim before parsing.parse(saved) { last read_file returned bytes and saved == bytes }
   claim if succeeds {
-    last submission.parse returned found
+    last parsing.parse returned found
       and identical(result, report.on_submission(label_of(file), found, versions))
   }
 
   label = label_of(file)
-  found = submission.parse(read_file(file)) catch submission.Encoded(_) {
+  found = parsing.parse(read_file(file)) catch parsing.Encoded(_) {
     fail Unreadable { message: "{label}: the body is chunked or compressed. Save it decoded" }
   }
 

@@ -7,8 +7,8 @@ import ./ignoring
 import ./markup
 import ./page
 import ./pages { form_with, page_with }
+import ./parsing
 import ./report { Version }
-import ./submission
 
 const urlencoded = "application/x-www-form-urlencoded"
 
@@ -52,7 +52,7 @@ fn version_of(source: Str, ignored: [Text] = []) -> Version {
 }
 
 fn verdict_on(saved: Str, source: Str) -> Verdict {
-  report.on_submission("s", submission.parse(saved), [version_of(source)]).verdicts[0]
+  report.on_submission("s", parsing.parse(saved), [version_of(source)]).verdicts[0]
 }
 
 test "a button can change whether the form sends multipart" {
@@ -105,7 +105,7 @@ test "a multipart body has one click, from a button that posts multipart" with s
 
 test "if no button posts multipart, that's the only reason given against a click" {
   form = form_with("<button name='a' formmethod='get'/>")
-  sent = submission.parse(request_of(whole(each("", "a="))))
+  sent = parsing.parse(request_of(whole(each("", "a="))))
   expect ignoring.judge(form, sent) == :ruled_out([:never_posts_multipart])
 }
 
@@ -123,7 +123,7 @@ test "a urlencoded request rules out just the versions that can't post one" (
     "<form{own.attributes("")}><input name='a'/>{fields.join("")}</form>",
     if ignores_buttons { ["go"] } else { [] },
   )
-  sent = submission.parse(request_of("stranger=1", :absent, urlencoded, has_request_line: false))
+  sent = parsing.parse(request_of("stranger=1", :absent, urlencoded, has_request_line: false))
   found = report.on_submission("s", sent, [version])
   if can_post_urlencoded(own, buttons) {
     expect found.verdicts == [:possible]

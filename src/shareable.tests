@@ -4,6 +4,7 @@ import ./bodies { body_of, cut_off, entries_of, request_of, whole }
 import ./causes { Heading }
 import ./commands { expect_batch }
 import ./pages { cover, form_with }
+import ./parsing
 import ./report { Version }
 import ./submission { Entry }
 import ./tally { Tally }
@@ -121,9 +122,7 @@ test "nothing that a customer sent is shown, wherever a request is cut or loses 
   for at in 0..request.size {
     for saved in [request[..at] + "", request[..at] + request[at + 1..]] {
       for version in versions {
-        tally.add("s", causes.explain(report.on_submission("s", submission.parse(saved), [
-          version,
-        ])))
+        tally.add("s", causes.explain(report.on_submission("s", parsing.parse(saved), [version])))
       }
     }
   }
@@ -144,7 +143,7 @@ test "nor whatever stretch a request has lost from its body" (pick: u16) {
   start = Int(pick) % body.size
   for end in start + 1..=body.size {
     saved = request_of(body[..start] + body[end..], :declared(body.size), has_request_line: false)
-    sent = submission.parse(saved)
+    sent = parsing.parse(saved)
     found = causes.explain(report.on_submission("s", sent, versions)).causes
     expect found.keys().filter(cause => cause.words.contains("Q")) == []
   }

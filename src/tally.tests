@@ -3,7 +3,7 @@ import ./bodies { body_of, entries_of }
 import ./browser { Item, pick_body }
 import ./form { Form }
 import ./pages { form_with }
-import ./submission
+import ./parsing
 
 fn versions_named(labels: [Str]) -> List<Version> {
   labels.map(label => Version { label, form: Form { controls: [] } })
@@ -109,7 +109,7 @@ test "the causes are what a model makes of the blocks" (start: Items, edits: Edi
 
   var tally = Tally(2), blocks = List<Text>()
   for at, sent in batch {
-    found = report.on_submission("s{at}", submission.parse(sent.saved(forms)), versions)
+    found = report.on_submission("s{at}", parsing.parse(sent.saved(forms)), versions)
     tally.add(found.label, causes.explain(found))
     blocks.push(found.block(versions))
   }
