@@ -1,4 +1,5 @@
 // Reads a saved submission into its fields, and decides whether all of it is there.
+import ./boundaries
 import ./headers { Headers }
 import ./multipart { Multipart, Part }
 import ./submission { Ending, Entry, Submission, Value, with_line_feeds }
@@ -7,7 +8,6 @@ import ./submission { Ending, Entry, Submission, Value, with_line_feeds }
 pub data Encoded {}
 
 const header_name = ascii_set_where(c => c is 'a'..='z' | 'A'..='Z' | '0'..='9' | '-' | '_')
-const spaces_and_tabs = ascii_set(" \t")
 const after_media_type = ascii_set(";\n")
 
 // Reads a bare body, whose first line gives its boundary, or one that follows HTTP headers.
@@ -23,10 +23,10 @@ pub fn parse(saved: [u8]) -> Submission {
     }
   }
 
-  if bare_boundary(saved) is some(boundary) { return parse_bare_body(saved, boundary) }
+  if boundaries.of_bare_body(saved) is some(boundary) { return parse_bare_body(saved, boundary) }
 
   body = without_lead_in(saved)
-  if bare_boundary(body) is some(boundary) {
+  if boundaries.of_bare_body(body) is some(boundary) {
     entries = parse_bare_body(body, boundary).entries
     return Submission { entries, ending: :malformed(:data_before_start), gap_at: 0 }
   }
@@ -58,8 +58,6 @@ spec fn is_whole_request(request: [u8]) -> Bool {
 
 fn with_no_fields(take ending: Ending) -> Submission { Submission { entries: [], ending } }
 
-fn bare_boundary(body: [u8]) -> [u8]? { body.cut('\n').0.trim_end().strip_prefix("--") }
-
 // Skips the byte order marks and blank lines that an editor may have put first.
 fn without_lead_in(saved: [u8]) -> [u8] {
   var rest = saved
@@ -75,29 +73,8 @@ fn without_lead_in(saved: [u8]) -> [u8] {
 }
 
 fn parse_bare_body(body: [u8], boundary: [u8]) -> Submission {
-  end = find_retry(body, boundary) else return parse_body(body, boundary, none)
+  end = boundaries.find_retry(body, boundary) else return parse_body(body, boundary, none)
   Submission { ..parse_body(body[..end], boundary, none), ending: :cut_off }
-}
-
-// If a body stops inside a value or an upload and is sent again, the retry's first boundary ends
-// the line where it stopped. Returns the position of that boundary.
-fn find_retry(body: [u8], boundary: [u8]) -> Int? {
-  opening = concat(["--", boundary])
-  var start = 0, is_in_value = false
-  for ended in body.split('\n') {
-    line = ended.strip_suffix("\r") else ended
-    match line.trim_end().strip_prefix(opening) {
-      some("--") => break
-      some("") => is_in_value = false
-      _ if line.is_empty() => is_in_value = true
-      _ if is_in_value and line.ends_with(opening) => return start + line.size - opening.size
-      else => {}
-    }
-
-    start += ended.size + 1
-  }
-
-  none
 }
 
 // `request` starts at the first header.
@@ -140,7 +117,7 @@ fn parse_body(body: [u8], boundary: [u8], declared_size: Size?) -> Submission {
   claim if result.ending is :whole { is_whole(body, boundary, declared_size) }
   claim if declared_size is some(size) and body.size < size { result.ending is :cut_off }
 
-  split = Multipart.split_body(readable_start(body, boundary), boundary)
+  split = Multipart.split_body(boundaries.readable_start(body, boundary), boundary)
   Submission {
     entries: split.parts.filter_map(entry_of),
     ending: ending_of(body, boundary, declared_size, split),
@@ -148,66 +125,43 @@ fn parse_body(body: [u8], boundary: [u8], declared_size: Size?) -> Submission {
   }
 }
 
-// Go expects the first line's kind of line break around every boundary, and takes any other for
-// part of a value or for damage. So it's shown nothing from there on, or after the body is closed.
-fn readable_start(body: [u8], boundary: [u8]) -> [u8] {
-  if first_odd_boundary(body, boundary) is some(end) { return body[..end] }
-  if body.trim_end().ends_with(concat(["--", boundary, "--"])) { body.trim_end() } else { body }
+// Go's reader takes some cut-off bodies for whole ones, so this looks at the bytes itself.
+fn ending_of(body: [u8], boundary: [u8], declared_size: Size?, split: multipart.Split) -> Ending {
+  if declared_size is some(size) {
+    if body.size < size { return :cut_off }
+    if body.trim_end().size > size { return :malformed(:longer_than_declared) }
+  }
+
+  if not boundaries.starts_like_opening(body, boundary) { return :malformed(:data_before_start) }
+  if not boundaries.last_line_closes(body, boundary) {
+    if boundaries.later_line_closes(body, boundary) { return :malformed(:data_after_end) }
+    return :cut_off
+  }
+
+  if boundaries.find_odd_line_break(body, boundary) is not none {
+    return :malformed(:mixed_line_breaks)
+  }
+
+  if split.error is some(reason) { return :malformed(:unreadable_part(reason)) }
+  if boundaries.count_part_ends(body, boundary) != split.parts.size {
+    return :malformed(:unreadable_part("a boundary is out of place"))
+  }
+
+  if first_unnamed(split) is some(index) { return :malformed(:unnamed_part(index + 1)) }
+  :whole
 }
 
-// Finds the first boundary that has a line break beside it of another kind than the first line's.
-fn first_odd_boundary(body: [u8], boundary: [u8]) -> Int? {
-  content = body.trim_end()
-  is_crlf = content.cut('\n').0.ends_with("\r")
-  content.find_all_bytes(concat(["\n--", boundary])).first_where(at => {
-    (line, rest) = content[at + 1..].cut('\n')
-    content[..at].ends_with("\r") != is_crlf
-      or (rest is not none and line.ends_with("\r") != is_crlf)
-  })
-}
-
-// Go skips whatever comes before the first line that's a boundary, and a part that it can't
-// read. A part with no name gives no entry either.
+// Go skips whatever comes before the first line that opens a part, and a part that it can't read.
+// A part with no name gives no entry either.
 fn first_gap(body: [u8], boundary: [u8], split: multipart.Split) -> Size? {
   if split.parts.is_empty() { return none }
-  padding = body.cut('\n').0.strip_prefix(concat(["--", boundary])) else return 0
-  if padding.trim_chars(spaces_and_tabs) is not "" | "\r" { return 0 }
+  if not boundaries.first_line_opens(body, boundary) { return 0 }
   unnamed = first_unnamed(split) else return split.gap_at
   min(unnamed, split.gap_at else unnamed)
 }
 
 fn first_unnamed(split: multipart.Split) -> Size? {
   split.parts.find_where(part => part.name is none)
-}
-
-// Go's reader takes some cut-off bodies for whole ones, so this looks at the bytes itself.
-fn ending_of(body: [u8], boundary: [u8], declared_size: Size?, split: multipart.Split) -> Ending {
-  content = body.trim_end()
-  if declared_size is some(size) {
-    if body.size < size { return :cut_off }
-    if content.size > size { return :malformed(:longer_than_declared) }
-  }
-
-  opening = concat(["\n--", boundary])
-  if not body.starts_with(opening[1..]) and not opening[1..].starts_with(body) {
-    return :malformed(:data_before_start)
-  }
-
-  closing = concat([opening, "--"])
-  if not content.ends_with(closing) and content != closing[1..] {
-    return if content.contains(closing) { :malformed(:data_after_end) } else { :cut_off }
-  }
-
-  if first_odd_boundary(body, boundary) is not none { return :malformed(:mixed_line_breaks) }
-  if split.error is some(reason) { return :malformed(:unreadable_part(reason)) }
-
-  // A line break and a boundary follow each part, so this counts the parts without Go.
-  if body.find_all_bytes(opening).size != split.parts.size {
-    return :malformed(:unreadable_part("a boundary is out of place"))
-  }
-
-  if first_unnamed(split) is some(index) { return :malformed(:unnamed_part(index + 1)) }
-  :whole
 }
 
 fn entry_of(part: Part) -> Entry? {
