@@ -1,6 +1,7 @@
 // Explains a submission by the version that came nearest to sending it.
 import ./audit { Verdict }
 import ./report { Report }
+import ./shareable
 
 // These are in the order that they're printed.
 pub table Heading | title: Str {
@@ -29,7 +30,7 @@ pub fn explain(found: Report) -> Explanation {
       == (causes_in(found.verdicts[find_nearest(found.verdicts)], found.withheld).has(cause)
         or (found.outcome is :cut_off | :malformed
           and cause.heading is :damaged
-          and cause.words == report.headline(found.outcome, found.submission, found.withheld)))
+          and cause.words == shareable.headline(found.outcome, found.submission, found.withheld)))
   }
 
   // The versions that are named are those that tie with it and give the same causes.
@@ -54,7 +55,7 @@ pub fn explain(found: Report) -> Explanation {
   }
 
   if found.outcome is :cut_off | :malformed {
-    words = report.headline(found.outcome, found.submission, found.withheld)
+    words = shareable.headline(found.outcome, found.submission, found.withheld)
     causes.add(Cause { heading: :damaged, words })
   }
 
@@ -121,22 +122,22 @@ fn causes_in(verdict: Verdict, withheld: Set<Text>) -> Set<Cause> {
   claim every cause: Cause {
     result.has(cause) == match verdict {
       :fits(fit) => cause.heading is :mistaken
-        and any mistake in fit.mistakes { cause.words == report.mistake_cause(mistake) }
+        and any mistake in fit.mistakes { cause.words == shareable.mistake_cause(mistake) }
       :possible => false
       :ruled_out(found) => cause.heading is :impossible
-        and any conflict in found { cause.words == report.conflict_cause(conflict, withheld) }
+        and any conflict in found { cause.words == shareable.conflict_cause(conflict, withheld) }
     }
   }
 
   Set.of(match verdict {
     :fits(fit) => fit.mistakes.map(mistake => Cause {
       heading: :mistaken,
-      words: report.mistake_cause(mistake),
+      words: shareable.mistake_cause(mistake),
     })
     :possible => []
     :ruled_out(found) => found.map(conflict => Cause {
       heading: :impossible,
-      words: report.conflict_cause(conflict, withheld),
+      words: shareable.conflict_cause(conflict, withheld),
     })
   })
 }

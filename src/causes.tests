@@ -1,12 +1,11 @@
 import server/scenarios { CommandResult }
 import ./bodies { cut_off, entries_of, whole }
 import ./commands { expect_batch }
-import ./pages { cover, form_with, radios }
-import ./report { Version }
+import ./pages { cover, radios, versions_with }
 import ./submission { Ending, Submission }
 
 fn explained(short: Str, forms: [Str], ending: Ending = :whole) -> Explanation {
-  versions = forms.map(fields => Version { label: "v", form: form_with(fields) })
+  versions = versions_with(forms)
   explain(report.on_submission("s", Submission { entries: entries_of(short), ending }, versions))
 }
 
@@ -96,7 +95,7 @@ test "unknown names are one cause, but each is a line when the nearest version i
 test "a name that says \"can't be read\" is kept whole" {
   var entries = entries_of("a=1")
   entries[0].name = "can't be read: a"
-  versions = [Version { label: "v", form: form_with(`<input name="can't be read: a"/>`) }]
+  versions = versions_with([`<input name="can't be read: a"/>`])
   expect explain(
     report.on_submission("s", Submission { entries, ending: :cut_off }, versions)
   ).causes == under(:damaged, [`cut off after "can't be read: a"`])

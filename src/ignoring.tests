@@ -1,4 +1,5 @@
 import server/scenarios { CommandResult }
+import ./blocks
 import ./bodies { body_of, cut_off, entries_of, entry, request_of, whole }
 import ./browser { Item, pick_body, words }
 import ./commands { expect_batch }
@@ -177,7 +178,7 @@ test "a whole body's block only has an ignored name for two answers" (
 // Without its headers, a body that has no fields is cut off.
 fn block_on(entries: [Entry], versions: [Version]) -> Text {
   saved = request_of(body_of(entries), :absent, has_request_line: false)
-  report.on_submission("s", parsing.parse(saved), versions).block(versions)
+  blocks.text_of(report.on_submission("s", parsing.parse(saved), versions), versions)
 }
 
 const name_and_reg = "\n<input name='name' required='required'/>\n<input name='reg'/>"

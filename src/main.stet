@@ -5,12 +5,15 @@
 import cli
 import io
 import system
+import ./blocks
 import ./causes
 import ./ignoring
 import ./markup
 import ./page
 import ./parsing
+import ./quoting
 import ./report { Outcome, Version }
+import ./shareable
 import ./tally { Tally }
 
 type Files = List<cli.File> where it.size > 0, "is required"
@@ -48,7 +51,7 @@ fn Options.most_examples(self) -> Int {
 
 type Unreadable { message: Text }
 
-fn label_of(file: cli.File) -> Text { report.printable("{file}") }
+fn label_of(file: cli.File) -> Text { quoting.printable("{file}") }
 
 fn read_file(file: cli.File) -> List<u8> {
   io.read(file.path()) catch e { fail Unreadable { message: "{e.unquoted()}" } }
@@ -89,7 +92,9 @@ fn complain(exit_code: u8, message: Str) -> u8 {
 fn warn_about(versions: [Version]) {
   for at, version in versions {
     if versions[..at].any(earlier => earlier.label == version.label) { continue }
-    for warning in version.warnings() { Log.line("quote-audit: {system.unquoted_line(warning)}") }
+    for warning in blocks.warnings_about(version) {
+      Log.line("quote-audit: {system.unquoted_line(warning)}")
+    }
   }
 }
 
@@ -117,7 +122,7 @@ fn audit_files(files: [cli.File], versions: [Version], take tally: Tally?) -> u8
   }
 
   // With a tally no block is printed, and what's counted is the submission's own explanation.
-  claim if old tally is not none { report.Report.block never called }
+  claim if old tally is not none { blocks.text_of never called }
   claim before Tally.add(_, _, explanation) {
     last audit_file returned found and identical(explanation, causes.explain(found))
   }
@@ -132,7 +137,7 @@ fn audit_files(files: [cli.File], versions: [Version], take tally: Tally?) -> u8
     if edit tally is some(counts) {
       counts.add(found.label, causes.explain(found))
     } else {
-      io.write_stdout(found.block(versions) + "\n")
+      io.write_stdout(blocks.text_of(found, versions) + "\n")
     }
 
     outcomes.push(found.outcome)
@@ -140,7 +145,7 @@ fn audit_files(files: [cli.File], versions: [Version], take tally: Tally?) -> u8
   }
 
   sections = if tally is some(counts) { counts.text(versions) } else { "" }
-  if not outcomes.is_empty() { io.write_stdout(sections + report.summary(outcomes)) }
+  if not outcomes.is_empty() { io.write_stdout(sections + shareable.summary(outcomes)) }
   exit_code
 }
 

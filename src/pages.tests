@@ -2,6 +2,7 @@
 import ./form { Form }
 import ./markup
 import ./page
+import ./report { Version }
 
 pub fn page_with(fields: Str) -> Text {
   `<form method="post" enctype="multipart/form-data">` + fields + "</form>"
@@ -16,3 +17,7 @@ pub const radios =
 
 pub const cover =
   "<input name='cover' type='radio' value='basic'/><input name='cover' type='radio' value='full'/>"
+
+pub fn versions_with(forms: [Str]) -> List<Version> {
+  forms.map(fields => Version { label: "v", form: form_with(fields) })
+}

@@ -1,6 +1,7 @@
 // Tests of how a form is posted, and of the urlencoded requests that one without its enctype sends.
 import server/scenarios { CommandResult, run_command, write_file }
 import ./audit { Verdict }
+import ./blocks
 import ./bodies { request_of, whole }
 import ./commands { expect_batch, with_tool }
 import ./ignoring
@@ -128,7 +129,7 @@ test "a urlencoded request rules out just the versions that can't post one" (
   if can_post_urlencoded(own, buttons) {
     expect found.verdicts == [:possible]
   } else {
-    expect found.block([version]).lines()[1..]
+    expect blocks.text_of(found, [version]).lines()[1..]
       == ["  v: ruled out", "    the form isn't posted as application/x-www-form-urlencoded"]
   }
 }

@@ -1,13 +1,70 @@
-// Tests that --causes shows nothing that a customer sent.
 import server/scenarios { CommandResult }
+import ./blocks
 import ./bodies { body_of, cut_off, entries_of, request_of, whole }
 import ./causes { Heading }
 import ./commands { expect_batch }
-import ./pages { cover, form_with }
+import ./form { Control }
+import ./pages { cover, versions_with }
 import ./parsing
-import ./report { Version }
-import ./submission { Entry }
 import ./tally { Tally }
+
+test "a reason's cause has no value, upload's name or line, but keeps its counts" {
+  [typed, upload] = entries_of("a=secret b@secret.pdf") else panic("there are two")
+  found: List<Conflict> = [
+    :not_offered(typed),
+    :not_offered(upload),
+    :out_of_order(upload, typed),
+    :out_of_order(typed, none),
+    :lost("a", 7),
+    :too_few("a", 0, 2),
+    :too_few("a", 1, 3),
+    :too_many("a", 1200, 2),
+  ]
+  expect found.map(conflict => conflict_cause(conflict, Set())).join("\n") == """
+    "a" has a value that this version can't send
+    "b" has a value that this version can't send
+    "b" can't come straight after "a"
+    "a" can't come first
+    "a" is missing, but is always sent
+    "a" is missing, but is always sent
+    "a" came once, but is sent at least 3 times
+    "a" came 1200 times, but is sent at most twice
+    """
+}
+
+test "nor has a mistake's, which keeps its lengths" {
+  control = Control { name: "a", kind: :fixed(""), line: 7 }
+  problems: List<Problem> = [
+    :too_short(2),
+    :too_long(8),
+    :out_of_limits("secret"),
+    :not_email("secret"),
+    :not_url("secret"),
+    :not_matching("secret"),
+    :between_steps("secret"),
+    :not_accepted("secret"),
+  ]
+  expect problems.map(problem => mistake_cause(Mistake { control, problem })).join("\n") == """
+    "a" is shorter than 2 characters
+    "a" is longer than 8 characters
+    "a" is out of range
+    "a" isn't an email address
+    "a" isn't a full URL
+    "a" doesn't match its pattern
+    "a" is between its steps
+    "a" isn't an accepted kind of file
+    """
+}
+
+test "only a block says why something can't be read" {
+  (flaw, words) = each(
+    (Flaw.unreadable_part("Ann Lee"), "malformed: a part can't be read"),
+    (Flaw.unreadable_headers("Ann Lee"), "malformed: its headers can't be read"),
+  )
+  sent = Submission { entries: [], ending: :malformed(flaw) }
+  expect headline(:malformed, sent, Set()) == words
+  expect blocks.text_of(report.on_submission("s", sent, []), []) == "s: {words}: Ann Lee\n"
+}
 
 test "--causes shows no value and no upload's name" with scenarios {
   forms = [cover + "<input name='name'/><input name='licence' type='file' accept='.pdf'/>"]
@@ -111,11 +168,11 @@ test "--causes keeps a damaged body's names that any version has, or that are ig
 }
 
 test "nothing that a customer sent is shown, wherever a request is cut or loses a byte" {
-  versions = [
+  versions = versions_with([
     "<input name='a' type='email'/><input name='b' type='file' accept='.pdf'/>",
     "<input name='b' type='file'/><input name='a'/>",
     "<input name='a' type='hidden'/><input name='b'/>",
-  ].map(fields => Version { label: "v", form: form_with(fields) })
+  ])
   body = whole("a=QQ b@QQ.exe").replace("xxxx", "QQQQ")
   request = request_of(body, :absent, has_request_line: false, other_headers: "Cookie: QQ\r\n")
   var tally = Tally(1)
@@ -133,9 +190,7 @@ test "nothing that a customer sent is shown, wherever a request is cut or loses 
 }
 
 test "nor whatever stretch a request has lost from its body" (pick: u16) {
-  versions = [
-    Version { label: "v", form: form_with("<input name='a'/><input name='b' type='file'/>") },
-  ]
+  versions = versions_with(["<input name='a'/><input name='b' type='file'/>"])
 
   // The value looks like a part's header, so it can be read as one.
   typed = Entry { name: "a", value: :text("Content-Disposition: form-data; name=QQ\n\nQQ") }
@@ -166,3 +221,5 @@ test "a block shows the names that --causes withholds" with scenarios {
   fields = "<input name='name'/><input name='reg'/>"
   expect_batch("", [fields], bodies, CommandResult { exit_code: 1, stdout })
 }
+
+expect summary([:cut_off, :complete, :cut_off]) == "3 submissions: 1 complete, 2 cut off\n"

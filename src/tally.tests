@@ -1,4 +1,5 @@
 import ./batches
+import ./blocks
 import ./bodies { body_of, entries_of }
 import ./browser { Item, pick_body }
 import ./form { Form }
@@ -107,13 +108,13 @@ test "the causes are what a model makes of the blocks" (start: Items, edits: Edi
     form: form_with(browser.markup_of(forms[at])),
   })
 
-  var tally = Tally(2), blocks = List<Text>()
+  var tally = Tally(2), printed = List<Text>()
   for at, sent in batch {
     found = report.on_submission("s{at}", parsing.parse(sent.saved(forms)), versions)
     tally.add(found.label, causes.explain(found))
-    blocks.push(found.block(versions))
+    printed.push(blocks.text_of(found, versions))
   }
 
   known = forms.flat_map(items => items.flat_map(item => item.names()))
-  expect tally.text(versions) == batches.sections_from(blocks, known, 2)
+  expect tally.text(versions) == batches.sections_from(printed, known, 2)
 }
