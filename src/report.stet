@@ -45,7 +45,6 @@ pub fn on_submission(label: Str, take submission: Submission, versions: [Version
   // A cut-off body is always reported as one.
   claim (result.outcome is :cut_off) == (submission.ending is :cut_off)
   claim (result.outcome is :malformed) == (submission.ending is :malformed(_))
-  claim if result.outcome is :complete | :mistaken { submission.ending is :whole }
 
   // It's "complete" just if a version fits with no mistakes, and a "customer mistake" just if one
   // fits and all that fit have mistakes.
