@@ -117,25 +117,18 @@ spec fn has_more_than_boxes(form: Form, name: Str) -> Bool {
 }
 
 pub spec fn is_answered_twice(form: Form, entries: [Entry], name: Str) -> Bool {
-  is_group_answered_twice(form, entries, name)
+  are_two_answers(controls_named(form, name), named(entries, name))
     or (is_stray(form, entries, name) and is_ignored_group_answered_twice(form, entries, name))
 }
 
-// The name has two entries that only its radios offer. Or, whatever the values, it has two more
-// than could come from the controls that share it with the radios, such as a hidden default.
-spec fn is_group_answered_twice(form: Form, entries: [Entry], name: Str) -> Bool {
-  has_radios(form, name)
-    and (named(entries, name).count(entry => is_answer(form.controls, entry)) >= 2
-      or (has_limit(form, name)
-        and named(entries, name).size >= room_beside_radios(form, name) + 2))
-}
-
-// The same goes for the controls that had a name which is ignored.
+// An ignored name has no controls left in the form, so this goes by those that it had.
 pub spec fn is_ignored_group_answered_twice(form: Form, entries: [Entry], name: Str) -> Bool {
   form.ignored.get(name) is some(controls) and are_two_answers(controls, named(entries, name))
 }
 
-// The controls and the entries all have one name.
+// The controls and the entries all have one name. Two entries are offered only by its radios. Or,
+// whatever the values, there are two more than could come from the controls that share the name
+// with the radios, such as a hidden default.
 spec fn are_two_answers(controls: [Control], sent: [Entry]) -> Bool {
   controls.any(control => control.kind is :radio(_))
     and (sent.count(entry => is_answer(controls, entry)) >= 2
@@ -143,11 +136,15 @@ spec fn are_two_answers(controls: [Control], sent: [Entry]) -> Bool {
         and sent.size >= controls.sum(room_in) + 2))
 }
 
+spec fn controls_named(form: Form, name: Str) -> [Control] {
+  form.controls.filter(control => control.has_name(name))
+}
+
 spec fn named(entries: [Entry], name: Str) -> [Entry] {
   entries.filter(entry => entry.name == name)
 }
 
-pub spec fn is_answer(controls: [Control], entry: Entry) -> Bool {
+spec fn is_answer(controls: [Control], entry: Entry) -> Bool {
   (any control in controls { control.offers(entry) }) and every control in controls {
     if control.offers(entry) { control.kind is :radio(_) }
   }
@@ -163,9 +160,7 @@ spec fn has_limit(form: Form, name: Str) -> Bool {
   }
 }
 
-spec fn room_beside_radios(form: Form, name: Str) -> Int {
-  form.controls.filter(control => control.has_name(name)).sum(room_in)
-}
+spec fn room_beside_radios(form: Form, name: Str) -> Int { controls_named(form, name).sum(room_in) }
 
 spec fn room_in(control: Control) -> Int {
   match control.kind {

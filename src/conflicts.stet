@@ -96,11 +96,6 @@ fn excess_in(form: Form, name: Str, sent: [Entry], entries: ProofOnly<List<Entry
     return if form.disabled_names.has(name) { :disabled(name) } else { :unknown(name) }
   }
 
-  proof count_same(
-    sent,
-    entry => is_answer(form.controls, entry),
-    entry => is_answer(controls, entry),
-  )
   if has_two_answers(controls, sent) { return :two_answers(name) }
   if sent.first_where(entry => not is_offered(controls, entry)) is some(entry) {
     return :not_offered(entry)

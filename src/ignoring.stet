@@ -147,14 +147,6 @@ pub proof fn two_answers_stay_flagged(original: Form, names: [Text], sent: Submi
     verdict is :ruled_out(found) and found.has(:two_answers(name))
   }
 
-  count_same(
-    sent.entries.filter(entry => entry.name == name),
-    entry => conflicts.is_answer(original.controls, entry),
-    entry => conflicts.is_answer(
-      original.controls.filter(control => control.has_name(name)),
-      entry,
-    ),
-  )
   if form_without(original, names) returns form and remainder(form, sent) returns rest {
     prove conflicts.is_ignored_group_answered_twice(form, sent.entries, name)
     filter_narrower(

@@ -78,14 +78,14 @@ proof fn click_is_whole(form: Form, entries: [Entry], bounds: [Int], partner: St
 
 proof fn has_one_answer(form: Form, entries: [Entry], bounds: [Int], name: Str) {
   require is_reading(form, entries, bounds)
-  claim named(entries, name).count(entry => is_answer(form.controls, entry)) <= 1
+  claim named(entries, name).count(entry => is_answer(controls_named(form, name), entry)) <= 1
 
   sends_one(
     form,
     entries,
     bounds,
     :radios(name),
-    entry => entry.name == name and is_answer(form.controls, entry),
+    entry => entry.name == name and is_answer(controls_named(form, name), entry),
   )
 }
 
