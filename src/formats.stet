@@ -74,7 +74,7 @@ fn is_color(text: Str) -> Bool {
 }
 
 // HTML allows neither a leading plus sign nor a point with no digit after it.
-fn number_of(text: Str) -> F64? {
+pub fn number_of(text: Str) -> F64? {
   if text.starts_with("+") { return none }
   if text.cut('.').1 is some(fraction) and not (try fraction.get(0)).is_digit() { return none }
   text.to_float()

@@ -8,39 +8,31 @@ import ./pattern_syntax
 import ./submission { with_line_feeds }
 import ./xhtml { Element }
 
+// What a field does when the form is submitted. Only an enabled one is a button here.
+type Role = disabled | data_field | button(posts_as: Encoding?)
+
+// A field, as the controls that it would add to the form.
+type Member { role: Role, controls: List<Control> }
+
 // `varying` names the hidden or read-only fields whose values differ from one visit to the next.
 pub fn form_of(source: PageForm, varying: [Text] = []) -> Form {
-  buttons = source.fields.filter(field => not field.is_disabled and is_submit(field.element))
-  usable = buttons.filter(button => source.encoding_by(button.element) == :multipart)
-  encodings: List<Encoding?> = if buttons.is_empty() {
-    [page.encoding_of(source.element)]
-  } else {
-    buttons.map(button => source.encoding_by(button.element))
-  }
+  members = source.fields.map(field => Member {
+    role: role_of(source, field),
+    controls: controls_of(field, varying),
+  })
 
+  encodings = encodings_of(source, members)
   var form = Form {
     controls: [],
+    always_answered: if always_sends_click(members) { [:buttons] } else { [] },
+    disabled_names: names_in(members, role => role is :disabled),
+    all_names: names_in(members, _ => true),
     sends_multipart: encodings.has(:multipart),
     sends_urlencoded: encodings.has(:urlencoded),
   }
 
-  for field in source.fields {
-    element = field.element
-    controls = controls_of(field, varying)
-    names = controls.flat_map(control => control.names())
-    form.all_names.extend(names)
-    if field.is_disabled {
-      form.disabled_names.extend(names)
-    } else if not is_submit(element)
-        or usable.is_empty()
-        or source.encoding_by(element) == :multipart {
-      form.controls.append(controls)
-    }
-  }
-
-  // Pressing Enter clicks a button too, so only one that sends nothing can go unseen.
-  if not usable.is_empty() and usable.all(button => not controls_of(button, varying).is_empty()) {
-    form.always_answered.push(:buttons)
+  for member in take members {
+    if is_kept(member.role, form.sends_multipart) { form.controls.append(member.controls) }
   }
 
   radios = source.fields.filter(field => type_of(field.element) == "radio")
@@ -49,6 +41,47 @@ pub fn form_of(source: PageForm, varying: [Text] = []) -> Form {
   }
 
   form
+}
+
+fn role_of(source: PageForm, field: Field) -> Role {
+  if field.is_disabled { return :disabled }
+  if is_submit(field.element) { :button(source.encoding_by(field.element)) } else { :data_field }
+}
+
+// The ways that the form can be posted: each button's, or its own if it has no button.
+fn encodings_of(source: PageForm, members: [Member]) -> List<Encoding?> {
+  var encodings = List<Encoding?>()
+  for member in members {
+    if member.role is :button(encoding) { encodings.push(encoding) }
+  }
+
+  if encodings.is_empty() { [page.encoding_of(source.element)] } else { encodings }
+}
+
+// Pressing Enter clicks a button too, so only one that sends nothing can go unseen.
+fn always_sends_click(members: [Member]) -> Bool {
+  members.any(member => member.role == :button(:multipart))
+    and not members.any(member => member.role == :button(:multipart) and member.controls.is_empty())
+}
+
+fn names_in(members: [Member], is_wanted: fn(Role) -> Bool) -> Set<Text> {
+  var names = Set<Text>()
+  for member in members {
+    if not is_wanted(member.role) { continue }
+    for control in member.controls { names.extend(control.names()) }
+  }
+
+  names
+}
+
+// A button that posts another way can't be in a multipart body. But a form that never posts
+// multipart is ruled out for that, and keeps its buttons so that a click isn't also called unknown.
+fn is_kept(role: Role, sends_multipart: Bool) -> Bool {
+  match role {
+    :disabled => false
+    :data_field => true
+    :button(encoding) => encoding == :multipart or not sends_multipart
+  }
 }
 
 // A customer can't uncheck a radio, and one `required` applies to the whole group.
@@ -262,11 +295,12 @@ fn leading_number(element: Element, attribute: Str) -> F64? {
 
 const in_numbers = ascii_set("0123456789+-.eE")
 
-// Returns none for "any", and for other words too, since browsers differ on such as "5px".
+// A step is a plain number, whatever the input's format. Returns none for "any", and for other
+// words too, since browsers differ on such as "5px".
 fn step_of(element: Element, default: F64) -> F64? {
   text = element.attribute("step")
   if text.is_empty() { return default }
-  step = try Format.range.rank(text)
+  step = try formats.number_of(text)
   if step > 0.0 { step } else { default }
 }
 
