@@ -1,11 +1,7 @@
-import ./bodies { entries_of }
 import ./pages { form_with, versions_with }
-import ./submission { Submission }
 
 fn block_on(short: Str, forms: [Str]) -> Text {
-  versions = versions_with(forms)
-  sent = Submission { entries: entries_of(short), ending: :whole }
-  text_of(report.on_submission("s", sent, versions), versions)
+  text_of(report.report_on(short, forms), versions_with(forms))
 }
 
 test "counts and order are put into words" {

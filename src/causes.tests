@@ -5,8 +5,7 @@ import ./pages { cover, radios, versions_with }
 import ./submission { Ending, Submission }
 
 fn explained(short: Str, forms: [Str], ending: Ending = :whole) -> Explanation {
-  versions = versions_with(forms)
-  explain(report.on_submission("s", Submission { entries: entries_of(short), ending }, versions))
+  explain(report.report_on(short, forms, ending))
 }
 
 fn under(heading: Heading, causes: [Str]) -> Set<Cause> {

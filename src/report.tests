@@ -1,9 +1,9 @@
 import ./bodies { entries_of }
 import ./pages { versions_with }
+import ./submission { Ending }
 
-fn report_on(short: Str, forms: [Str]) -> Report {
-  sent = Submission { entries: entries_of(short), ending: :whole }
-  on_submission("s", sent, versions_with(forms))
+pub fn report_on(short: Str, forms: [Str], take ending: Ending = :whole) -> Report {
+  on_submission("s", Submission { entries: entries_of(short), ending }, versions_with(forms))
 }
 
 test "the outcome is the best that any version gives" {
